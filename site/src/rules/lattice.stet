@@ -1,0 +1,49 @@
+// The triangular lattice that the face is made of. x counts half cells to the right and y counts
+// rows downward, so every other row is shifted by half a cell and all places are whole numbers.
+//
+//     (0,0)   (2,0)   (4,0)
+//         (1,1)   (3,1)   (5,1)
+//     (0,2)   (2,2)   (4,2)
+
+pub const max_cells = 512
+
+pub type Coordinate = Int where 0 <= it < 2 * max_cells
+
+// The middle of a cell.
+pub data Site { x: Coordinate, y: Coordinate } where (x + y) % 2 == 0
+
+// A place halfway between row y and the row below it. Defects and specks sit on spots, since no
+// line from a site to its neighbor touches one. A walk is therefore always on one side or the
+// other.
+pub data Spot { x: Coordinate, y: Coordinate }
+
+pub table Direction | dx: Int | dy: Int {
+  east              | 2       | 0
+  northeast         | 1       | -1
+  northwest         | -1      | -1
+  west              | -2      | 0
+  southwest         | -1      | 1
+  southeast         | 1       | 1
+}
+
+pub fn Site.is_next_to(self, other: Site) -> Bool {
+  (across, down) = ((other.x - @x).abs(), (other.y - @y).abs())
+  (across == 2 and down == 0) or (across == 1 and down == 1)
+}
+
+// The neighbor that's one stride nearer to a goal, and keeps close to the straight line there.
+pub fn Site.stride_toward(self, goal: Site) -> Site {
+  proved require self != goal
+  claim @is_next_to(result)
+  claim result.strides_to(goal) == @strides_to(goal) - 1
+
+  (across, down) = (goal.x - @x, goal.y - @y)
+  sideways = if across > 0 or (across == 0 and @x == 0) { 1 } else { -1 }
+  if across.abs() > 3 * down.abs() { return Site { x: @x + 2 * sideways, y: @y } }
+  Site { x: @x + sideways, y: if down > 0 { @y + 1 } else { @y - 1 } }
+}
+
+pub fn Site.strides_to(self, other: Site) -> Int {
+  (across, down) = ((other.x - @x).abs(), (other.y - @y).abs())
+  max(down, (across + down) / 2)
+}
