@@ -1,0 +1,82 @@
+// Specks of dirt, and the third rule: a step passes between two specks only when the gap is wide
+// enough for the supply. A step has to bulge to get through, and leaner vapor can't bend it so far.
+import ./atoms { Supply }
+import ./lattice { Site, Spot }
+
+pub const max_specks = 150
+pub type Specks = List<Spot> where it.size <= max_specks
+
+// A gap is wide enough when its width in cells, times the supply, comes to this.
+pub const stiffness = 1400
+
+pub data Gap { from: Spot, to: Spot }
+
+// The width is squared to keep it whole. x is in half cells, and rows are √3 half cells apart.
+pub fn Gap.is_wide_enough(self, supply: Supply) -> Bool {
+  (across, down) = (@to.x - @from.x, @to.y - @from.y)
+  (across * across + 3 * down * down) * (supply * supply) >= 4 * stiffness * stiffness
+}
+
+// Each gap between two of the specks that's too narrow for a step.
+pub fn narrow_gaps(specks: [Spot], supply: Supply) -> List<Gap> {
+  claim every later in 0..specks.size {
+    has_gaps_to(result, specks[later], specks[..later], supply)
+  }
+
+  claim every gap in result {
+    specks.has(gap.from) and specks.has(gap.to) and not gap.is_wide_enough(supply)
+  }
+
+  var gaps = List<Gap>()
+  for index, to in specks {
+    invariant every later in 0..index { has_gaps_to(gaps, specks[later], specks[..later], supply) }
+
+    all = specks[..index].map(from => Gap { from, to })
+    gaps.extend(all.filter(gap => not gap.is_wide_enough(supply)))
+  }
+
+  gaps
+}
+
+spec fn has_gaps_to(gaps: [Gap], to: Spot, others: [Spot], supply: Supply) -> Bool {
+  every from in others {
+    Gap { from, to }.is_wide_enough(supply) or gaps.has(Gap { from, to })
+  }
+}
+
+// Whether a stride goes between the two specks, which it does if each pair's line parts the other.
+pub fn Gap.is_crossed_by(self, from: Site, to: Site) -> Bool {
+  (first, second) = (Point.of_spot(@from), Point.of_spot(@to))
+  (start, end) = (Point.of_site(from), Point.of_site(to))
+  start.is_left_of(first, second) != end.is_left_of(first, second)
+    and first.is_left_of(start, end) != second.is_left_of(start, end)
+}
+
+// Here y counts half rows, so that sites and spots are both whole.
+type Doubled = Int where 0 <= it < 4 * lattice.max_cells
+data Point { x: Doubled, y: Doubled }
+
+fn Point.of_site(site: Site) -> Point { Point { x: site.x, y: 2 * site.y } }
+
+fn Point.of_spot(spot: Spot) -> Point { Point { x: spot.x, y: 2 * spot.y + 1 } }
+
+// A point that's right on the line counts as being a hair to the east of it, or to the south of a
+// level one. So a cell always belongs to one side, and two gaps never disagree about which.
+fn Point.is_left_of(self, from: Point, to: Point) -> Bool {
+  (across, down) = (to.x - from.x, to.y - from.y)
+  leftward = down * (@x - from.x) - across * (@y - from.y)
+  if leftward != 0 { leftward > 0 } else { down > 0 or (down == 0 and across < 0) }
+}
+
+// A gap that a lean supply can get through is never shut by a richer one.
+pub proof fn richer_vapor_shuts_nothing(gap: Gap, lean: Supply, rich: Supply) {
+  claim if lean <= rich and gap.is_wide_enough(lean) { gap.is_wide_enough(rich) }
+
+  prove if lean <= rich { lean * lean <= rich * rich }
+}
+
+// It makes no difference which speck came first, or which way the step is going.
+pub proof fn gaps_are_the_same_both_ways(gap: Gap, from: Site, to: Site) {
+  claim gap.is_crossed_by(from, to) == gap.is_crossed_by(to, from)
+  claim gap.is_crossed_by(from, to) == Gap { from: gap.to, to: gap.from }.is_crossed_by(from, to)
+}
