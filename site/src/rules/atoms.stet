@@ -31,8 +31,8 @@ pub fn Atoms.new(vapor: Vapor) -> Atoms {
   Atoms { in_crystal: 0, in_vapor: vapor, supplied: vapor }
 }
 
-// The number of the top layer, which is the last one that has been finished.
-pub fn Atoms.layer(self) -> Size { @in_crystal / per_layer }
+// The number of the top layer. A layer counts once its step is halfway across the cell.
+pub fn Atoms.layer(self) -> Size { (@in_crystal + per_layer / 2) / per_layer }
 
 // Moves atoms from the vapor to the crystal, as far as the vapor has them.
 pub fn Atoms.deposit(edit self, wanted: Vapor) {

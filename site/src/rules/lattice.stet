@@ -26,6 +26,26 @@ pub table Direction | dx: Int | dy: Int {
   southeast         | 1       | 1
 }
 
+pub fn Site.of_cell(column: Int, row: Int) -> Site {
+  require 0 <= column < max_cells and 0 <= row < max_cells
+
+  Site { x: 2 * column + row % 2, y: row }
+}
+
+pub fn Site.column(self) -> Int { @x / 2 }
+
+// How many cells a face has each way.
+pub type Span = Int where 1 <= it <= max_cells
+pub data Extent { columns: Span, rows: Span }
+
+// The next site in a direction, unless that's off the face.
+pub fn Site.neighbor(self, direction: Direction, extent: Extent) -> Site? {
+  claim if result is some(other) { @is_next_to(other) }
+
+  (x, y) = (@x + direction.dx, @y + direction.dy)
+  if 0 <= x < 2 * extent.columns and 0 <= y < extent.rows { Site { x, y } } else { none }
+}
+
 pub fn Site.is_next_to(self, other: Site) -> Bool {
   (across, down) = ((other.x - @x).abs(), (other.y - @y).abs())
   (across == 2 and down == 0) or (across == 1 and down == 1)

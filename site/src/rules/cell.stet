@@ -1,0 +1,69 @@
+// How one cell grows. It rises toward the highest neighbor that can feed it, so a slope slides
+// downhill without changing shape, and the steps on it advance. Nothing grows on a flat terrace, so
+// two steps that meet are both gone.
+import ./atoms { Atoms, Vapor, max_vapor, per_layer }
+import ./defects { Tint }
+import ./ground { Ground, Leeway, Link }
+
+// How many times faster than usual the crystal grows.
+pub type Pace = Int where 1 <= it <= 4
+
+// In the usual vapor, a step moves a twelfth of a cell in each tick.
+const usual_vapor = 100 * atoms.per_percent
+const ticks_per_cell = 12
+
+// In the usual vapor, a step slows down where it has less leeway than this.
+const usual_bend = 90
+
+// In each tick, the source makes up this fraction of what the vapor lacks.
+const refill_ticks = 64
+
+// A step that has come this many cells without leaving a defect's core is going around it.
+const full_circuit = 24
+type Circuit = Int where 0 <= it <= full_circuit
+
+// `builder` is the tint of the defect that the top layer came from.
+pub data Cell { atoms: Atoms, builder: Tint? = none, circuit: Circuit = 0 }
+
+// How far a neighbor stands above this cell, in atoms.
+pub fn Cell.rise_to(self, other: Cell, link: Link) -> Int {
+  other.atoms.in_crystal - @atoms.in_crystal + link.shear * per_layer
+}
+
+// Grows for one tick toward a neighbor that's higher by `rise`.
+pub fn Cell.climb(edit self, uphill: Cell, rise: Int, ground: Ground, pace: Pace) {
+  proved require rise > 0
+  spec before = old @atoms
+  claim before.in_crystal <= @atoms.in_crystal <= before.in_crystal + rise
+  claim (@atoms.in_crystal > before.in_crystal) == (before.in_vapor > 0)
+  claim @atoms.in_crystal - before.in_crystal == before.in_vapor - @atoms.in_vapor
+
+  layer = @atoms.layer()
+  share = speed(@atoms.in_vapor, ground.leeway, pace)
+  wanted = min(rise, 1 << 30) * share / full_speed + 1
+  @atoms.deposit(min(min(wanted, rise), max_vapor))
+
+  // A defect that another's steps are sweeping past isn't building anything, and leaves no mark.
+  @circuit = if ground.core is none { 0 } else { min(uphill.circuit + 1, full_circuit) }
+  if @atoms.layer() != layer {
+    @builder = if @circuit == full_circuit { ground.core } else { uphill.builder }
+  }
+}
+
+const full_speed = 1 << 16
+type Speed = Int where 0 <= it <= full_speed
+
+// How far a step moves in one tick, where full speed is one cell. Rich vapor pushes it faster, and
+// also bends it more tightly where it's held. So it winds a tighter spiral that turns much faster.
+fn speed(vapor: Vapor, leeway: Leeway, pace: Pace) -> Speed {
+  freedom = min(256, leeway * vapor / (usual_bend * usual_vapor / 256))
+  min(full_speed, pace * vapor * freedom / (ticks_per_cell * usual_vapor / 256))
+}
+
+// Moves the vapor part of the way toward what the source offers here. Growth keeps it below that,
+// so a hill that grows quickly starves itself a little.
+pub fn Cell.breathe(edit self, offered: Vapor, pace: Pace) {
+  claim @atoms.in_crystal == old @atoms.in_crystal
+
+  @atoms.refill(@atoms.in_vapor + (offered - @atoms.in_vapor) * pace / refill_ticks)
+}
