@@ -3,7 +3,7 @@
 // two steps that meet are both gone.
 import ./atoms { Atoms, Vapor, max_vapor, per_layer }
 import ./defects { Tint }
-import ./ground { Ground, Leeway, Link }
+import ./ground { Hold, Leeway, Link }
 
 // How many times faster than usual the crystal grows.
 pub type Pace = Int where 1 <= it <= 4
@@ -31,22 +31,22 @@ pub fn Cell.rise_to(self, other: Cell, link: Link) -> Int {
 }
 
 // Grows for one tick toward a neighbor that's higher by `rise`.
-pub fn Cell.climb(edit self, uphill: Cell, rise: Int, ground: Ground, pace: Pace) {
-  proved require rise > 0
+pub fn Cell.climb(edit self, uphill: Cell, rise: Int, hold: Hold, pace: Pace) {
+  require rise > 0
   spec before = old @atoms
   claim before.in_crystal <= @atoms.in_crystal <= before.in_crystal + rise
   claim (@atoms.in_crystal > before.in_crystal) == (before.in_vapor > 0)
   claim @atoms.in_crystal - before.in_crystal == before.in_vapor - @atoms.in_vapor
 
   layer = @atoms.layer()
-  share = speed(@atoms.in_vapor, ground.leeway, pace)
+  share = speed(@atoms.in_vapor, hold.leeway, pace)
   wanted = min(rise, 1 << 30) * share / full_speed + 1
   @atoms.deposit(min(min(wanted, rise), max_vapor))
 
   // A defect that another's steps are sweeping past isn't building anything, and leaves no mark.
-  @circuit = if ground.core is none { 0 } else { min(uphill.circuit + 1, full_circuit) }
+  @circuit = if hold.core is none { 0 } else { min(uphill.circuit + 1, full_circuit) }
   if @atoms.layer() != layer {
-    @builder = if @circuit == full_circuit { ground.core } else { uphill.builder }
+    @builder = if @circuit == full_circuit { hold.core } else { uphill.builder }
   }
 }
 

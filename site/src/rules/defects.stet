@@ -29,7 +29,7 @@ pub type Shear = Int where -max_twist * max_defects <= it <= max_twist * max_def
 
 // The layers that a stride gains from all the seams that it crosses.
 pub fn total_shear(defects: [Defect], from: Site, to: Site) -> Shear {
-  proved require defects.size <= max_defects
+  require defects.size <= max_defects
   claim result == defects.sum(defect => defect.shear(from, to))
 
   var total = 0

@@ -17,31 +17,33 @@ pub fn Gap.is_wide_enough(self, supply: Supply) -> Bool {
   (across * across + 3 * down * down) * (supply * supply) >= 4 * stiffness * stiffness
 }
 
+// Whether a stride goes between any two of the specks that are too close together.
+pub spec fn is_barred(specks: [Spot], supply: Supply, from: Site, to: Site) -> Bool {
+  any later in 0..specks.size {
+    any earlier in 0..later {
+      gap = Gap { from: specks[earlier], to: specks[later] }
+      gap.is_crossed_by(from, to) and not gap.is_wide_enough(supply)
+    }
+  }
+}
+
 // Each gap between two of the specks that's too narrow for a step.
 pub fn narrow_gaps(specks: [Spot], supply: Supply) -> List<Gap> {
-  claim every later in 0..specks.size {
-    has_gaps_to(result, specks[later], specks[..later], supply)
-  }
-
-  claim every gap in result {
-    specks.has(gap.from) and specks.has(gap.to) and not gap.is_wide_enough(supply)
+  claim every from: Site, to: Site {
+    result.any(gap => gap.is_crossed_by(from, to)) == is_barred(specks, supply, from, to)
   }
 
   var gaps = List<Gap>()
-  for index, to in specks {
-    invariant every later in 0..index { has_gaps_to(gaps, specks[later], specks[..later], supply) }
+  for index, speck in specks {
+    invariant every from: Site, to: Site {
+      gaps.any(gap => gap.is_crossed_by(from, to)) == is_barred(specks[..index], supply, from, to)
+    }
 
-    all = specks[..index].map(from => Gap { from, to })
-    gaps.extend(all.filter(gap => not gap.is_wide_enough(supply)))
+    candidates = specks[..index].map(earlier => Gap { from: earlier, to: speck })
+    gaps.extend(candidates.filter(gap => not gap.is_wide_enough(supply)))
   }
 
   gaps
-}
-
-spec fn has_gaps_to(gaps: [Gap], to: Spot, others: [Spot], supply: Supply) -> Bool {
-  every from in others {
-    Gap { from, to }.is_wide_enough(supply) or gaps.has(Gap { from, to })
-  }
 }
 
 // Whether a stride goes between the two specks, which it does if each pair's line parts the other.

@@ -2,8 +2,7 @@
 import graphics { Grid }
 import ./atoms { Atoms, Vapor }
 import ./cell { Cell, Pace }
-import ./dirt
-import ./ground { Ground, Plan }
+import ./ground { Ground, true_link }
 import ./lattice { Direction, Extent, Site }
 import ./layout { Layout }
 
@@ -11,37 +10,40 @@ import ./layout { Layout }
 pub type Face {
   pub readonly extent: Extent,
   pub readonly layout: Layout,
-  pub readonly ground: Grid<Ground>,
+  pub readonly ground: Ground,
   pub readonly cells: Grid<Cell>,
   spare: Grid<Cell>,
 }
+  claim @cells.width == @spare.width == @extent.columns
+  claim @cells.height == @spare.height == @extent.rows
 
 // A flat face, under the vapor that the layout supplies.
-pub fn Face.new(extent: Extent, layout: Layout) -> Face {
+pub fn Face.new(layout: Layout, extent: Extent) -> Face {
+  claim result.layout == layout and result.extent == extent and result.is_laid()
+
   bare = Cell { atoms: Atoms.new(layout.supply * atoms.per_percent) }
   cells = Grid.filled(extent.columns, extent.rows, bare)
-  Face { extent, layout, ground: lay_ground(extent, layout), cells, spare: cells }
+  Face { extent, layout, ground: Ground.new(layout, extent), cells, spare: cells }
 }
 
 // Changes the layout, and leaves every atom where it is. A new defect's seam lifts one side of a
 // line above the other, which makes a fresh step from there to the edge of the face.
 pub fn Face.rearrange(edit self, layout: Layout) {
-  @ground = lay_ground(@extent, layout)
-  @layout = layout
-}
+  claim @layout == layout and @is_laid() and identical(@cells, old @cells)
 
-fn lay_ground(extent: Extent, layout: Layout) -> Grid<Ground> {
-  gaps = dirt.narrow_gaps(layout.specks, layout.supply)
-  plan = Plan { defects: layout.defects, specks: layout.specks, gaps, habit: layout.habit, extent }
-  var ground = Grid.filled(extent.columns, extent.rows, Ground {})
-  ground.update((column, row, edit here) => { here = plan.ground_at(Site.of_cell(column, row)) })
-  ground
+  @ground = Ground.new(layout, @extent)
+  @layout = layout
 }
 
 // Grows for one tick. `offered` is the vapor that the source is bringing to each cell.
 pub fn Face.grow(edit self, offered: Grid<Vapor>, pace: Pace) {
+  claim identical(self, Face { ..old self, cells: @cells, spare: @spare })
+  claim every site: Site {
+    if @is_laid() and site.is_on(@extent) { (old self).may_become(site, cell_at(@cells, site)) }
+  }
+
   @spare.update((column, row, edit cell) => {
-    cell = grown(@cells, @ground.at(column, row), Site.of_cell(column, row), pace)
+    cell = grown(@cells, @ground, Site.of_cell(column, row), pace)
     cell.breathe(offered.at(column, row), pace)
   })
 
@@ -49,20 +51,47 @@ pub fn Face.grow(edit self, offered: Grid<Vapor>, pace: Pace) {
 }
 
 fn grown(cells: Grid<Cell>, ground: Ground, site: Site, pace: Pace) -> Cell {
-  var cell = cells.at(site.column(), site.y)
+  var cell = cell_at(cells, site)
   var uphill = cell, steepest = 0
   for direction in Direction.all {
-    link = ground.links[Int(direction)]
+    link = ground.link(site, direction)
     other = cell_toward(cells, site, direction)
     rise = cell.rise_to(other, link)
     if link.is_open and rise > steepest { (uphill, steepest) = (other, rise) }
   }
 
-  if steepest > 0 { cell.climb(uphill, steepest, ground, pace) }
+  if steepest > 0 { cell.climb(uphill, steepest, ground.hold(site), pace) }
   cell
 }
+
+pub fn cell_at<T: Plain>(grid: Grid<T>, site: Site) -> T { grid.at(site.column(), site.y) }
 
 // Past the edge of the face, this is the nearest cell inside.
 pub fn cell_toward<T: Plain>(grid: Grid<T>, site: Site, direction: Direction) -> T {
   grid.at((site.x + direction.dx) >> 1, site.y + direction.dy)
+}
+
+// ## What's proved
+
+// This can't be a claim on the type, since it reads the GPU's memory. So `new` and `rearrange` each
+// claim to make it true, and `grow` claims to leave the ground alone. Nothing else changes a Face.
+spec fn Face.is_laid(self) -> Bool { @ground.is_laid_for(@layout, @extent) }
+
+// A cell gains atoms exactly when it has vapor and a step is coming to it by an open way. It never
+// loses any, and never rises above the neighbor that the step came from.
+spec fn Face.may_become(self, site: Site, after: Cell) -> Bool {
+  before = cell_at(@cells, site).atoms
+  gain = after.atoms.in_crystal - before.in_crystal
+  if gain == 0 {
+    before.in_vapor == 0 or every direction: Direction { @open_rise(site, direction) <= 0 }
+  } else {
+    gain <= before.in_vapor and any direction: Direction { 0 < gain <= @open_rise(site, direction) }
+  }
+}
+
+// How far a neighbor stands above a site, or 0 if no step can come from there.
+spec fn Face.open_rise(self, site: Site, direction: Direction) -> Int {
+  link = true_link(site, direction, @layout, @extent)
+  if not link.is_open { return 0 }
+  cell_at(@cells, site).rise_to(cell_toward(@cells, site, direction), link)
 }

@@ -14,7 +14,7 @@ fn grow_for(edit face: Face, ticks: Int) {
 }
 
 fn grown_face(layout: Layout, ticks: Int) -> Face {
-  var face = Face.new(small, layout)
+  var face = Face.new(layout, small)
   grow_for(edit face, ticks)
   face
 }

@@ -1,14 +1,15 @@
-// What the layout means for one cell. It's worked out whenever the layout changes, so that growing
+// What the layout means for each cell. It's worked out whenever the layout changes, so that growing
 // never has to look through the defects or the specks.
-import ./defects { Defect, Shear, Tint, max_defects, total_shear }
+import graphics { Grid }
+import ./defects { Defect, Shear, Tint, total_shear }
 import ./dirt { Gap }
 import ./lattice { Direction, Extent, Site, Spot }
-import ./layout { Habit }
+import ./layout { Layout, feeds }
 
 // The way to a neighbor. Steps only come along it if it's open.
 pub data Link { is_open: Bool = false, shear: Shear = 0 }
 
-// How far the cell is from anything that holds the end of a step, in 64ths of a cell.
+// How far a cell is from anything that holds on to a step, in 64ths of a cell.
 pub const max_leeway = 1024
 pub type Leeway = Int where 0 <= it <= max_leeway
 
@@ -19,38 +20,87 @@ const core_radius = 6 * 64
 // so the steps between two specks are slowed more and more until the gap shuts.
 const speck_reach = 5
 
-// There's a link for each direction. `core` is the tint of a defect that the cell is close to.
-pub data Ground { links: [Link; 6] = [Link {}; 6], leeway: Leeway = max_leeway, core: Tint? = none }
+// `core` is the tint of a defect that the cell is close to.
+pub data Hold { leeway: Leeway = max_leeway, core: Tint? = none }
 
-// The layout in the form that the GPU reads. `gaps` has just those that are too narrow.
-pub data Plan { defects: [Defect], specks: [Spot], gaps: [Gap], habit: Habit, extent: Extent }
-  where defects.size <= max_defects
+// A row of `links` has six for each cell, in the order of the directions.
+pub type Ground { links: Grid<Link>, holds: Grid<Hold> }
 
-pub fn Plan.ground_at(self, site: Site) -> Ground {
-  claim every direction: Direction { result.links[Int(direction)] == @link(site, direction) }
+pub fn Ground.new(layout: Layout, extent: Extent) -> Ground {
+  claim result.is_laid_for(layout, extent)
 
-  var ground = Ground {}, nearest = core_radius
-  for direction in Direction.all { ground.links[Int(direction)] = @link(site, direction) }
-  for defect in @defects {
-    away = distance(site, defect.spot)
-    ground.leeway = min(ground.leeway, away)
-    if away < nearest { (nearest, ground.core) = (away, defect.tint) }
-  }
+  var holds = Grid.filled(extent.columns, extent.rows, Hold {})
+  holds.update((column, row, edit hold) => {
+    hold = hold_at(Site.of_cell(column, row), layout.defects, layout.specks)
+  })
 
-  for speck in @specks {
-    ground.leeway = min(ground.leeway, distance(site, speck) / speck_reach)
-  }
-
-  ground
+  Ground { links: lay_links(layout, extent), holds }
 }
 
-pub fn Plan.link(self, site: Site, direction: Direction) -> Link {
-  other = site.neighbor(direction, @extent) else return Link {}
-  is_barred = @gaps.any(gap => gap.is_crossed_by(site, other))
+pub fn Ground.link(self, site: Site, direction: Direction) -> Link {
+  @links.at(6 * site.column() + Int(direction), site.y)
+}
+
+pub fn Ground.hold(self, site: Site) -> Hold { @holds.at(site.column(), site.y) }
+
+// ## Links
+
+// What a link has to be: it's open unless it leaves the face, goes against the crystal's habit or
+// passes between two specks that are too close.
+pub spec fn true_link(site: Site, direction: Direction, layout: Layout, extent: Extent) -> Link {
+  other = site.neighbor(direction, extent) else return Link {}
   Link {
-    is_open: layout.feeds(@habit, direction) and not is_barred,
-    shear: total_shear(@defects, site, other),
+    is_open: feeds(layout.habit, direction)
+      and not dirt.is_barred(layout.specks, layout.supply, site, other),
+    shear: total_shear(layout.defects, site, other),
   }
+}
+
+pub spec fn Ground.is_laid_for(self, layout: Layout, extent: Extent) -> Bool {
+  every site: Site, direction: Direction {
+    if site.is_on(extent) {
+      @link(site, direction) == true_link(site, direction, layout, extent)
+    }
+  }
+}
+
+fn lay_links(layout: Layout, extent: Extent) -> Grid<Link> {
+  claim every site: Site, direction: Direction {
+    if site.is_on(extent) {
+      result.at(6 * site.column() + Int(direction), site.y)
+        == true_link(site, direction, layout, extent)
+    }
+  }
+
+  gaps = dirt.narrow_gaps(layout.specks, layout.supply)
+  var links = Grid.filled(6 * extent.columns, extent.rows, Link {})
+  links.update((slot, row, edit link) => {
+    (site, direction) = (Site.of_cell(slot / 6, row), Direction.all[slot % 6])
+    other = site.neighbor(direction, extent) else return
+    is_barred = gaps.any(gap => gap.is_crossed_by(site, other))
+    link.is_open = feeds(layout.habit, direction) and not is_barred
+    link.shear = total_shear(layout.defects, site, other)
+  })
+
+  links
+}
+
+// ## Holds
+
+fn hold_at(site: Site, defects: [Defect], specks: [Spot]) -> Hold {
+  var hold = Hold {}
+  for defect in defects {
+    away = distance(site, defect.spot)
+    if away < hold.leeway {
+      hold = Hold { leeway: away, core: if away < core_radius { defect.tint } else { none } }
+    }
+  }
+
+  for speck in specks {
+    hold.leeway = min(hold.leeway, distance(site, speck) / speck_reach)
+  }
+
+  hold
 }
 
 // This is in 64ths of a cell. Anything that's too far off to matter gets the same large answer.

@@ -38,6 +38,8 @@ pub fn Site.column(self) -> Int { @x / 2 }
 pub type Span = Int where 1 <= it <= max_cells
 pub data Extent { columns: Span, rows: Span }
 
+pub fn Site.is_on(self, extent: Extent) -> Bool { @column() < extent.columns and @y < extent.rows }
+
 // The next site in a direction, unless that's off the face.
 pub fn Site.neighbor(self, direction: Direction, extent: Extent) -> Site? {
   claim if result is some(other) { @is_next_to(other) }
