@@ -13,7 +13,7 @@ const usual_vapor = 100 * atoms.per_percent
 const ticks_per_cell = 12
 
 // In the usual vapor, a step slows down where it has less leeway than this.
-const usual_bend = 90
+const usual_bend = 75
 
 // In each tick, the source makes up this fraction of what the vapor lacks.
 const refill_ticks = 64

@@ -64,6 +64,12 @@ fn grown(cells: Grid<Cell>, ground: Ground, site: Site, pace: Pace) -> Cell {
   cell
 }
 
+// The steps that a stride to a neighbor goes up, or down if it's negative.
+pub fn Face.steps_toward(self, site: Site, direction: Direction) -> Int {
+  (here, there) = (cell_at(@cells, site), cell_toward(@cells, site, direction))
+  there.atoms.layer() - here.atoms.layer() + @ground.link(site, direction).shear
+}
+
 pub fn cell_at<T: Plain>(grid: Grid<T>, site: Site) -> T { grid.at(site.column(), site.y) }
 
 // Past the edge of the face, this is the nearest cell inside.

@@ -16,9 +16,9 @@ pub type Leeway = Int where 0 <= it <= max_leeway
 // A defect's core reaches this far, in the same units.
 const core_radius = 6 * 64
 
-// A speck drags on steps five times as far off as a defect does. That's half of the narrowest gap,
+// A speck drags on steps six times as far off as a defect does. That's half of the narrowest gap,
 // so the steps between two specks are slowed more and more until the gap shuts.
-const speck_reach = 5
+const speck_reach = 6
 
 // `core` is the tint of a defect that the cell is close to.
 pub data Hold { leeway: Leeway = max_leeway, core: Tint? = none }

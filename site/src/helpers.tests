@@ -1,0 +1,42 @@
+// Ways to open the page and look at it. Places are in cells, as in places.stet.
+import test_tabs { BrowserTab, TestColor, css, open_blank_tab, wait }
+
+// The window is just the shape of the face, with this many pixels to a cell.
+const scale = 3.0
+
+// A test's GPU is slow, so it draws only when there's something to look at.
+pub fn open_page() -> BrowserTab {
+  tab = open_blank_tab()
+  tab.add_gpu()
+  tab.resize(1143, 696)
+  tab.set_frame_rate(15)
+  tab.set_gpu_drawing(false)
+  tab.visit("/")
+  wait(200ms)
+  tab
+}
+
+// Draws a new picture, for `color` to read.
+pub fn look(tab: BrowserTab) {
+  tab.set_gpu_drawing(true)
+  wait(140ms)
+}
+
+pub fn grow_for(tab: BrowserTab, time: Duration) {
+  tab.set_gpu_drawing(false)
+  wait(time)
+  look(tab)
+}
+
+pub fn color(tab: BrowserTab, x: F64, y: F64) -> TestColor {
+  tab.color_at(css("canvas"), (x - 1.0) * scale, (y - 1.0) * scale)
+}
+
+pub fn brightness(color: TestColor) -> Int { (color.r + color.g + color.b) / 3 }
+
+// Crystal that nothing has built on is a dark blue.
+pub fn is_bare(color: TestColor) -> Bool { color.r < 45 and color.g < 45 and 30 < color.b < 100 }
+
+pub fn is_blue(color: TestColor) -> Bool { color.b > color.r + 30 and color.g > color.r }
+
+pub fn is_rose(color: TestColor) -> Bool { color.r > color.g + 30 and color.b > color.g - 15 }
