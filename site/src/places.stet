@@ -25,3 +25,10 @@ pub fn site_near(at: Vec2) -> Site {
   column = (at.x - F32(row % 2) / 2).round().to_int_clamped(0, extent.columns - 1)
   Site.of_cell(column, row)
 }
+
+pub fn spot_near(at: Vec2) -> Spot {
+  Spot {
+    x: (at.x * 2).round().to_int_clamped(2, 2 * extent.columns - 3),
+    y: (at.y / row_height).floor().to_int_clamped(0, extent.rows - 2),
+  }
+}

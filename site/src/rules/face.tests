@@ -1,5 +1,6 @@
 import ./defects { Defect, Tint, Twist }
 import ./lattice { Spot }
+import ./layout { Habit, Hand }
 import ./loops { Loop }
 
 const small = Extent { columns: 36, rows: 36 }
@@ -34,6 +35,18 @@ test "a defect builds a hill in its own tint, and its step never runs out" {
 
   grow_for(edit face, 150)
   expect layer_at(face, 16, 17) >= summit + 5
+}
+
+test "both hands build equally fast, in every habit" {
+  for habit in Habit.all {
+    summits = Hand.all.map(hand => {
+      var layout = Layout { habit }
+      layout.pin(Spot { x: 36, y: 17 }, hand)
+      layer_at(grown_face(layout, 300), 16, 17)
+    })
+
+    expect summits[0] >= 12 and (summits[0] - summits[1]).abs() <= 1
+  }
 }
 
 test "twice the supply builds well over twice as fast" {

@@ -1,0 +1,55 @@
+const here = Spot { x: 40, y: 20 }
+
+test "pinning the same place adds twist, up to three, and the other hand takes it away" {
+  var layout = Layout {}
+  for _ in 0..3 { layout.pin(here, :right) }
+  expect layout.pin(Spot { x: 44, y: 22 }, :right) fails Refusal.too_twisted
+  expect layout.defects.map(defect => defect.twist) == [3]
+
+  for _ in 0..3 { layout.pin(here, :left) }
+  expect layout.defects.is_empty()
+}
+
+test "a full face refuses another defect, and still lets one be changed" {
+  var layout = Layout {}
+  for k in 0..16 { layout.pin(Spot { x: 20 * k, y: 5 }, :left) }
+  expect layout.pin(here, :left) fails Refusal.too_many_defects
+
+  layout.pin(Spot { x: 0, y: 5 }, :left)
+  expect layout.net_twist() == -17
+}
+
+test "specks don't pile up in one place, and there's a limit to them" {
+  var layout = Layout {}
+  for k in 0..300 {
+    layout.drop_speck(Spot { x: k / 2 % 50 * 20 + k % 2, y: k / 100 * 10 })
+  }
+
+  expect layout.specks.size == 150
+  expect layout.drop_speck(Spot { x: 5, y: 200 }) fails Refusal.too_many_specks
+}
+
+test "erasing takes what's within reach, and leaves the rest" {
+  (near, far) = (Spot { x: 49, y: 20 }, Spot { x: 30, y: 20 })
+  var layout = Layout { specks: [near, far] }
+  layout.pin(here, :left)
+  layout.erase(here)
+  expect layout == Layout { specks: [far] }
+}
+
+type Slot = Int where 0 <= it < 20
+
+test "no two defects share a tint" (changes: List<(Slot, Hand?)>) {
+  var layout = Layout {}
+  for k in 0..14 { layout.pin(Spot { x: 20 * k, y: 5 }, :left) }
+  for (slot, change) in changes {
+    spot = Spot { x: 20 * slot, y: 5 }
+    if change is some(hand) {
+      layout.pin(spot, hand) catch _ {}
+    } else {
+      layout.erase(spot)
+    }
+
+    expect Set.of(layout.defects.map(defect => defect.tint)).size == layout.defects.size
+  }
+}
