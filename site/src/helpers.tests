@@ -16,6 +16,12 @@ pub fn open_page() -> BrowserTab {
   tab
 }
 
+pub fn open_scene(title: Str) -> BrowserTab {
+  tab = open_page()
+  tab.type("Scene", title)
+  tab
+}
+
 // Draws a new picture, for `color` to read.
 pub fn look(tab: BrowserTab) {
   tab.set_gpu_drawing(true)
@@ -32,10 +38,30 @@ pub fn color(tab: BrowserTab, x: F64, y: F64) -> TestColor {
   tab.color_at(css("canvas"), (x - 1.0) * scale, (y - 1.0) * scale)
 }
 
+pub fn point_at(tab: BrowserTab, x: F64, y: F64) {
+  tab.point_at(css("canvas"), (x - 1.0) * scale, (y - 1.0) * scale)
+}
+
+pub fn tap(tab: BrowserTab, x: F64, y: F64) {
+  point_at(tab, x, y)
+  tab.pointer_down()
+  tab.pointer_up()
+}
+
+// The colors at evenly spaced places along a line.
+pub fn colors_along(
+  tab: BrowserTab,
+  from: (F64, F64),
+  by: (F64, F64),
+  count: Size,
+) -> List<TestColor> {
+  List.filled_by(count, k => color(tab, from.0 + by.0 * F64(k), from.1 + by.1 * F64(k)))
+}
+
 pub fn brightness(color: TestColor) -> Int { (color.r + color.g + color.b) / 3 }
 
 // Crystal that nothing has built on is a dark blue.
-pub fn is_bare(color: TestColor) -> Bool { color.r < 45 and color.g < 45 and 30 < color.b < 100 }
+pub fn is_bare(color: TestColor) -> Bool { color.r < 50 and color.g < 60 and 30 < color.b < 100 }
 
 pub fn is_blue(color: TestColor) -> Bool { color.b > color.r + 30 and color.g > color.r }
 

@@ -3,6 +3,7 @@ import browser
 import graphics { Frame, Grid }
 import shading { Camera2d, Vec2, black, vec2 }
 import ./picture/light
+import ./picture/pins
 import ./picture/relief { Relief }
 import ./picture/terraces
 import ./places { extent }
@@ -11,7 +12,7 @@ import ./rules/cell { Pace }
 import ./rules/face { Face }
 import ./rules/layout { Layout }
 
-pub type World { face: Face, relief: Relief }
+pub type World { face: Face, relief: Relief, ticks: Int = 0 }
 
 pub fn World.new(layout: Layout) -> World {
   var relief = Relief.new(extent)
@@ -19,8 +20,16 @@ pub fn World.new(layout: Layout) -> World {
   World { face: Face.new(layout, extent), relief }
 }
 
+// Brings the face up to date with what the person has done.
+pub fn World.follow(edit self, layout: Layout) {
+  if layout == @face.layout { return }
+  @face.rearrange(layout)
+  @relief.wind_around(layout.defects)
+}
+
 // Moves on by one tick, which is a sixtieth of a second.
 pub fn World.step(edit self, pace: Pace) {
+  @ticks += pace
   @face.grow(Grid.filled(1, 1, Vapor(@face.layout.supply * atoms.per_percent)), pace)
 }
 
@@ -36,6 +45,8 @@ pub fn World.draw(edit self, canvas: HTMLCanvasElement, camera: Camera2d) {
       exposure = light.exposure_at(lighting, at) * vignette(pixel.uv)
       terraces.point_at(@relief.samples, at).color(pixel_size, exposure)
     })
+
+    pins.draw(edit pass, @face.layout.defects, F32(@ticks % 90) / 90, pixel_size)
   })
 }
 

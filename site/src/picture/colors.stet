@@ -1,6 +1,6 @@
 // The colors of the crystal. They're mixed in Oklab, where equal steps look equally large.
 import math { tau }
-import shading { Rgb, Vec2, Vec3, black, cos, direction, mix, rgb }
+import shading { Rgb, Vec2, Vec3, black, cos, direction, mix, rgb, sin }
 import ../rules/defects { Tint }
 
 // The colors repeat after this many layers, as interference fringes do.
@@ -23,17 +23,15 @@ const violet = direction(-0.95)
 // Light from a terrace interferes with light from a flat glass above the crystal, so its color goes
 // around a cycle as it gets higher. The tint pulls that cycle toward one hue. `exposure` is 1 in
 // full light. Shade leans to violet, since a dim yellow or green would look like mud.
-pub fn interference(altitude: F32, tint: Vec3, exposure: F32) -> Rgb {
+pub fn interference(altitude: F32, tint: Vec3, exposure: F32, glint: F32) -> Rgb {
   phase = altitude * tau / fringe_layers
   hue = tint.xy() / (tint.xy().length() + 0.05)
-  chroma = hue * 0.13 + hue.rotate(direction(phase)) * 0.055
-  fringe = 0.66 - 0.17 * cos(phase + 0.5) + chroma.dot(yellow) * 0.6
-  lightness = mix(0.27, fringe, tint.z) * exposure
-  shade = violet * (0.16 * max(0.72 - lightness, 0))
-  from_oklab(
-    lightness,
-    (chroma * tint.z + direction(-2.4) * (0.05 * (1 - tint.z)) + shade) * min(exposure, 1),
-  )
+  built = hue * 0.13 + hue.rotate(direction(phase)) * 0.055
+  bare = direction(sin(phase) * 0.5 - 1.75) * 0.06
+  fringe = 0.66 - 0.17 * cos(phase + 0.5) + built.dot(yellow) * 0.6
+  lightness = mix(0.3 - 0.03 * cos(phase), fringe, tint.z) * exposure + glint
+  shade = violet * (0.16 * max(0.72 - lightness, 0) * tint.z)
+  from_oklab(lightness, (bare.mix(built, tint.z) + shade) * min(exposure, 1))
 }
 
 pub fn from_oklab(lightness: F32, chroma: Vec2) -> Rgb {

@@ -7,8 +7,9 @@ import ./colors
 import ./light { to_lamp }
 import ./relief { Sample, climb }
 
-// The surface at one point. `progress` is 0 on the brink of a step, and 1 at the foot of the next.
-pub data Point { altitude: F32, progress: F32, slope: Vec2, tint: Vec3 }
+// The surface at one point. `progress` is 0 on the brink of a step, and 1 at the foot of the next,
+// which leads up to a terrace that has `tint_above`.
+pub data Point { altitude: F32, progress: F32, slope: Vec2, tint: Vec3, tint_above: Vec3 }
 
 // One corner of the triangle around a point. `level` is in layers, and is only for comparing with
 // the other two corners.
@@ -31,7 +32,7 @@ pub fn point_at(samples: Grid<Sample>, at: Vec2) -> Point {
   }
 
   third_rise = if is_first_half { -third.rise_east } else { right.rise_southeast }
-  blend(
+  blend([
     Corner { sample: right, weight: min(across, 1 - down), level: right.progress },
     Corner {
       sample: below,
@@ -39,26 +40,32 @@ pub fn point_at(samples: Grid<Sample>, at: Vec2) -> Point {
       level: right.progress + right.rise_southwest,
     },
     Corner { sample: third, weight: (1 - across - down).abs(), level: right.progress + third_rise },
-  )
+  ])
 }
 
-fn blend(a: Corner, b: Corner, c: Corner) -> Point {
-  level = a.level * a.weight + b.level * b.weight + c.level * c.weight
-  (a_say, b_say, c_say) = (a.say_in_tint(level), b.say_in_tint(level), c.say_in_tint(level))
-  Point {
-    altitude: a.sample.altitude
-      + climb(a.sample.altitude, b.sample.altitude) * b.weight
-      + climb(a.sample.altitude, c.sample.altitude) * c.weight,
-    progress: fract(level),
-    slope: a.sample.slope * a.weight + b.sample.slope * b.weight + c.sample.slope * c.weight,
-    tint: (a.sample.tint * a_say + b.sample.tint * b_say + c.sample.tint * c_say)
-      / (a_say + b_say + c_say),
+fn blend(corners: [Corner; 3]) -> Point {
+  base = corners[0].sample.altitude
+  var level: F32 = 0, altitude = base, slope = Vec2.zero()
+  for corner in corners {
+    level += corner.level * corner.weight
+    altitude += climb(base, corner.sample.altitude) * corner.weight
+    slope += corner.sample.slope * corner.weight
   }
+
+  (tint, tint_above) = (tint_on(corners, floor(level)), tint_on(corners, floor(level) + 1))
+  Point { altitude, progress: fract(level), slope, tint, tint_above }
 }
 
 // A terrace takes its tint from the cells that are on it, so that a new tint arrives with a step.
-fn Corner.say_in_tint(self, level: F32) -> F32 {
-  (@weight + 0.01) * (if floor(@level) == floor(level) { 1 } else { 0.001 })
+fn tint_on(corners: [Corner; 3], layer: F32) -> Vec3 {
+  var sum = Vec3.zero(), total: F32 = 0
+  for corner in corners {
+    say = (corner.weight + 0.01) * (if floor(corner.level) == layer { 1 } else { 0.001 })
+    sum += corner.sample.tint * say
+    total += say
+  }
+
+  sum / total
 }
 
 // `pixel_size` is in cells, and `exposure` says how well this part of the hillside is lit.
@@ -73,7 +80,8 @@ pub fn Point.color(self, pixel_size: F32, exposure: F32) -> Rgb {
   terrace = mix(@altitude - 0.5, @altitude - @progress + riser, clarity)
 
   shadow = exp(-before_foot / (0.9 - 0.4 * facing)) * (1 - riser) * (0.34 - 0.1 * facing)
-  glint = max(riser, exp(-behind_brink / (pixel_size * 0.7 + 0.05))) * (0.2 + 0.12 * facing)
+  glint = max(riser, exp(-behind_brink / (pixel_size * 0.7 + 0.05))) * (0.16 + 0.08 * facing)
   facet = 1 + 0.09 * facing * saturate(steepness * 8)
-  colors.interference(terrace, @tint, exposure * facet * mix(0.7, 1 - shadow + glint, clarity))
+  light = exposure * facet * mix(0.7, 1 - shadow, clarity)
+  colors.interference(terrace, @tint.mix(@tint_above, riser), light, glint * clarity)
 }

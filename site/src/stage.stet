@@ -1,0 +1,74 @@
+// The canvas. It grows the crystal 60 times a second, draws it, and passes touches to the tools.
+import browser
+import gpu
+import graphics
+import shading { Vec2, vec2 }
+import extra/gestures
+import ./bench
+import ./tools
+import ./viewport { Viewport }
+import ./world { World }
+
+const tick_ms = 1000.0 / 60.0
+
+pub var has_gpu: Bool? = none
+var screen: HTMLCanvasElement? = none
+var viewport = Viewport()
+var pointers = gestures.Pointers.new()
+
+// A browser may take its GPU away, as after a long sleep, and then have none for a while.
+task find_gpu {
+  loop {
+    @has_gpu = await gpu.start()
+    if @has_gpu == true {
+      await gpu.lost()
+      @has_gpu = none
+    }
+
+    await sleep(2s)
+  }
+}
+
+task play {
+  run while @has_gpu == true and @screen is some(canvas)
+  restart on bench.faces_cut
+
+  var world = World.new(bench.layout)
+  for _ in 0..bench.scene.head_start { world.step(4) }
+
+  var last_frame = await Window.next_frame(), unspent = tick_ms / 4.0
+  loop {
+    now = await Window.next_frame()
+    world.follow(bench.layout)
+
+    // Ticks are all the same length. A hidden tab gets no frames, so the gap is limited.
+    if not bench.is_paused { unspent = min(unspent + now - last_frame, 4.25 * tick_ms) }
+    last_frame = now
+    while unspent >= tick_ms {
+      world.step(bench.pace)
+      unspent -= tick_ms
+    }
+
+    graphics.resize_to_display(canvas)
+    world.draw(canvas, @viewport.camera(F32(canvas.width) / F32(max(canvas.height, 1))))
+  }
+}
+
+// The place on the face that's under the pointer.
+fn locate(event: PointerEvent) -> Vec2 {
+  window = vec2(F32(max(event.width, 1.0)), F32(max(event.height, 1.0)))
+  camera = @viewport.camera(window.x / window.y)
+  camera.top_left + vec2(F32(event.x), F32(event.y)) / window * camera.size
+}
+
+pub view Stage() {
+  <canvas
+    role="img"
+    aria-label="A crystal face, on which steps wind around defects into terraced hills"
+    on.mount={@screen = element}
+    on.pointerdown={if event.button == 0 { @pointers.press(event) }}
+    on.pointermove={_ = @pointers.move(event)}
+    on.pointerup={if @pointers.lift(event) { tools.tap(locate(event)) }}
+    on.pointercancel={@pointers.cancel(event)}
+  ></canvas>
+}
