@@ -10,8 +10,8 @@ import ./rules/dirt
 import ./rules/layout { Habit, Hand, Layout, Refusal }
 import ./scenes { Scene }
 
-pub var scene = Scene.range
-pub var layout: Layout = Scene.range.layout()
+pub var scene = linked_scene()
+pub var layout: Layout = linked_scene().layout()
 
 // The world starts again from a flat face whenever this changes.
 pub var faces_cut = 0
@@ -19,6 +19,11 @@ pub var faces_cut = 0
 pub var is_paused = false
 pub var is_hurried = false
 pub live pace: Pace = if @is_hurried { 4 } else { 1 }
+
+// An address that ends in "#pair", say, opens that scene.
+fn linked_scene() -> Scene {
+  Scene.from_name(Window.address().cut('#').1 else "") else :range
+}
 
 pub fn open(chosen: Scene) {
   (@scene, @layout) = (chosen, chosen.layout())
@@ -42,10 +47,21 @@ pub fn pin(at: Vec2, hand: Hand) {
   @layout.pin(places.spot_near(at), hand) catch refusal { explain(refusal) }
 }
 
-fn explain(refusal: Refusal) {
+pub fn drop_speck(at: Vec2) {
+  @layout.drop_speck(places.spot_near(at)) catch refusal { explain(refusal) }
+}
+
+pub fn erase(at: Vec2) { @layout.erase(places.spot_near(at)) }
+
+// A drag can be refused many times over, but it only needs to be told once.
+action explain(refusal: Refusal) {
+  skip if running for refusal
+
   toasts.show(match refusal {
     :too_many_defects => "The face holds {defects.max_defects} defects. Erase one to make room."
     :too_twisted => "A defect can twist by {defects.max_twist} layers at most."
     :too_many_specks => "The face holds {dirt.max_specks} specks. Erase some to make room."
   })
+
+  await sleep(5s)
 }

@@ -5,20 +5,14 @@ import test_tabs { BrowserTab, TestColor, css, open_blank_tab, wait }
 const scale = 3.0
 
 // A test's GPU is slow, so it draws only when there's something to look at.
-pub fn open_page() -> BrowserTab {
+pub fn open_page(scene: Str) -> BrowserTab {
   tab = open_blank_tab()
   tab.add_gpu()
   tab.resize(1143, 696)
   tab.set_frame_rate(15)
   tab.set_gpu_drawing(false)
-  tab.visit("/")
+  tab.visit("/#{scene}")
   wait(200ms)
-  tab
-}
-
-pub fn open_scene(title: Str) -> BrowserTab {
-  tab = open_page()
-  tab.type("Scene", title)
   tab
 }
 
@@ -48,6 +42,15 @@ pub fn tap(tab: BrowserTab, x: F64, y: F64) {
   tab.pointer_up()
 }
 
+pub fn drag(tab: BrowserTab, path: [(F64, F64)]) {
+  for k, (x, y) in path {
+    point_at(tab, x, y)
+    if k == 0 { tab.pointer_down() }
+  }
+
+  tab.pointer_up()
+}
+
 // The colors at evenly spaced places along a line.
 pub fn colors_along(
   tab: BrowserTab,
@@ -62,6 +65,11 @@ pub fn brightness(color: TestColor) -> Int { (color.r + color.g + color.b) / 3 }
 
 // Crystal that nothing has built on is a dark blue.
 pub fn is_bare(color: TestColor) -> Bool { color.r < 50 and color.g < 60 and 30 < color.b < 100 }
+
+pub fn is_ember(color: TestColor) -> Bool { color.r > 180 and color.r > color.g > color.b + 40 }
+
+// Dirt is gray, where the crystal around it always has a color.
+pub fn is_dirt(color: TestColor) -> Bool { color.r >= color.b - 5 and brightness(color) < 170 }
 
 pub fn is_blue(color: TestColor) -> Bool { color.b > color.r + 30 and color.g > color.r }
 

@@ -2,7 +2,7 @@
 import browser
 import gpu
 import graphics
-import shading { Vec2, vec2 }
+import shading { Vec2, saturate, vec2 }
 import extra/gestures
 import ./bench
 import ./tools
@@ -50,15 +50,33 @@ task play {
     }
 
     graphics.resize_to_display(canvas)
-    world.draw(canvas, @viewport.camera(F32(canvas.width) / F32(max(canvas.height, 1))))
+    aspect = F32(canvas.width) / F32(max(canvas.height, 1))
+    world.draw(canvas, @viewport.camera(aspect), tools.reach)
   }
 }
 
-// The place on the face that's under the pointer.
-fn locate(event: PointerEvent) -> Vec2 {
+// The place on the face that's at (x, y) in the window where this event happened.
+fn locate(event: PointerEvent, x: F64, y: F64) -> Vec2 {
   window = vec2(F32(max(event.width, 1.0)), F32(max(event.height, 1.0)))
   camera = @viewport.camera(window.x / window.y)
-  camera.top_left + vec2(F32(event.x), F32(event.y)) / window * camera.size
+  camera.top_left + (vec2(F32(x), F32(y)) / window).map(saturate) * camera.size
+}
+
+fn move(event: PointerEvent) {
+  at = locate(event, event.x, event.y)
+  tools.hover(at)
+  motion = @pointers.move(event) else return
+  tools.drag(locate(event, motion.x - motion.dx, motion.y - motion.dy), at)
+}
+
+fn lift(event: PointerEvent) {
+  if @pointers.lift(event) { tools.tap(locate(event, event.x, event.y)) }
+  tools.release()
+}
+
+fn cancel(event: PointerEvent) {
+  @pointers.cancel(event)
+  tools.release()
 }
 
 pub view Stage() {
@@ -67,8 +85,9 @@ pub view Stage() {
     aria-label="A crystal face, on which steps wind around defects into terraced hills"
     on.mount={@screen = element}
     on.pointerdown={if event.button == 0 { @pointers.press(event) }}
-    on.pointermove={_ = @pointers.move(event)}
-    on.pointerup={if @pointers.lift(event) { tools.tap(locate(event)) }}
-    on.pointercancel={@pointers.cancel(event)}
+    on.pointermove={move(event)}
+    on.pointerup={lift(event)}
+    on.pointercancel={cancel(event)}
+    on.pointerleave={tools.hover(none)}
   ></canvas>
 }

@@ -11,7 +11,7 @@ import ./colors
 
 // An F32 couldn't hold a tall crystal's height exactly, so altitudes wrap around after a whole
 // number of fringes.
-const altitude_period = colors.fringe_layers * 100
+const altitude_period = colors.fringe_layers * 4000
 
 // Heights are in layers. `altitude` is the smooth hillside that the terraces follow, and `progress`
 // is how far the cell has got from one layer to the next. The rises are to three of its neighbors.

@@ -17,6 +17,9 @@ pub fn Gap.is_wide_enough(self, supply: Supply) -> Bool {
   (across * across + 3 * down * down) * (supply * supply) >= 4 * stiffness * stiffness
 }
 
+// The width in cells of the narrowest gap that a step can get through.
+pub fn narrowest_gap(supply: Supply) -> F32 { F32(stiffness) / F32(supply) }
+
 // Whether a stride goes between any two of the specks that are too close together.
 pub spec fn is_barred(specks: [Spot], supply: Supply, from: Site, to: Site) -> Bool {
   any later in 0..specks.size {
