@@ -13,7 +13,7 @@ test "the first screen has hills, each in its defect's tint and with a bead on t
   expect is_blue(color(tab, 128.0, 78.0))
   expect is_rose(color(tab, 84.0, 168.0))
   expect is_bare(color(tab, 190.0, 10.0))
-  expect brightness(color(tab, 118.0, 78.3)) < 60
+  expect colors_along(tab, (115.5, 78.3), (0.33, 0.0), 6).any(seen => brightness(seen) < 60)
 }
 
 test "a tap pins a defect that grows a hill, and pausing holds it still" {
@@ -78,6 +78,19 @@ test "a drag lays a row of specks, a ring shows the narrowest gap, and erasing c
   look(tab)
   expect colors_along(tab, (100.0, 100.0), (11.0, 0.0), 4).map(is_dirt)
     == [true, false, false, true]
+}
+
+test "motes drift in the vapor, and a puff is a pale mist" {
+  set_time_limit(10m)
+  tab = open_page("bare")
+  tab.click("Puff")
+  point_at(tab, 100.0, 100.0)
+  tab.pointer_down()
+  grow_for(tab, 1500ms)
+  expect brightness(color(tab, 100.0, 100.0)) > 90
+
+  far_off = colors_along(tab, (180.0, 100.0), (0.6, 0.0), 300)
+  expect 200 < far_off.count(is_bare) and far_off.any(seen => brightness(seen) > 70)
 }
 
 test "without a GPU, the page says what it needs" {

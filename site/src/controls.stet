@@ -47,9 +47,9 @@ view Settings() {
 }
 
 table habit_title(habit: Habit) -> Str {
-  :hexagon  => "Hexagon"
-  :triangle => "Triangle"
-  :lozenge  => "Lozenge"
+  :hexagon   => "Hexagon"
+  :triangle  => "Triangle"
+  :rectangle => "Rectangle"
 }
 
 view Playback() {

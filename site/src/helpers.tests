@@ -64,7 +64,7 @@ pub fn colors_along(
 pub fn brightness(color: TestColor) -> Int { (color.r + color.g + color.b) / 3 }
 
 // Crystal that nothing has built on is a dark blue.
-pub fn is_bare(color: TestColor) -> Bool { color.r < 50 and color.g < 60 and 30 < color.b < 100 }
+pub fn is_bare(color: TestColor) -> Bool { color.r < 60 and color.g < 70 and 30 < color.b < 110 }
 
 pub fn is_ember(color: TestColor) -> Bool { color.r > 180 and color.r > color.g > color.b + 40 }
 

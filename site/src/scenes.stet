@@ -45,7 +45,7 @@ fn arrange(scene: Scene) -> Layout {
         List.filled_by(6, k => vec2(200, 114) + direction(F32(k) * tau / 6 + 0.3) * vec2(120, 80)),
       )
       pin(edit layout, :right, [vec2(200, 114), vec2(200, 114)])
-      (layout.habit, layout.supply) = (:lozenge, 70)
+      (layout.habit, layout.supply) = (:rectangle, 70)
     }
     :fence => {
       pin(edit layout, :right, [vec2(128, 112)])

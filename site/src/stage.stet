@@ -5,6 +5,7 @@ import graphics
 import shading { Vec2, saturate, vec2 }
 import extra/gestures
 import ./bench
+import ./picture/picture { Viewer }
 import ./tools
 import ./viewport { Viewport }
 import ./world { World }
@@ -40,6 +41,7 @@ task play {
   loop {
     now = await Window.next_frame()
     world.follow(bench.layout)
+    if tools.take_breath() is some(at) { world.puff(at) }
 
     // Ticks are all the same length. A hidden tab gets no frames, so the gap is limited.
     if not bench.is_paused { unspent = min(unspent + now - last_frame, 4.25 * tick_ms) }
@@ -51,7 +53,7 @@ task play {
 
     graphics.resize_to_display(canvas)
     aspect = F32(canvas.width) / F32(max(canvas.height, 1))
-    world.draw(canvas, @viewport.camera(aspect), tools.reach)
+    world.draw(canvas, Viewer { camera: @viewport.camera(aspect), reach: tools.reach })
   }
 }
 
@@ -60,6 +62,12 @@ fn locate(event: PointerEvent, x: F64, y: F64) -> Vec2 {
   window = vec2(F32(max(event.width, 1.0)), F32(max(event.height, 1.0)))
   camera = @viewport.camera(window.x / window.y)
   camera.top_left + (vec2(F32(x), F32(y)) / window).map(saturate) * camera.size
+}
+
+fn press(event: PointerEvent) {
+  if event.button != 0 { return }
+  @pointers.press(event)
+  tools.press(locate(event, event.x, event.y))
 }
 
 fn move(event: PointerEvent) {
@@ -84,7 +92,7 @@ pub view Stage() {
     role="img"
     aria-label="A crystal face, on which steps wind around defects into terraced hills"
     on.mount={@screen = element}
-    on.pointerdown={if event.button == 0 { @pointers.press(event) }}
+    on.pointerdown={press(event)}
     on.pointermove={move(event)}
     on.pointerup={lift(event)}
     on.pointercancel={cancel(event)}

@@ -1,65 +1,51 @@
-// The crystal and its picture, which both live on the GPU.
+// The crystal, its weather and its picture, which all live on the GPU.
 import browser
-import gpu
-import graphics { Frame, Grid }
-import shading { Camera2d, Vec2, black, vec2 }
-import ./picture/cursor { Ring }
-import ./picture/light
-import ./picture/pins
-import ./picture/relief { Relief }
-import ./picture/specks
-import ./picture/terraces
+import shading { Vec2 }
+import ./picture/picture { Picture, Viewer }
 import ./places { extent }
-import ./rules/atoms { Vapor }
 import ./rules/cell { Pace }
-import ./rules/dirt { Gap }
 import ./rules/face { Face }
 import ./rules/layout { Layout }
+import ./weather { Weather }
 
-pub type World { face: Face, relief: Relief, shut_gaps: gpu.Buffer<Gap>, ticks: Int = 0 }
+// The weather changes slowly, so it's only worked out once in this many steps.
+const steps_per_drift = 6
+
+pub type World { face: Face, weather: Weather, picture: Picture, steps: Int = 0, ticks: Int = 0 }
 
 pub fn World.new(layout: Layout) -> World {
-  var relief = Relief.new(extent)
-  relief.wind_around(layout.defects)
-  World { face: Face.new(layout, extent), relief, shut_gaps: shut_gaps(layout) }
+  World {
+    face: Face.new(layout, extent),
+    weather: Weather.new(extent),
+    picture: Picture.new(layout, extent),
+  }
 }
 
-fn shut_gaps(layout: Layout) -> gpu.Buffer<Gap> {
-  gpu.Buffer.of(dirt.narrow_gaps(layout.specks, layout.supply))
-}
-
-// Brings the face up to date with what the person has done.
+// Brings the face up to date with what the person has done. A new defect comes with a puff of
+// vapor, or else the steps of an older hill would sweep over it before it had one of its own.
 pub fn World.follow(edit self, layout: Layout) {
   if layout == @face.layout { return }
+  for defect in layout.defects {
+    if not @face.layout.defects.has(defect) { @puff(places.of_spot(defect.spot)) }
+  }
+
   @face.rearrange(layout)
-  @relief.wind_around(layout.defects)
-  @shut_gaps = shut_gaps(layout)
+  @picture.rearrange(layout)
 }
 
-// Moves on by one tick, which is a sixtieth of a second.
+pub fn World.puff(edit self, at: Vec2) { @weather.puff(at) }
+
+// The page calls this 60 times a second, and each step counts for `pace` ticks.
 pub fn World.step(edit self, pace: Pace) {
+  if @steps % steps_per_drift == 0 {
+    @weather.drift(u8(steps_per_drift * pace), @face.layout.supply)
+  }
+
+  @face.grow(@weather.offered, pace)
+  @steps += 1
   @ticks += pace
-  @face.grow(Grid.filled(1, 1, Vapor(@face.layout.supply * atoms.per_percent)), pace)
 }
 
-pub fn World.draw(edit self, canvas: HTMLCanvasElement, camera: Camera2d, reach: Ring?) {
-  @relief.measure(@face)
-  var frame = Frame.new(canvas)
-  lighting = light.draw(edit frame, @relief)
-  pixel_size = camera.size.y / F32(frame.height)
-  frame.render_to_screen(black, (edit pass) => {
-    pass.camera = camera
-    pass.fill(pixel => {
-      at = pixel.position_2d()
-      exposure = light.exposure_at(lighting, at) * vignette(pixel.uv)
-      terraces.point_at(@relief.samples, at).color(pixel_size, exposure)
-    })
-
-    specks.draw(edit pass, @face.layout.specks, @shut_gaps, pixel_size)
-    pins.draw(edit pass, @face.layout.defects, F32(@ticks % 90) / 90, pixel_size)
-    if reach is some(ring) { cursor.draw(edit pass, ring, pixel_size) }
-  })
+pub fn World.draw(edit self, canvas: HTMLCanvasElement, viewer: Viewer) {
+  @picture.draw(canvas, @face, viewer, @ticks)
 }
-
-// The corners are darker, as they are in a microscope.
-fn vignette(uv: Vec2) -> F32 { 1.02 - (uv - vec2(0.5, 0.5)).length_squared() * 0.36 }

@@ -1,6 +1,6 @@
 // The colors of the crystal. They're mixed in Oklab, where equal steps look equally large.
 import math { tau }
-import shading { Rgb, Vec2, Vec3, black, cos, direction, mix, rgb, sin }
+import shading { Rgb, Vec2, Vec3, black, cos, direction, mix, rgb, sin, vec2 }
 import ../rules/defects { Tint }
 
 // The colors repeat after this many layers, as interference fringes do.
@@ -8,7 +8,7 @@ pub const fringe_layers = 7
 
 // Each tint's hue, in degrees. The first few differ most, and none is a sickly yellow-green.
 pub const hues: [i32; 16] = [
-  225, 355, 168, 62, 298, 28, 262, 148, 328, 195, 76, 280, 10, 243, 45, 313,
+  225, 355, 176, 62, 298, 28, 262, 156, 328, 200, 76, 280, 10, 243, 45, 313,
 ]
 
 // A tint as a point on the color wheel, with a z of 1. Bare crystal is all zeros, so in a blend of
@@ -22,19 +22,28 @@ const violet = direction(-0.95)
 
 // Light from a terrace interferes with light from a flat glass above the crystal, so its color goes
 // around a cycle as it gets higher. The tint pulls that cycle toward one hue. `exposure` is 1 in
-// full light. Shade leans to violet, since a dim yellow or green would look like mud.
+// full light, and `glint` is extra lightness.
 pub fn interference(altitude: F32, tint: Vec3, exposure: F32, glint: F32) -> Rgb {
   phase = altitude * tau / fringe_layers
   hue = tint.xy() / (tint.xy().length() + 0.05)
-  built = hue * 0.13 + hue.rotate(direction(phase)) * 0.055
-  bare = direction(sin(phase) * 0.5 - 1.75) * 0.06
-  fringe = 0.66 - 0.17 * cos(phase + 0.5) + built.dot(yellow) * 0.6
+  chroma = hue.rotate(vec2(0.135 + 0.04 * cos(phase), 0.07 * sin(phase)))
+  fringe = 0.67 - 0.17 * cos(phase + 0.4) + chroma.dot(yellow) * 0.55
   lightness = mix(0.3 - 0.03 * cos(phase), fringe, tint.z) * exposure + glint
-  shade = violet * (0.16 * max(0.72 - lightness, 0) * tint.z)
-  from_oklab(lightness, (bare.mix(built, tint.z) + shade) * min(exposure, 1))
+
+  bare = direction(sin(phase) * 0.5 - 1.75) * 0.06
+  from_oklab(lightness, bare.mix(shaded(chroma, lightness), tint.z))
 }
 
-pub fn from_oklab(lightness: F32, chroma: Vec2) -> Rgb {
+// A dim yellow or green would look like mud, so dark colors turn toward violet, as in a painting.
+fn shaded(chroma: Vec2, lightness: F32) -> Vec2 {
+  turned = chroma + violet * (0.3 * max(0.72 - lightness, 0))
+  turned.normalize_or_zero() * chroma.length() * min(1, lightness * 2.2)
+}
+
+// The one color that stands for a tint.
+pub fn swatch(tint: Tint) -> Rgb { from_oklab(0.62, on_wheel(tint).xy() * 0.17) }
+
+fn from_oklab(lightness: F32, chroma: Vec2) -> Rgb {
   cones = Vec3 {
     x: lightness + 0.3963 * chroma.x + 0.2158 * chroma.y,
     y: lightness - 0.1056 * chroma.x - 0.0639 * chroma.y,

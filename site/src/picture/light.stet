@@ -1,27 +1,37 @@
-// The light on whole hills: their shadows, and the gloom of the valleys between them. It changes
-// slowly from place to place, so it's worked out in a small picture of its own.
+// The shadows of whole hills, the gloom of the valleys between them, and the vapor overhead. These
+// change slowly from place to place, so they're worked out in a small picture of their own.
 import graphics { Frame, Texture }
 import math { tau }
-import shading { Camera2d, Vec2, clamp, direction, gray, smoothstep, transparent, vec2 }
+import shading { Camera2d, Vec2, clamp, direction, rgb, smoothstep, transparent, vec2 }
 import ../places
+import ../rules/atoms { per_percent }
+import ../rules/face { Face, cell_at }
 import ./relief { Relief, climb }
 
 // The way to the lamp, which is low and to the upper left.
 pub const to_lamp = vec2(-0.62, -0.785)
 
-pub fn draw(edit frame: Frame, relief: Relief) -> Texture {
+// `exposure` is about 1 in full light. `vapor` is a multiple of the usual vapor, and `excess` is
+// how far it's above the supply, as a fraction of that.
+pub data Conditions { exposure: F32, vapor: F32, excess: F32 }
+
+pub fn draw(edit frame: Frame, relief: Relief, face: Face) -> Texture {
+  supply = F32(face.layout.supply)
   frame.render_to_texture(256, 160, transparent, (edit pass) => {
     pass.camera = Camera2d { top_left: places.top_left, size: places.size }
     pass.fill(pixel => {
       at = pixel.position_2d()
-      gray(0.84 + 0.12 * lamplight(relief, at) + 0.06 * prominence(relief, at))
+      percent = F32(cell_at(face.cells, places.site_near(at)).atoms.in_vapor) / per_percent
+      excess = percent / supply - 1
+      exposure = 0.87 + 0.11 * lamplight(relief, at) + 0.05 * prominence(relief, at)
+      rgb(exposure + 0.2 * clamp(excess, -0.3, 0.2), percent / 100, excess)
     })
   })
 }
 
-// This is about 1 in full light.
-pub fn exposure_at(lighting: Texture, at: Vec2) -> F32 {
-  lighting.sample((at - places.top_left) / places.size).r
+pub fn conditions_at(lighting: Texture, at: Vec2) -> Conditions {
+  texel = lighting.sample((at - places.top_left) / places.size)
+  Conditions { exposure: texel.r, vapor: texel.g, excess: texel.b }
 }
 
 // A place is in shadow if the ground toward the lamp rises more steeply than its light falls.

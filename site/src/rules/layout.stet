@@ -5,13 +5,13 @@ import ./dirt { Specks, max_specks }
 import ./lattice { Direction, Spot }
 
 // The shape that the crystal's hills grow into.
-pub type Habit = hexagon | triangle | lozenge
+pub type Habit = hexagon | triangle | rectangle
 
 // The directions from which a step can spread into a cell. Each one makes a corner of the hill.
 pub table feeds(habit: Habit, from: Direction) -> Bool {
-  :triangle | :west or :northeast or :southeast => false
-  :lozenge  | :west or :east                    => false
-  _         | _                                 => true
+  :triangle  | :west or :northeast or :southeast => false
+  :rectangle | :west or :east                    => false
+  _          | _                                 => true
 }
 
 pub data Layout {
