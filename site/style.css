@@ -15,8 +15,14 @@ canvas { position: fixed; inset: 0; width: 100%; height: 100%; touch-action: non
   box-shadow: 0 6px 24px rgb(0 0 20 / 0.35);
 }
 
-.title { position: fixed; top: 12px; left: 12px; padding: 10px 14px; }
-.title h1 { margin: 0; font: 500 18px/1.3 Georgia, "Times New Roman", serif; letter-spacing: 0.01em; }
+.readings { position: fixed; top: 12px; left: 12px; width: 272px; padding: 10px 14px; pointer-events: none; }
+.readings dl { display: grid; grid-template-columns: 1fr auto; gap: 1px 10px; margin: 8px 0 0; padding-top: 8px; border-top: 1px solid rgb(255 255 255 / 0.12); font-size: 12.5px; }
+.readings dt { margin: 0; font-weight: 400; color: #c3c7e6; }
+.readings dd { margin: 0; text-align: right; font-variant-numeric: tabular-nums; }
+.readings .equal { font-weight: 600; color: #b8ffd9; }
+.readings .up { color: #ffdd59; }
+.readings .down { color: #6ce1ff; }
+.readings h1 { margin: 0; font: 500 18px/1.3 Georgia, "Times New Roman", serif; letter-spacing: 0.01em; }
 .notice { position: fixed; top: 50%; left: 50%; translate: -50% -50%; padding: 16px 24px; }
 
 /* The space beside the bar still belongs to the crystal. */

@@ -2,12 +2,13 @@
 import widgets/toasts
 import widgets/tooltips
 import ./controls { Controls }
+import ./readings { Readings }
 import ./stage { Stage }
 
 view Page() {
   <main class="dark">
     <Stage/>
-    <header class="glass title"><h1>"Spirals on a Crystal Face"</h1></header>
+    <Readings/>
     if stage.has_gpu == false {
       <p class="glass notice" role="alert">"This page needs WebGPU."</p>
     } else {

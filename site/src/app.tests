@@ -1,7 +1,7 @@
-import test_tabs { open_tab, wait }
+import test_tabs { css, open_tab, wait }
 import ./helpers {
-  brightness, color, colors_along, grow_for, is_bare, is_blue, is_dirt, is_ember, point_at, is_rose,
-  look, open_page, drag, tap,
+  brightness, color, colors_along, grow_for, is_bare, is_blue, is_dirt, is_ember, is_gold, point_at,
+  is_rose, look, open_page, drag, tap,
 }
 
 with test_tabs
@@ -91,6 +91,37 @@ test "motes drift in the vapor, and a puff is a pale mist" {
 
   far_off = colors_along(tab, (180.0, 100.0), (0.6, 0.0), 300)
   expect 200 < far_off.count(is_bare) and far_off.any(seen => brightness(seen) > 70)
+}
+
+test "a loop shows and counts its steps, which add up to the twist inside" {
+  set_time_limit(10m)
+  tab = open_page("bare")
+  tab.click("Pause")
+  tap(tab, 200.0, 100.0)
+  tap(tab, 200.0, 100.0)
+  tab.click("Left-handed")
+  tap(tab, 210.0, 120.0)
+  tap(tab, 120.0, 80.0)
+
+  // Nothing has grown, so the only steps are the three that run east from the defects. The loop is
+  // drawn clockwise, and the last defect's step goes in one side of it and out of the other.
+  tab.click("Loop")
+  drag(tab, [(170.0, 60.0), (240.0, 60.0), (240.0, 140.0), (170.0, 140.0)])
+  grow_for(tab, 400ms)
+  expect tab.texts(css(".loop dd")) == ["3", "2", "+1", "+1"]
+  expect colors_along(tab, (240.0, 98.0), (0.0, 0.5), 8).any(is_gold)
+  down_mark = colors_along(tab, (240.0, 118.0), (0.0, 0.5), 8)
+  expect down_mark.any(seen => seen.b > 240 and seen.r < 130) and not down_mark.any(is_gold)
+  expect colors_along(tab, (200.0, 58.5), (0.0, 0.33), 9).any(seen => brightness(seen) > 100)
+
+  tab.click("Pause")
+  tab.click("Four times as fast")
+  grow_for(tab, 2500ms)
+  counts = tab.texts(css(".loop dd"))
+  expect counts[0] != "3" and counts[2..] == ["+1", "+1"]
+
+  tap(tab, 300.0, 100.0)
+  expect tab.count(css(".loop")) == 0
 }
 
 test "without a GPU, the page says what it needs" {

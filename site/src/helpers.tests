@@ -71,6 +71,8 @@ pub fn is_ember(color: TestColor) -> Bool { color.r > 180 and color.r > color.g 
 // Dirt is gray, where the crystal around it always has a color.
 pub fn is_dirt(color: TestColor) -> Bool { color.r >= color.b - 5 and brightness(color) < 170 }
 
+pub fn is_gold(color: TestColor) -> Bool { color.r > 240 and color.g > 200 and color.b < 120 }
+
 pub fn is_blue(color: TestColor) -> Bool { color.b > color.r + 30 and color.g > color.r }
 
 pub fn is_rose(color: TestColor) -> Bool { color.r > color.g + 30 and color.b > color.g - 15 }

@@ -6,11 +6,15 @@ import shading { Vec2, saturate, vec2 }
 import extra/gestures
 import ./bench
 import ./picture/picture { Viewer }
+import ./survey
 import ./tools
 import ./viewport { Viewport }
 import ./world { World }
 
 const tick_ms = 1000.0 / 60.0
+
+// Numbers that changed on every frame couldn't be read.
+const measure_ms = 250.0
 
 pub var has_gpu: Bool? = none
 var screen: HTMLCanvasElement? = none
@@ -37,7 +41,7 @@ task play {
   var world = World.new(bench.layout)
   for _ in 0..bench.scene.head_start { world.step(4) }
 
-  var last_frame = await Window.next_frame(), unspent = tick_ms / 4.0
+  var last_frame = await Window.next_frame(), last_measured = 0.0, unspent = tick_ms / 4.0
   loop {
     now = await Window.next_frame()
     world.follow(bench.layout)
@@ -51,9 +55,23 @@ task play {
       unspent -= tick_ms
     }
 
-    graphics.resize_to_display(canvas)
-    aspect = F32(canvas.width) / F32(max(canvas.height, 1))
-    world.draw(canvas, Viewer { camera: @viewport.camera(aspect), reach: tools.reach })
+    draw(edit world, canvas)
+    if now - last_measured >= measure_ms {
+      measure(world)
+      last_measured = now
+    }
+  }
+}
+
+fn draw(edit world: World, canvas: HTMLCanvasElement) {
+  graphics.resize_to_display(canvas)
+  camera = @viewport.camera(F32(canvas.width) / F32(max(canvas.height, 1)))
+  world.draw(canvas, Viewer { camera, reach: tools.reach, walk: survey.walk })
+}
+
+fn measure(world: World) {
+  if survey.walk is some(walk) {
+    survey.count(walk, world.layers_along(walk), bench.layout.defects)
   }
 }
 

@@ -5,6 +5,7 @@ import ./bench
 import ./picture/cursor { Ring }
 import ./rules/dirt
 import ./rules/layout
+import ./survey
 import ./weather
 
 pub table Tool | label: Str     | icon: Drawing    | hint: Str {
@@ -12,6 +13,7 @@ pub table Tool | label: Str     | icon: Drawing    | hint: Str {
   left         | "Left-handed"  | icons.rotate_ccw | "Tap to pin a defect that winds counterclockwise. Opposite twists cancel."
   dirt         | "Dirt"         | icons.grip       | "Tap or drag to drop specks. No step can pass between two that a hot thread joins."
   puff         | "Puff"         | icons.wind       | "Hold to blow extra vapor. Feed a summit, and its hill takes ground from the others."
+  lasso        | "Loop"         | icons.lasso      | "Draw a loop, and count the steps up and down around it. Tap to clear it."
   erase        | "Erase"        | icons.eraser     | "Tap or drag to take away defects and specks."
 }
 
@@ -33,7 +35,7 @@ pub live reach: Ring? = match @chosen {
   :dirt => @pointer.map(center => Ring { center, radius: dirt.narrowest_gap(bench.layout.supply) })
   :puff => @pointer.map(center => Ring { center, radius: weather.puff_radius })
   :erase => @pointer.map(center => Ring { center, radius: layout.reach })
-  :right | :left => none
+  :right | :left | :lasso => none
 }
 
 pub fn choose(tool: Tool) { @chosen = tool }
@@ -48,26 +50,35 @@ pub fn tap(at: Vec2) {
     :left => bench.pin(at, :left)
     :dirt => bench.drop_speck(at)
     :puff => @breath = at
+    :lasso => survey.clear()
     :erase => bench.erase(at)
   }
 }
 
-// A drag is a row of evenly spaced taps, however quickly the pointer moves.
+// A drag is a row of evenly spaced dabs, however quickly the pointer moves.
 pub fn drag(from: Vec2, to: Vec2) {
   spacing: F32 = match @chosen {
     :dirt => 11
-    :erase => 2
+    :lasso | :erase => 3
     :right | :left | :puff => return
   }
 
-  if @last_dab is none { tap(from) }
-  var dab = @last_dab else from
-  while (to - dab).length() >= spacing {
-    dab += (to - dab).normalize_or_zero() * spacing
-    tap(dab)
+  if @last_dab is none {
+    tap(from)
+    dab(from)
   }
 
-  @last_dab = dab
+  var at = @last_dab else from
+  while (to - at).length() >= spacing {
+    at += (to - at).normalize_or_zero() * spacing
+    dab(at)
+  }
+
+  @last_dab = at
+}
+
+fn dab(at: Vec2) {
+  if @chosen == :lasso { survey.add_corner(at) } else { tap(at) }
 }
 
 pub fn release() { (@last_dab, @is_held) = (none, false) }

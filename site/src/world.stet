@@ -1,11 +1,13 @@
 // The crystal, its weather and its picture, which all live on the GPU.
 import browser
+import gpu
 import shading { Vec2 }
 import ./picture/picture { Picture, Viewer }
 import ./places { extent }
 import ./rules/cell { Pace }
-import ./rules/face { Face }
+import ./rules/face { Face, cell_at }
 import ./rules/layout { Layout }
+import ./rules/loops { Loop }
 import ./weather { Weather }
 
 // The weather changes slowly, so it's only worked out once in this many steps.
@@ -44,6 +46,11 @@ pub fn World.step(edit self, pace: Pace) {
   @face.grow(@weather.offered, pace)
   @steps += 1
   @ticks += pace
+}
+
+// The top layer at each of a walk's sites.
+pub fn World.layers_along(self, walk: Loop) -> gpu.Buffer<Size> {
+  gpu.Buffer.filled_by(walk.sites.size, k => cell_at(@face.cells, walk.sites[k]).atoms.layer())
 }
 
 pub fn World.draw(edit self, canvas: HTMLCanvasElement, viewer: Viewer) {

@@ -7,6 +7,7 @@ import ../rules/dirt { Gap }
 import ../rules/face { Face }
 import ../rules/lattice { Extent }
 import ../rules/layout { Layout }
+import ../rules/loops { Loop }
 import ./cursor { Ring }
 import ./light
 import ./mist { Mote }
@@ -14,11 +15,12 @@ import ./pins
 import ./relief { Relief }
 import ./specks
 import ./terraces
+import ./trail { Trail }
 
 pub type Picture { relief: Relief, shut_gaps: gpu.Buffer<Gap>, motes: gpu.Buffer<Mote> }
 
 // What the person is looking at and doing.
-pub data Viewer { camera: Camera2d, reach: Ring? }
+pub data Viewer { camera: Camera2d, reach: Ring?, walk: Loop? }
 
 pub fn Picture.new(layout: Layout, extent: Extent) -> Picture {
   var picture = Picture {
@@ -38,6 +40,7 @@ pub fn Picture.rearrange(edit self, layout: Layout) {
 
 pub fn Picture.draw(edit self, canvas: HTMLCanvasElement, face: Face, viewer: Viewer, ticks: Int) {
   @relief.measure(face)
+  trail = viewer.walk.map(walk => Trail.new(walk, face))
   var frame = Frame.new(canvas)
   lighting = light.draw(edit frame, @relief, face)
   pixel_size = viewer.camera.size.y / F32(frame.height)
@@ -56,6 +59,10 @@ pub fn Picture.draw(edit self, canvas: HTMLCanvasElement, face: Face, viewer: Vi
     mist.draw_motes(edit pass, @motes, lighting, mist_phase)
     specks.draw(edit pass, face.layout.specks, @shut_gaps, pixel_size)
     pins.draw(edit pass, face.layout.defects, F32(ticks % 90) / 90, pixel_size)
+    if trail is some(line) {
+      line.draw(edit pass, F32(ticks % 45) / 45, viewer.camera.size.y / 140, pixel_size)
+    }
+
     if viewer.reach is some(ring) { cursor.draw(edit pass, ring, pixel_size) }
   })
 }

@@ -4,6 +4,7 @@ import math { tau }
 import shading { Vec2, Vec3, fract, round }
 import ../places
 import ../rules/atoms { per_layer }
+import ../rules/cell { Cell }
 import ../rules/defects { Defect }
 import ../rules/face { Face, cell_at, cell_toward }
 import ../rules/lattice { Direction, Extent, Site }
@@ -50,16 +51,15 @@ pub fn Relief.wind_around(edit self, defects: [Defect]) {
 
 pub fn Relief.measure(edit self, face: Face) {
   @altitudes.update((column, row, edit altitude) => {
-    counted = face.cells.at(column, row).atoms
-    altitude =
-      F32(counted.layer() % altitude_period) + progress(counted.in_crystal) + @warp.at(column, row)
+    cell = face.cells.at(column, row)
+    altitude = F32(cell.atoms.layer() % altitude_period) + progress(cell) + @warp.at(column, row)
   })
 
   @samples.update((column, row, edit sample) => {
     site = Site.of_cell(column, row)
     sample = Sample {
       altitude: cell_at(@altitudes, site),
-      progress: progress(cell_at(face.cells, site).atoms.in_crystal),
+      progress: progress(cell_at(face.cells, site)),
       rise_east: rise(face, site, :east),
       rise_southeast: rise(face, site, :southeast),
       rise_southwest: rise(face, site, :southwest),
@@ -69,8 +69,8 @@ pub fn Relief.measure(edit self, face: Face) {
   })
 }
 
-fn progress(in_crystal: atoms.Count) -> F32 {
-  F32((in_crystal + per_layer / 2) % per_layer) / per_layer
+pub fn progress(cell: Cell) -> F32 {
+  F32((cell.atoms.in_crystal + per_layer / 2) % per_layer) / per_layer
 }
 
 fn rise(face: Face, site: Site, direction: Direction) -> F32 {

@@ -53,7 +53,7 @@ pub fn Site.is_next_to(self, other: Site) -> Bool {
   (across == 2 and down == 0) or (across == 1 and down == 1)
 }
 
-// The neighbor that's one stride nearer to a goal, and keeps close to the straight line there.
+// A neighbor that's one stride nearer to a goal.
 pub fn Site.stride_toward(self, goal: Site) -> Site {
   proved require self != goal
   claim @is_next_to(result)

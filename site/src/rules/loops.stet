@@ -19,6 +19,17 @@ pub fn Loop.through(corners: [Site]) -> Loop? {
   Loop { sites }
 }
 
+// The same, but backward if the corners mostly go clockwise.
+pub fn Loop.counterclockwise_through(corners: [Site]) -> Loop? {
+  var area = 0
+  for k, corner in corners {
+    next = corners[(k + 1) % corners.size]
+    area += next.x * corner.y - corner.x * next.y
+  }
+
+  if area >= 0 { Loop.through(corners) } else { Loop.through(corners.reversed()) }
+}
+
 fn walk_on(edit sites: List<Site>, goal: Site) {
   proved require sites.size > 0
   proved require every i in 1..sites.size { sites[i - 1].is_next_to(sites[i]) }

@@ -30,6 +30,12 @@ test "a clockwise loop counts against the twist, and a double loop counts twice"
   expect loop_through(corners + corners).twist_inside(inside) == 2
 }
 
+test "a loop that's drawn either way can be walked counterclockwise" {
+  (corners, inside) = (box(10, 10, 20, 20), [defect_at(30, 15, 1)])
+  expect Loop.counterclockwise_through(corners)?.twist_inside(inside) == 1
+  expect Loop.counterclockwise_through(corners.reversed())?.twist_inside(inside) == 1
+}
+
 test "a walk over a terrace and a seam counts each step that it takes" {
   around = loop_through(box(10, 10, 20, 20))
   layers = around.sites.map(site => Size(if site.x > 30 { 7 } else { 5 }))
