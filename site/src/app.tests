@@ -124,6 +124,24 @@ test "a loop shows and counts its steps, which add up to the twist inside" {
   expect tab.count(css(".loop")) == 0
 }
 
+test "the panel shows the atoms balancing, the ground that's held and the narrowest gap" {
+  set_time_limit(10m)
+  tab = open_page("bare")
+  wait(400ms)
+  expect tab.texts(css(".ledger dd")) == ["0", "0", "14.0 cells"]
+
+  tab.type("Vapor", "175")
+  tab.click("Four times as fast")
+  tap(tab, 200.0, 100.0)
+  wait(1500ms)
+  [added, taken, gap] = tab.texts(css(".ledger dd")) else panic("the ledger has three rows")
+  expect added == taken and added.size >= "10,000,000".size and gap == "8.0 cells"
+
+  // Its hexagon is some 55 cells from middle to corner by now, on a face of 384 by 272.
+  held = tab.name_of(css(".standings span")).strip_suffix("%")?.to_float() else 0.0
+  expect 4.0 < held < 12.0
+}
+
 test "without a GPU, the page says what it needs" {
   tab = open_tab("/")
   wait(1s)

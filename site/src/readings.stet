@@ -1,11 +1,45 @@
 // The panel of measurements.
+import ./bench
+import ./picture/colors
+import ./rules/census { Census }
+import ./rules/dirt
 import ./survey { Reading }
 
 pub view Readings() {
   <header class="glass readings">
     <h1>"Spirals on a Crystal Face"</h1>
+    if survey.totals is some(totals) {
+      <Standings totals={totals}/>
+      <Ledger totals={totals}/>
+    }
     if survey.reading is some(reading) { <LoopCount reading={reading}/> }
   </header>
+}
+
+// A bar that's shared out as the face is.
+view Standings(totals: Census) {
+  <div class="standings" role="group" aria-label="Ground that each defect holds">
+    for defect in bench.layout.defects key defect.tint {
+      percent = (F64(totals.held[defect.tint]) * 100.0 / F64(max(totals.cells, 1))).round_to(1)
+      <span
+        role="img"
+        aria-label="{percent}%"
+        style.width="{percent}%"
+        style.background-color="oklch(0.7 0.15 {colors.hues[defect.tint]})"
+      ></span>
+    }
+  </div>
+}
+
+view Ledger(totals: Census) {
+  <dl class="ledger">
+    <dt>"Atoms added"</dt>
+    <dd class="equal">{totals.atoms.in_crystal.with_commas()}</dd>
+    <dt>"Taken from vapor"</dt>
+    <dd class="equal">{totals.atoms.taken_from_vapor().with_commas()}</dd>
+    <dt>"Steps pass gaps from"</dt>
+    <dd>"{dirt.narrowest_gap(bench.layout.supply).to_fixed(1)} cells"</dd>
+  </dl>
 }
 
 view LoopCount(reading: Reading) {

@@ -70,8 +70,9 @@ fn draw(edit world: World, canvas: HTMLCanvasElement) {
 }
 
 fn measure(world: World) {
+  survey.add_up(world.census_of_rows())
   if survey.walk is some(walk) {
-    survey.count(walk, world.layers_along(walk), bench.layout.defects)
+    survey.count_loop(walk, world.layers_along(walk), bench.layout.defects)
   }
 }
 

@@ -1,7 +1,9 @@
-// The loop that a person has drawn, and the latest count of the steps around it.
+// What has been measured of the face: the latest census, and the count of steps around the loop
+// that a person has drawn.
 import gpu
 import shading { Vec2 }
 import ./places
+import ./rules/census { Census }
 import ./rules/defects { Defects }
 import ./rules/loops { Loop, Tally }
 
@@ -10,11 +12,13 @@ const max_corners = 1000
 
 pub data Reading { steps: Tally, twist_inside: Int }
 
+pub var totals: Census? = none
+
 var corners: List<Vec2> = []
 pub live walk: Loop? = Loop.counterclockwise_through(closed(@corners).map(places.site_near))
 pub var reading: Reading? = none
 
-pub fn clear() { (@corners, @reading) = ([], none) }
+pub fn clear_loop() { (@corners, @reading) = ([], none) }
 
 pub fn add_corner(at: Vec2) {
   if @corners.size < max_corners { @corners.push(at) }
@@ -29,11 +33,17 @@ fn closed(drawn: [Vec2]) -> List<Vec2> {
 
 // `layers` has the top layer at each of the walk's sites, from a moment when the face had these
 // defects. The GPU takes a while to answer, and the loop may have been changed by then.
-pub action count(counted: Loop, layers: gpu.Buffer<Size>, defects: Defects) {
+pub action count_loop(counted: Loop, layers: gpu.Buffer<Size>, defects: Defects) {
   skip if running
 
   steps = counted.count_steps(await layers.read(), defects)
   if @walk == counted {
     @reading = Reading { steps, twist_inside: counted.twist_inside(defects) }
   }
+}
+
+pub action add_up(rows: gpu.Buffer<Census>) {
+  skip if running
+
+  @totals = census.combined(await rows.read())
 }

@@ -50,7 +50,7 @@ pub fn tap(at: Vec2) {
     :left => bench.pin(at, :left)
     :dirt => bench.drop_speck(at)
     :puff => @breath = at
-    :lasso => survey.clear()
+    :lasso => survey.clear_loop()
     :erase => bench.erase(at)
   }
 }

@@ -5,6 +5,7 @@ import shading { Vec2 }
 import ./picture/picture { Picture, Viewer }
 import ./places { extent }
 import ./rules/cell { Pace }
+import ./rules/census { Census }
 import ./rules/face { Face, cell_at }
 import ./rules/layout { Layout }
 import ./rules/loops { Loop }
@@ -47,6 +48,8 @@ pub fn World.step(edit self, pace: Pace) {
   @steps += 1
   @ticks += pace
 }
+
+pub fn World.census_of_rows(self) -> gpu.Buffer<Census> { census.of_each_row(@face) }
 
 // The top layer at each of a walk's sites.
 pub fn World.layers_along(self, walk: Loop) -> gpu.Buffer<Size> {

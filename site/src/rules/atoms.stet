@@ -53,3 +53,30 @@ pub fn Atoms.refill(edit self, level: Vapor) {
   @in_vapor += change
   @supplied += change
 }
+
+// The atoms of many cells together.
+pub type Total {
+  pub readonly in_crystal: Int,
+  pub readonly in_vapor: Int,
+  pub readonly supplied: Int,
+}
+  claim @in_crystal + @in_vapor == @supplied
+
+pub fn Total.new() -> Total { Total { in_crystal: 0, in_vapor: 0, supplied: 0 } }
+
+pub fn Total.of(atoms: Atoms) -> Total {
+  Total { in_crystal: atoms.in_crystal, in_vapor: atoms.in_vapor, supplied: atoms.supplied }
+}
+
+pub fn Total.add(edit self, other: Total) {
+  @in_crystal += other.in_crystal
+  @in_vapor += other.in_vapor
+  @supplied += other.supplied
+}
+
+// This is worked out from the vapor's side alone: all that it was ever given, less what's left.
+pub fn Total.taken_from_vapor(self) -> Int {
+  claim result == @in_crystal
+
+  @supplied - @in_vapor
+}
