@@ -142,6 +142,25 @@ test "the panel shows the atoms balancing, the ground that's held and the narrow
   expect 4.0 < held < 12.0
 }
 
+test "the view zooms, and a drag with a pinning tool pans it without pinning" {
+  set_time_limit(10m)
+  tab = open_page("bare")
+  tab.click("Dirt")
+  tap(tab, 191.5, 117.0)
+  tab.click("Right-handed")
+  look(tab)
+  expect is_dirt(color(tab, 191.5, 117.3)) and not is_dirt(color(tab, 194.5, 117.3))
+
+  for _ in 0..4 { tab.press_in(css("canvas"), "+") }
+  look(tab)
+  expect is_dirt(color(tab, 194.5, 117.3))
+
+  drag(tab, [(100.0, 100.0), (150.0, 100.0)])
+  look(tab)
+  expect is_dirt(color(tab, 241.5, 117.3)) and not is_dirt(color(tab, 191.5, 117.3))
+  expect tab.count(css(".standings span")) == 0
+}
+
 test "without a GPU, the page says what it needs" {
   tab = open_tab("/")
   wait(1s)

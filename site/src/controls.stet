@@ -7,7 +7,7 @@ import ./tools { Tool }
 
 pub view Controls() {
   <footer class="controls">
-    <p class="hint">{tools.chosen.hint}</p>
+    <p class="hint">{tools.hint(tools.chosen)}</p>
     <div class="glass bar"><Tools/><Settings/><Playback/></div>
   </footer>
 }

@@ -1,14 +1,13 @@
-// The canvas. It grows the crystal 60 times a second, draws it, and passes touches to the tools.
+// The canvas. It grows the crystal 60 times a second, draws it and measures it.
 import browser
 import gpu
 import graphics
-import shading { Vec2, saturate, vec2 }
-import extra/gestures
+import shading { vec2 }
 import ./bench
 import ./picture/picture { Viewer }
 import ./survey
 import ./tools
-import ./viewport { Viewport }
+import ./touch
 import ./world { World }
 
 const tick_ms = 1000.0 / 60.0
@@ -18,8 +17,6 @@ const measure_ms = 250.0
 
 pub var has_gpu: Bool? = none
 var screen: HTMLCanvasElement? = none
-var viewport = Viewport()
-var pointers = gestures.Pointers.new()
 
 // A browser may take its GPU away, as after a long sleep, and then have none for a while.
 task find_gpu {
@@ -65,7 +62,7 @@ task play {
 
 fn draw(edit world: World, canvas: HTMLCanvasElement) {
   graphics.resize_to_display(canvas)
-  camera = @viewport.camera(F32(canvas.width) / F32(max(canvas.height, 1)))
+  camera = touch.viewport.camera(vec2(F32(max(canvas.width, 1)), F32(max(canvas.height, 1))))
   world.draw(canvas, Viewer { camera, reach: tools.reach, walk: survey.walk })
 }
 
@@ -76,45 +73,18 @@ fn measure(world: World) {
   }
 }
 
-// The place on the face that's at (x, y) in the window where this event happened.
-fn locate(event: PointerEvent, x: F64, y: F64) -> Vec2 {
-  window = vec2(F32(max(event.width, 1.0)), F32(max(event.height, 1.0)))
-  camera = @viewport.camera(window.x / window.y)
-  camera.top_left + (vec2(F32(x), F32(y)) / window).map(saturate) * camera.size
-}
-
-fn press(event: PointerEvent) {
-  if event.button != 0 { return }
-  @pointers.press(event)
-  tools.press(locate(event, event.x, event.y))
-}
-
-fn move(event: PointerEvent) {
-  at = locate(event, event.x, event.y)
-  tools.hover(at)
-  motion = @pointers.move(event) else return
-  tools.drag(locate(event, motion.x - motion.dx, motion.y - motion.dy), at)
-}
-
-fn lift(event: PointerEvent) {
-  if @pointers.lift(event) { tools.tap(locate(event, event.x, event.y)) }
-  tools.release()
-}
-
-fn cancel(event: PointerEvent) {
-  @pointers.cancel(event)
-  tools.release()
-}
-
 pub view Stage() {
   <canvas
     role="img"
     aria-label="A crystal face, on which steps wind around defects into terraced hills"
+    tabindex="0"
     on.mount={@screen = element}
-    on.pointerdown={press(event)}
-    on.pointermove={move(event)}
-    on.pointerup={lift(event)}
-    on.pointercancel={cancel(event)}
+    on.pointerdown={touch.press(event)}
+    on.pointermove={touch.move(event)}
+    on.pointerup={touch.lift(event)}
+    on.pointercancel={touch.cancel(event)}
     on.pointerleave={tools.hover(none)}
+    on.wheel={touch.turn_wheel(event)}
+    on.keydown={touch.press_key(event)}
   ></canvas>
 }
