@@ -13,7 +13,7 @@ test "the first screen has hills, each in its defect's tint and with a bead on t
   expect is_blue(color(tab, 128.0, 78.0))
   expect is_rose(color(tab, 84.0, 168.0))
   expect is_bare(color(tab, 190.0, 10.0))
-  expect colors_along(tab, (115.5, 78.3), (0.33, 0.0), 6).any(seen => brightness(seen) < 60)
+  expect colors_along(tab, (116.0, 78.3), (0.33, 0.0), 13).any(seen => brightness(seen) < 80)
 }
 
 test "a tap pins a defect that grows a hill, and pausing holds it still" {

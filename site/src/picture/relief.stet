@@ -63,7 +63,7 @@ pub fn Relief.measure(edit self, face: Face) {
       rise_east: rise(face, site, :east),
       rise_southeast: rise(face, site, :southeast),
       rise_southwest: rise(face, site, :southwest),
-      slope: slope(@altitudes, site),
+      slope: slope(face, site),
       tint: tint(face, site),
     }
   })
@@ -83,11 +83,11 @@ pub fn climb(from: F32, to: F32) -> F32 {
   to - from - altitude_period * round((to - from) / altitude_period)
 }
 
-fn slope(altitudes: Grid<F32>, site: Site) -> Vec2 {
+// The way that the steps go up, in layers for each cell. Close to a defect, that's around it.
+fn slope(face: Face, site: Site) -> Vec2 {
   var sum = Vec2.zero()
   for direction in Direction.all {
-    higher = climb(cell_at(altitudes, site), cell_toward(altitudes, site, direction))
-    sum += places.of_direction(direction) * higher
+    sum += places.of_direction(direction) * rise(face, site, direction)
   }
 
   sum / 3

@@ -79,7 +79,7 @@ pub fn Point.color(self, pixel_size: F32, exposure: F32) -> Rgb {
   riser = smoothstep(pixel_size * 1.2, 0, before_foot)
   terrace = mix(@altitude - 0.5, @altitude - @progress + riser, clarity)
 
-  shadow = exp(-before_foot / (0.9 - 0.4 * facing)) * (1 - riser) * (0.34 - 0.1 * facing)
+  shadow = exp(-before_foot / (0.9 - 0.4 * facing)) * (1 - riser) * (0.4 - 0.1 * facing)
   glint = max(riser, exp(-behind_brink / (pixel_size * 0.7 + 0.05))) * (0.16 + 0.08 * facing)
   facet = 1 + 0.09 * facing * saturate(steepness * 8)
   light = exposure * facet * mix(0.7, 1 - shadow, clarity)
