@@ -20,7 +20,7 @@ canvas { position: fixed; inset: 0; width: 100%; height: 100%; touch-action: non
 .standings span { flex: none; transition: width 250ms linear; }
 .readings .loop { padding-top: 8px; border-top: 1px solid rgb(255 255 255 / 0.12); }
 .readings dl { display: grid; grid-template-columns: 1fr auto; gap: 1px 10px; margin: 8px 0 0; font-size: 12.5px; }
-.readings dt { margin: 0; font-weight: 400; color: #c3c7e6; }
+.readings dt { margin: 0; font-size: inherit; font-weight: 400; color: #c3c7e6; }
 .readings dd { margin: 0; text-align: right; font-variant-numeric: tabular-nums; }
 .readings .equal { font-weight: 600; color: #b8ffd9; }
 .readings .up { color: #ffdd59; }
@@ -42,3 +42,20 @@ canvas { position: fixed; inset: 0; width: 100%; height: 100%; touch-action: non
 .supply { width: 130px; gap: 0; font-size: 12px; color: #c3c7e6; }
 .supply b { float: right; color: #f2f3ff; }
 .choices select { width: auto; background-color: rgb(255 255 255 / 0.06); }
+
+.help { max-width: 34rem; }
+.help p { margin: 0 0 0.7em; color: inherit; }
+.help .shortcuts { display: block; columns: 2; column-gap: 2rem; }
+
+@media (max-width: 640px) {
+  .readings { inset: 6px 6px auto; width: auto; padding: 6px 12px; }
+  .readings h1 { font-size: 15px; }
+  .readings dl { margin-top: 4px; font-size: 11px; line-height: 1.3; }
+  .standings { height: 5px; margin-top: 4px; }
+  .controls { inset: auto 6px 6px; }
+  .hint { font-size: 12px; }
+  .bar { gap: 2px 12px; padding: 4px; }
+  .tools { gap: 0; }
+  .tools button { min-width: 44px; padding-inline: 5px; font-size: 10.5px; }
+  .choices { order: 1; }
+}

@@ -2,11 +2,12 @@
 import widgets/toasts
 import widgets/tooltips
 import ./controls { Controls }
+import ./keys { Help }
 import ./readings { Readings }
 import ./stage { Stage }
 
 view Page() {
-  <main class="dark">
+  <main class="dark" on.keydown={keys.press(event)}>
     <Stage/>
     <Readings/>
     if stage.has_gpu == false {
@@ -14,6 +15,7 @@ view Page() {
     } else {
       <Controls/>
     }
+    <Help/>
     <toasts.ToastList/>
     <tooltips.Tooltips/>
   </main>

@@ -161,6 +161,47 @@ test "the view zooms, and a drag with a pinning tool pans it without pinning" {
   expect tab.count(css(".standings span")) == 0
 }
 
+test "keys choose the tools and pause, and the help lists them" {
+  set_time_limit(10m)
+  tab = open_page("bare")
+  tab.press("5")
+  tab.press("p")
+  expect tab.texts(css("[aria-pressed=true]")) == ["Loop", ""]
+  expect tab.attribute("Pause", "aria-pressed") == "true"
+  expect tab.has_text(css(".hint"), "Draw a loop")
+
+  tab.click("Help")
+  expect tab.has_text(css("dialog"), "Left-handed")
+  tab.click("Close")
+  expect tab.count(css("dialog")) == 0
+}
+
+test "the controls fit a phone, and leave most of it to the crystal" {
+  set_time_limit(10m)
+  tab = open_page("bare")
+  tab.resize(375, 740)
+  wait(400ms)
+  (panel, bar) = (tab.bounding_box(css(".readings")), tab.bounding_box(css(".controls")))
+  expect bar.y - (panel.y + panel.height) > 400.0
+  for box in tab.bounding_boxes(css("button, select, input")) {
+    expect 0.0 <= box.x and box.x + box.width <= 375.0 and box.y + box.height <= 740.0
+  }
+}
+
+test "after the GPU is lost, the same defects grow again" {
+  set_time_limit(10m)
+  tab = open_page("bare")
+  tab.click("Four times as fast")
+  tap(tab, 100.0, 100.0)
+  tab.click("Loop")
+  drag(tab, [(80.0, 80.0), (120.0, 80.0), (100.0, 130.0)])
+  wait(300ms)
+  tab.lose_gpu(missing_for: 1s)
+  grow_for(tab, 3500ms)
+  expect is_blue(color(tab, 92.0, 100.0)) and tab.texts(css(".loop dd"))[2..] == ["+1", "+1"]
+  expect tab.count(css("[role=alert]")) == 0
+}
+
 test "without a GPU, the page says what it needs" {
   tab = open_tab("/")
   wait(1s)

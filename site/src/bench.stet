@@ -13,8 +13,10 @@ import ./scenes { Scene }
 pub var scene = linked_scene()
 pub var layout: Layout = linked_scene().layout()
 
-// The world starts again from a flat face whenever this changes.
+// The world starts again from a flat face whenever this changes, and grows for `head_start` steps
+// before it's shown.
 pub var faces_cut = 0
+pub var head_start = linked_scene().head_start
 
 pub var is_paused = false
 pub var is_hurried = false
@@ -27,12 +29,13 @@ fn linked_scene() -> Scene {
 
 pub fn open(chosen: Scene) {
   (@scene, @layout) = (chosen, chosen.layout())
-  cut_fresh_face()
+  flatten()
+  (@head_start, @is_paused) = (chosen.head_start, false)
 }
 
-pub fn cut_fresh_face() {
+pub fn flatten() {
   @faces_cut += 1
-  @is_paused = false
+  @head_start = 0
 }
 
 pub fn toggle_pause() { @is_paused = not @is_paused }

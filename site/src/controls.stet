@@ -1,6 +1,7 @@
 // The bar of tools and settings.
 import icons { Icon }
 import ./bench
+import ./keys
 import ./rules/layout { Habit }
 import ./scenes { Scene }
 import ./tools { Tool }
@@ -54,37 +55,23 @@ table habit_title(habit: Habit) -> Str {
 
 view Playback() {
   <div class="playback">
-    <Toggle
+    <IconButton
       label="Pause"
       icon={icons.pause}
-      is_on={bench.is_paused}
-      on.press={bench.toggle_pause()}
+      aria-pressed={bench.is_paused}
+      on.click={bench.toggle_pause()}
     />
-    <Toggle
+    <IconButton
       label="Four times as fast"
       icon={icons.fast_forward}
-      is_on={bench.is_hurried}
-      on.press={bench.toggle_hurry()}
+      aria-pressed={bench.is_hurried}
+      on.click={bench.toggle_hurry()}
     />
-    <button
-      class="ghost icon"
-      aria-label="Flatten the face"
-      data-tip="Flatten the face"
-      on.click={bench.cut_fresh_face()}
-    >
-      <Icon name={icons.refresh_cw}/>
-    </button>
+    <IconButton label="Flatten the face" icon={icons.layers_minus} on.click={bench.flatten()}/>
+    <IconButton label="Help" icon={icons.circle_question_mark} on.click={keys.show_help()}/>
   </div>
 }
 
-view Toggle(label: Str, icon: icons.Drawing, is_on: Bool, on.press) {
-  <button
-    class="ghost icon"
-    aria-label={label}
-    data-tip={label}
-    aria-pressed={is_on}
-    on.click={on.press()}
-  >
-    <Icon name={icon}/>
-  </button>
+view IconButton(label: Str, icon: icons.Drawing, ...button) {
+  <button class="ghost icon" aria-label={label} data-tip={label} ...><Icon name={icon}/></button>
 }

@@ -4,7 +4,7 @@ import shading { Vec2, direction, vec2 }
 import ./places
 import ./rules/layout { Hand, Layout }
 
-// The face has already grown for `head_start` quick ticks when a scene is first shown.
+// The face has already grown for `head_start` quick steps when a scene is first shown.
 pub table Scene | title: Str         | head_start: Int {
   range         | "A range of hills" | 150
   single        | "One spiral"       | 0

@@ -36,7 +36,7 @@ task play {
   restart on bench.faces_cut
 
   var world = World.new(bench.layout)
-  for _ in 0..bench.scene.head_start { world.step(4) }
+  for _ in 0..bench.head_start { world.step(4) }
 
   var last_frame = await Window.next_frame(), last_measured = 0.0, unspent = tick_ms / 4.0
   loop {

@@ -1,0 +1,50 @@
+// The keyboard's shortcuts, and the help that lists them.
+import widgets/dialog
+import widgets/shortcuts { Command }
+import ./bench
+import ./tools { Tool }
+
+type Shortcut = choose(Tool) | pause | hurry | help
+
+const commands: List<Command<Shortcut>> = Tool.all.map(tool => Command {
+  id: Shortcut.choose(tool),
+  label: tool.label,
+  keys: "{Int(tool) + 1}",
+})
+  + [
+    Command { id: Shortcut.pause, label: "Pause", keys: "p" },
+    Command { id: Shortcut.hurry, label: "Four times as fast", keys: "f" },
+    Command { id: Shortcut.help, label: "Help", keys: "?" },
+  ]
+
+var listener = shortcuts.Listener()
+var shows_help = false
+
+pub fn show_help() { @shows_help = true }
+
+pub fn press(event: KeyEvent) {
+  shortcut = @listener.press(event, commands) else return
+  match shortcut {
+    :choose(tool) => tools.choose(tool)
+    :pause => bench.toggle_pause()
+    :hurry => bench.toggle_hurry()
+    :help => show_help()
+  }
+}
+
+pub view Help() {
+  if @shows_help {
+    <dialog.Dialog class="help" aria-label="How it works" on.close={@shows_help = false}>
+      <h2>"How it works"</h2>
+      <p>
+        "Atoms from the vapor stick only at the edge of a layer, so a flat face can't grow. A screw defect leaves a step that's pinned at one end. It winds into a spiral, and never runs out."
+      </p>
+      <p>
+        "Richer vapor winds it tighter and faster. Steps cancel where they meet, so the hill that turns fastest takes ground from the rest. Clouds in the vapor keep changing which one that is."
+      </p>
+      <p>"Scroll or pinch to zoom. To move around, drag with two fingers or with a defect tool."</p>
+      <shortcuts.Sheet commands={commands}/>
+      <footer><button class="primary" on.click={@shows_help = false}>"Close"</button></footer>
+    </dialog.Dialog>
+  }
+}
