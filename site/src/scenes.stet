@@ -6,7 +6,7 @@ import ./rules/layout { Hand, Layout }
 
 // The face has already grown for `head_start` quick steps when a scene is first shown.
 pub table Scene | title: Str         | head_start: Int {
-  range         | "A range of hills" | 150
+  range         | "A range of hills" | 210
   single        | "One spiral"       | 0
   pair          | "Opposite hands"   | 0
   rivals        | "A stronger rival" | 60

@@ -9,8 +9,8 @@ import shading {
 import ../places
 import ./light { Conditions }
 
-const mote_count = 5000
-const glow = rgb(0.8, 0.9, 1)
+const mote_count = 4000
+const glow = rgb(0.5, 0.78, 1.15)
 
 // The mist comes back to where it began after this many ticks.
 pub const period = 36_000
@@ -45,7 +45,7 @@ fn Mote.quad(self, lighting: Texture, phase: F32) -> Quad {
 
   height = 1 - fract(@age(phase))
   sway = direction(F32(@seed) + height * 3) * 5 + vec2(-9, -4)
-  Quad.square(landing + sway * (height * height), 0.7 + height * 1.1)
+  Quad.square(landing + sway * (height * height), 0.65 + height * 0.6)
 }
 
 // A high mote is out of focus. It sharpens as it sinks, and flashes when it lands.
