@@ -49,12 +49,38 @@ pub fn narrow_gaps(specks: [Spot], supply: Supply) -> List<Gap> {
   gaps
 }
 
-// Whether a stride goes between the two specks, which it does if each pair's line parts the other.
+// Whether a stride goes between the two specks. It does if each pair's line parts the other pair,
+// which can only happen if their boxes overlap.
 pub fn Gap.is_crossed_by(self, from: Site, to: Site) -> Bool {
   (first, second) = (Point.of_spot(@from), Point.of_spot(@to))
   (start, end) = (Point.of_site(from), Point.of_site(to))
-  start.is_left_of(first, second) != end.is_left_of(first, second)
+  overlap(start.x, end.x, first.x, second.x)
+    and overlap(start.y, end.y, first.y, second.y)
+    and start.is_left_of(first, second) != end.is_left_of(first, second)
     and first.is_left_of(start, end) != second.is_left_of(start, end)
+}
+
+fn overlap(a: Int, b: Int, c: Int, d: Int) -> Bool {
+  max(a, b) >= min(c, d) and max(c, d) >= min(a, b)
+}
+
+// A scribble of dirt has thousands of narrow gaps. Most cells are far from it, and by asking this
+// first they needn't look through them.
+pub fn is_near_a_speck(specks: [Spot], site: Site) -> Bool {
+  specks.any(speck => (speck.x - site.x).abs() <= 58 and (speck.y - site.y).abs() <= 34)
+}
+
+pub proof fn only_barred_near_specks(specks: [Spot], supply: Supply, from: Site, to: Site) {
+  claim if from.is_next_to(to) and is_barred(specks, supply, from, to) {
+    is_near_a_speck(specks, from)
+  }
+
+  prove every gap: Gap {
+    gap.is_wide_enough(supply)
+      or ((gap.to.x - gap.from.x).abs() < 56 and (gap.to.y - gap.from.y).abs() < 33)
+  } by {
+    richer_vapor_shuts_nothing(gap, 50, supply)
+  }
 }
 
 // Here y counts half rows, so that sites and spots are both whole.

@@ -73,11 +73,20 @@ fn lay_links(layout: Layout, extent: Extent) -> Grid<Link> {
   }
 
   gaps = dirt.narrow_gaps(layout.specks, layout.supply)
+  prove every from: Site, to: Site {
+    if from.is_next_to(to) and dirt.is_barred(layout.specks, layout.supply, from, to) {
+      dirt.is_near_a_speck(layout.specks, from)
+    }
+  } by {
+    dirt.only_barred_near_specks(layout.specks, layout.supply, from, to)
+  }
+
   var links = Grid.filled(6 * extent.columns, extent.rows, Link {})
   links.update((slot, row, edit link) => {
     (site, direction) = (Site.of_cell(slot / 6, row), Direction.all[slot % 6])
     other = site.neighbor(direction, extent) else return
-    is_barred = gaps.any(gap => gap.is_crossed_by(site, other))
+    is_barred =
+      dirt.is_near_a_speck(layout.specks, site) and gaps.any(gap => gap.is_crossed_by(site, other))
     link.is_open = feeds(layout.habit, direction) and not is_barred
     link.shear = total_shear(layout.defects, site, other)
   })
