@@ -2,7 +2,7 @@
 import graphics { Grid }
 import ./atoms { Atoms, Vapor }
 import ./cell { Cell, Pace }
-import ./ground { Ground, true_link }
+import ./ground { Ground, Link, true_link }
 import ./lattice { Direction, Extent, Site }
 import ./layout { Layout }
 
@@ -100,4 +100,15 @@ spec fn Face.open_rise(self, site: Site, direction: Direction) -> Int {
   link = true_link(site, direction, @layout, @extent)
   if not link.is_open { return 0 }
   cell_at(@cells, site).rise_to(cell_toward(@cells, site, direction), link)
+}
+
+// The claims above share two helpers with the code that they judge, so this says what those mean.
+pub proof fn rises_are_to_neighbors(face: Face, site: Site, direction: Direction, link: Link) {
+  spec here = cell_at(face.cells, site)
+  claim if site.neighbor(direction, face.extent) is some(other) {
+    here.rise_to(cell_toward(face.cells, site, direction), link)
+      == cell_at(face.cells, other).atoms.in_crystal
+        + link.shear * atoms.per_layer
+        - here.atoms.in_crystal
+  }
 }
