@@ -41,7 +41,7 @@ canvas { position: fixed; inset: 0; width: 100%; height: 100%; touch-action: non
 
 .supply { width: 130px; gap: 0; font-size: 12px; color: #c3c7e6; }
 .supply b { float: right; color: #f2f3ff; }
-.choices select { width: auto; background-color: rgb(255 255 255 / 0.06); }
+.choices > select, .choices > button { width: auto; background-color: rgb(255 255 255 / 0.06); }
 
 .help { max-width: 34rem; }
 .help p { margin: 0 0 0.7em; color: inherit; }

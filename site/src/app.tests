@@ -161,6 +161,21 @@ test "the view zooms, and a drag with a pinning tool pans it without pinning" {
   expect tab.count(css(".standings span")) == 0
 }
 
+test "a scene replaces what's on the face, and the shape can be changed" {
+  set_time_limit(10m)
+  tab = open_page("bare")
+  tap(tab, 50.0, 50.0)
+  tab.click("Scenes")
+  tab.click("One spiral")
+  tab.type("Shape", "Triangle")
+  tab.click("Four times as fast")
+  grow_for(tab, 3s)
+  expect tab.value("Vapor") == "80" and tab.count(css(".standings span")) == 1
+
+  // The triangle points west, so it reaches twice as far that way.
+  expect is_blue(color(tab, 160.0, 110.0)) and is_bare(color(tab, 224.0, 110.0))
+}
+
 test "keys choose the tools and pause, and the help lists them" {
   set_time_limit(10m)
   tab = open_page("bare")

@@ -10,7 +10,6 @@ import ./rules/dirt
 import ./rules/layout { Habit, Hand, Layout, Refusal }
 import ./scenes { Scene }
 
-pub var scene = linked_scene()
 pub var layout: Layout = linked_scene().layout()
 
 // The world starts again from a flat face whenever this changes, and grows for `head_start` steps
@@ -18,7 +17,7 @@ pub var layout: Layout = linked_scene().layout()
 pub var faces_cut = 0
 pub var head_start = linked_scene().head_start
 
-pub var is_paused = false
+pub var is_paused = Window.matches_media("(prefers-reduced-motion: reduce)")
 pub var is_hurried = false
 pub live pace: Pace = if @is_hurried { 4 } else { 1 }
 
@@ -27,10 +26,10 @@ fn linked_scene() -> Scene {
   Scene.from_name(Window.address().cut('#').1 else "") else :range
 }
 
-pub fn open(chosen: Scene) {
-  (@scene, @layout) = (chosen, chosen.layout())
+pub fn open(scene: Scene) {
+  @layout = scene.layout()
   flatten()
-  (@head_start, @is_paused) = (chosen.head_start, false)
+  (@head_start, @is_paused) = (scene.head_start, false)
 }
 
 pub fn flatten() {

@@ -1,5 +1,6 @@
 // The bar of tools and settings.
 import icons { Icon }
+import widgets/menus
 import ./bench
 import ./keys
 import ./rules/layout { Habit }
@@ -41,9 +42,12 @@ view Settings() {
     <select aria-label="Shape" value={bench.layout.habit} on.change={bench.set_habit(value)}>
       for habit in Habit.all { <option value={habit.name}>{habit_title(habit)}</option> }
     </select>
-    <select aria-label="Scene" value={bench.scene} on.change={bench.open(value)}>
-      for scene in Scene.all { <option value={scene.name}>{scene.title}</option> }
-    </select>
+    <menus.Menu>
+      view label() { "Scenes" <Icon name={icons.chevron_up}/> }
+      for scene in Scene.all {
+        <menus.MenuItem on.click={bench.open(scene)}>{scene.title}</menus.MenuItem>
+      }
+    </menus.Menu>
   </div>
 }
 
