@@ -1,7 +1,7 @@
-// Draws the specks of dirt, and a hot thread across each gap that's too narrow for a step.
+// Draws the specks of dirt, and a thread across each gap that's too narrow for a step.
 import gpu
 import graphics { RenderPass }
-import shading { Quad, Rgba, Vec2, direction, exp, noise, random, rgb, saturate }
+import shading { Quad, Rgba, Vec2, clamp, direction, exp, noise, random, rgb, saturate, sqrt }
 import ../places
 import ../rules/dirt { Gap }
 import ../rules/lattice { Spot }
@@ -13,13 +13,16 @@ const ash = rgb(0.42, 0.36, 0.33)
 const ember = rgb(1, 0.55, 0.16)
 
 pub fn draw(edit pass: RenderPass, specks: [Spot], shut: gpu.Buffer<Gap>, pixel_size: F32) {
+  // A heap of dirt has hundreds of threads, which would hide the crystal unless they were finer.
+  boldness = clamp(sqrt(60 / F32(max(shut.size, 1))), 0.2, 1)
   pass.draw_quads(
     shut,
     :alpha,
     gap => Quad.stroke(places.of_spot(gap.from), places.of_spot(gap.to), 1.5),
     (pixel, gap) => {
       away = distance_to_line(pixel.position_2d(), places.of_spot(gap.from), places.of_spot(gap.to))
-      soot.mix(ember, inside(away - 0.2, pixel_size)).with_alpha(inside(away - 0.62, pixel_size))
+      soot.mix(ember, inside(away - 0.2, pixel_size))
+        .with_alpha(inside(away - 0.62 * boldness, pixel_size) * boldness)
     },
   )
 
