@@ -1,7 +1,7 @@
 import test_tabs { css, open_tab, wait }
 import ./helpers {
-  brightness, color, colors_along, grow_for, is_bare, is_blue, is_dirt, is_ember, is_gold, point_at,
-  is_rose, look, open_page, drag, tap,
+  brightness, color, colors_along, count_steps, grow_for, is_bare, is_blue, is_dirt, is_ember,
+  is_gold, point_at, is_rose, look, open_page, drag, tap,
 }
 
 with test_tabs
@@ -33,6 +33,41 @@ test "a tap pins a defect that grows a hill, and pausing holds it still" {
   tab.click("Flatten the face")
   look(tab)
   expect is_bare(color(tab, 88.0, 100.0))
+}
+
+test "a hill is drawn in terraces with no seam, and a right-handed step sweeps clockwise" {
+  set_time_limit(10m)
+  tab = open_page("single")
+  tab.click("Four times as fast")
+  grow_for(tab, 3s)
+
+  // Its steps are some 7 cells apart, and the first has come about 45 cells.
+  steps = count_steps(colors_along(tab, (192.0, 113.0), (0.0, 0.334), 150))
+  expect 5 <= steps <= 7
+  expect count_steps(colors_along(tab, (300.0, 115.0), (0.0, 0.334), 180)) == 1
+  expect count_steps(colors_along(tab, (300.0, 112.0), (0.0, -0.334), 180)) == 0
+
+  // The seam runs east from the defect, and the terraces go over it without a break.
+  above = colors_along(tab, (200.0, 109.3), (1.0, 0.0), 25)
+  below = colors_along(tab, (200.0, 111.7), (1.0, 0.0), 25)
+  expect List.filled_by(25, k => (above[k].r - below[k].r).abs()).count(gap => gap > 25) <= 5
+}
+
+test "a pinch zooms, and leaves no dirt" {
+  set_time_limit(10m)
+  tab = open_page("bare")
+  tab.click("Dirt")
+  tap(tab, 201.0, 101.0)
+  tab.finger_down(css("canvas"), 450.0, 300.0)
+  tab.finger_down(css("canvas"), 550.0, 300.0, finger: 2)
+  tab.finger_move(css("canvas"), 650.0, 300.0, finger: 2)
+  tab.finger_up(finger: 2)
+  tab.finger_up()
+  look(tab)
+
+  // The speck was 150 pixels from the finger that stayed still, and is now twice as far.
+  expect is_dirt(color(tab, 251.0, 101.0))
+  expect not colors_along(tab, (140.0, 101.0), (2.0, 0.0), 50).any(is_dirt)
 }
 
 test "a defect that can't twist any more says so" {

@@ -63,6 +63,19 @@ pub fn colors_along(
 
 pub fn brightness(color: TestColor) -> Int { (color.r + color.g + color.b) / 3 }
 
+// Each step has a shadow at its foot, which shows as a dip in a row of colors.
+pub fn count_steps(colors: [TestColor]) -> Int {
+  var steps = 0, was_dim = false
+  for k in 2..colors.size - 2 {
+    around = min(brightness(colors[k - 2]), brightness(colors[k + 2]))
+    is_dim = brightness(colors[k]) < around - 5
+    if is_dim and not was_dim { steps += 1 }
+    was_dim = is_dim
+  }
+
+  steps
+}
+
 // Crystal that nothing has built on is a dark blue.
 pub fn is_bare(color: TestColor) -> Bool { color.r < 60 and color.g < 70 and 30 < color.b < 110 }
 

@@ -35,6 +35,7 @@ task play {
   run while @has_gpu == true and @screen is some(canvas)
   restart on bench.faces_cut
 
+  survey.stop_waiting()
   var world = World.new(bench.layout)
   for _ in 0..bench.head_start { world.step(4) }
 

@@ -47,3 +47,9 @@ pub action add_up(rows: gpu.Buffer<Census>) {
 
   @totals = census.combined(await rows.read())
 }
+
+// A new world shouldn't wait for the answers of an old one, whose GPU may have gone.
+pub fn stop_waiting() {
+  count_loop.stop()
+  add_up.stop()
+}
