@@ -47,6 +47,10 @@ test "a hill is drawn in terraces with no seam, and a right-handed step sweeps c
   expect count_steps(colors_along(tab, (300.0, 115.0), (0.0, 0.334), 180)) == 1
   expect count_steps(colors_along(tab, (300.0, 112.0), (0.0, -0.334), 180)) == 0
 
+  // Each terrace has its own interference color, so some are deep blue and others pale.
+  reds = colors_along(tab, (192.0, 113.0), (0.0, 1.0), 38).map(seen => seen.r)
+  expect reds.count(red => red < 25) >= 6 and reds.count(red => red > 90) >= 6
+
   // The seam runs east from the defect, and the terraces go over it without a break.
   above = colors_along(tab, (200.0, 109.3), (1.0, 0.0), 25)
   below = colors_along(tab, (200.0, 111.7), (1.0, 0.0), 25)
