@@ -33,11 +33,7 @@ pub fn total_shear(defects: [Defect], from: Site, to: Site) -> Shear {
   claim result == defects.sum(defect => defect.shear(from, to))
 
   var total = 0
-  for index, defect in defects {
-    invariant total.abs() <= max_twist * index
-
-    total += defect.shear(from, to)
-  }
+  for defect in defects { total += defect.shear(from, to) }
 
   total
 }

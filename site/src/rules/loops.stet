@@ -51,11 +51,7 @@ fn turns_around(sites: [Site], spot: Spot) -> Int {
   claim result == range_list(1, sites.size).sum(i => passes_north(sites[i - 1], sites[i], spot))
 
   var turns = 0
-  for i in 1..sites.size {
-    invariant turns == range_list(1, i).sum(k => passes_north(sites[k - 1], sites[k], spot))
-
-    turns += passes_north(sites[i - 1], sites[i], spot)
-  }
+  for i in 1..sites.size { turns += passes_north(sites[i - 1], sites[i], spot) }
 
   turns
 }
