@@ -51,6 +51,52 @@ pub fn drag(tab: BrowserTab, path: [(F64, F64)]) {
   tab.pointer_up()
 }
 
+// Uses a tool once. The page gets no frame after it, so a test can see what shows at once.
+pub fn tap_with(tab: BrowserTab, tool: Str, x: F64, y: F64) {
+  tab.click(tool)
+  tap(tab, x, y)
+}
+
+// Fills the face with 16 defects, in rows of six.
+pub fn pin_sixteen(tab: BrowserTab) {
+  for k in 0..16 {
+    tap(tab, 110.0 + 45.0 * F64(k % 6), 55.0 + 45.0 * F64(k / 6))
+  }
+}
+
+// Pauses, and waits for the panel to catch up.
+pub fn pause(tab: BrowserTab) {
+  tab.click("Pause")
+  wait(400ms)
+}
+
+pub fn hurry_then_pause(tab: BrowserTab, time: Duration) {
+  tab.click("Four times as fast")
+  wait(time)
+  pause(tab)
+}
+
+fn parts_of_bar(tab: BrowserTab) -> List<Text> {
+  List.filled_by(tab.count(css(".standings span")), k => css(".standings :nth-child({k + 1})"))
+}
+
+// Each defect's share of the ground, in percent, from the oldest defect to the newest.
+pub fn shares(tab: BrowserTab) -> List<F64> {
+  parts_of_bar(tab).map(part => {
+    tab.name_of(part).strip_suffix("%")?.to_float() else panic("a share is a percentage")
+  })
+}
+
+// The color of each part of the bar, as it's written in the part's style.
+pub fn tints(tab: BrowserTab) -> List<Text> {
+  parts_of_bar(tab).map(part => {
+    style = tab.attribute(part, "style") else panic("a part has a style")
+    Text((style.cut_text("background-color:").1 else panic("a part has a color")).cut(';').0)
+  })
+}
+
+pub fn atoms_added(tab: BrowserTab) -> Text { tab.texts(css(".ledger dd"))[0] }
+
 // The colors at evenly spaced places along a line.
 pub fn colors_along(
   tab: BrowserTab,
@@ -89,3 +135,5 @@ pub fn is_gold(color: TestColor) -> Bool { color.r > 240 and color.g > 200 and c
 pub fn is_blue(color: TestColor) -> Bool { color.b > color.r + 30 and color.g > color.r }
 
 pub fn is_rose(color: TestColor) -> Bool { color.r > color.g + 30 and color.b > color.g - 15 }
+
+pub fn is_green(color: TestColor) -> Bool { color.g > color.r + 30 and color.g > color.b + 10 }
