@@ -20,7 +20,7 @@ pub fn Scene.layout(self) -> Layout {
 }
 
 fn arrange(scene: Scene) -> Layout {
-  var layout = Layout {}
+  var layout = Layout()
   match scene {
     :range => {
       pin(edit layout, :right, [vec2(118, 78), vec2(74, 168), vec2(326, 150), vec2(30, 70)])

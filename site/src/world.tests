@@ -2,7 +2,7 @@ import shading { vec2 }
 
 test "a defect that's pinned on another's hillside gets a hill of its own" {
   set_time_limit(5m)
-  var layout = Layout {}
+  var layout = Layout()
   layout.pin(places.spot_near(vec2(150, 110)), :right)
   var world = World.new(layout)
   for _ in 0..150 { world.step(4) }

@@ -4,7 +4,7 @@ import ./lattice { Extent, Spot }
 import ./layout { Layout }
 
 test "a census agrees with a count of every cell" {
-  var layout = Layout {}
+  var layout = Layout()
   layout.pin(Spot { x: 14, y: 9 }, :right)
   layout.pin(Spot { x: 60, y: 12 }, :left)
   var face = Face.new(layout, Extent { columns: 50, rows: 20 })

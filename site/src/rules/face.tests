@@ -1,6 +1,6 @@
 import ./defects { Defect, Tint, Twist }
 import ./lattice { Spot }
-import ./layout { Habit, Hand }
+import ./layout { Habit, Hand, layout_with }
 import ./loops { Loop }
 
 const small = Extent { columns: 36, rows: 36 }
@@ -23,12 +23,12 @@ fn grown_face(layout: Layout, ticks: Int) -> Face {
 fn layer_at(face: Face, column: Int, row: Int) -> Int { face.cells.at(column, row).atoms.layer() }
 
 test "a perfect face never grows" {
-  face = grown_face(Layout { supply: 200 }, 20)
+  face = grown_face(layout_with(supply: 200), 20)
   expect face.cells.cells.items().all(cell => cell.atoms.in_crystal == 0)
 }
 
 test "a defect builds a hill in its own tint, and its step never runs out" {
-  var face = grown_face(Layout { defects: [defect_at(36, 17, 1, tint: 5)] }, 150)
+  var face = grown_face(layout_with(defects: [defect_at(36, 17, 1, tint: 5)]), 150)
   summit = layer_at(face, 16, 17)
   expect summit >= 5 and summit - layer_at(face, 1, 17) >= 2
   expect face.cells.cells.items().all(cell => cell.builder == 5)
@@ -40,7 +40,7 @@ test "a defect builds a hill in its own tint, and its step never runs out" {
 test "both hands build equally fast, in every habit" {
   for habit in Habit.all {
     summits = Hand.all.map(hand => {
-      var layout = Layout { habit }
+      var layout = layout_with(habit: habit)
       layout.pin(Spot { x: 36, y: 17 }, hand)
       layer_at(grown_face(layout, 300), 16, 17)
     })
@@ -51,21 +51,21 @@ test "both hands build equally fast, in every habit" {
 
 test "twice the supply builds well over twice as fast" {
   defects = [defect_at(36, 17, 1)]
-  lean = layer_at(grown_face(Layout { defects, supply: 70 }, 200), 16, 17)
-  rich = layer_at(grown_face(Layout { defects, supply: 140 }, 200), 16, 17)
+  lean = layer_at(grown_face(layout_with(defects: defects, supply: 70), 200), 16, 17)
+  rich = layer_at(grown_face(layout_with(defects: defects, supply: 140), 200), 16, 17)
   expect lean >= 3 and rich >= 3 * lean
 }
 
 test "a double twist overruns a single one, and takes its ground" {
-  face = grown_face(Layout { defects: [defect_at(20, 9, 2, tint: 1), defect_at(50, 25, 1)] }, 400)
+  face = grown_face(layout_with(defects: [defect_at(20, 9, 2, tint: 1), defect_at(50, 25, 1)]), 400)
   expect face.cells.cells.items().all(cell => cell.builder == 1)
 }
 
 test "steps cancel where they meet, so the face goes flat once its defects are gone" {
-  var face = grown_face(Layout { defects: [defect_at(20, 9, 1), defect_at(50, 24, -1, 1)] }, 80)
+  var face = grown_face(layout_with(defects: [defect_at(20, 9, 1), defect_at(50, 24, -1, 1)]), 80)
   expect face.cells.at(10, 9).builder == 0 and face.cells.at(25, 25).builder == 1
 
-  face.rearrange(Layout {})
+  face.rearrange(Layout())
   grow_for(edit face, 200)
   top = layer_at(face, 0, 0)
   expect top > 0 and face.cells.cells.items().all(cell => cell.atoms.layer() == top)
@@ -77,25 +77,26 @@ fn pen() -> List<Spot> {
 }
 
 test "a ring of specks keeps steps out until the supply is rich enough for its gaps" {
-  layout = Layout { defects: [defect_at(10, 5, 1)], specks: pen(), supply: 139 }
+  var layout = layout_with(defects: [defect_at(10, 5, 1)], specks: pen(), supply: 139)
   var face = grown_face(layout, 150)
   expect layer_at(face, 20, 12) >= 5 and face.cells.at(20, 24).atoms.in_crystal == 0
 
-  face.rearrange(Layout { ..layout, supply: 140 })
+  layout.supply = 140
+  face.rearrange(layout)
   grow_for(edit face, 60)
   expect layer_at(face, 20, 24) >= 5
 }
 
 test "a lone speck holds steps back, but they close up behind it" {
   defects = [defect_at(10, 17, 1)]
-  clean = grown_face(Layout { defects }, 200)
-  dirty = grown_face(Layout { defects, specks: [Spot { x: 36, y: 9 }] }, 200)
+  clean = grown_face(layout_with(defects: defects), 200)
+  dirty = grown_face(layout_with(defects: defects, specks: [Spot { x: 36, y: 9 }]), 200)
   expect layer_at(dirty, 18, 9) <= layer_at(clean, 18, 9) - 2
   expect layer_at(dirty, 33, 3) >= layer_at(clean, 33, 3) - 1
 }
 
 test "a walk around a growing spiral meets just one more step up than down" {
-  face = grown_face(Layout { defects: [defect_at(36, 17, 1)] }, 150)
+  face = grown_face(layout_with(defects: [defect_at(36, 17, 1)]), 150)
   corners = [(15, 14), (15, 33), (33, 33), (33, 14)].map(((x, y)) => Site.of_cell(x, y))
   walk = Loop.through(corners) else panic("it has corners")
   layers = walk.sites.map(site => face.cells.at(site.column(), site.y).atoms.layer())

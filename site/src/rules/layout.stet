@@ -14,12 +14,18 @@ pub table feeds(habit: Habit, from: Direction) -> Bool {
   _          | _                                 => true
 }
 
-pub data Layout {
-  defects: Defects = [],
-  specks: Specks = [],
-  supply: Supply = 100,
-  habit: Habit = :hexagon,
+pub type Layout {
+  pub readonly defects: Defects = [],
+  pub readonly specks: Specks = [],
+  pub supply: Supply = 100,
+  pub habit: Habit = :hexagon,
 }
+  // No two defects on the face share a tint.
+  claim every later in 0..@defects.size {
+    every earlier in 0..later { @defects[earlier].tint != @defects[later].tint }
+  }
+
+pub fn Layout.new() -> Layout { Layout {} }
 
 // ## Changing it
 

@@ -1,3 +1,13 @@
+// For tests that have to say just where each defect sits, and which tint it has.
+pub fn layout_with(
+  defects: Defects = [],
+  specks: Specks = [],
+  supply: Supply = 100,
+  habit: Habit = :hexagon,
+) -> Layout {
+  Layout { defects, specks, supply, habit }
+}
+
 const here = Spot { x: 40, y: 20 }
 
 test "pinning the same place adds twist, up to three, and the other hand takes it away" {
