@@ -20,7 +20,8 @@ pub view Readings() {
 view Standings(totals: Census) {
   <div class="standings" role="group" aria-label="Ground that each defect holds">
     for defect in bench.layout.defects key defect.tint {
-      percent = (F64(totals.held[defect.tint]) * 100.0 / F64(max(totals.cells, 1))).round_to(1)
+      held = totals.held_by(defect, bench.layout, survey.surveyed)
+      percent = (F64(held) * 100.0 / F64(max(totals.cells, 1))).round_to(1)
       <span
         role="img"
         aria-label="{percent}%"

@@ -25,6 +25,7 @@ task find_gpu {
     if @has_gpu == true {
       await gpu.lost()
       @has_gpu = none
+      survey.start_over()
     }
 
     await sleep(2s)
@@ -35,7 +36,7 @@ task play {
   run while @has_gpu == true and @screen is some(canvas)
   restart on bench.faces_cut
 
-  survey.stop_waiting()
+  survey.start_over()
   var world = World.new(bench.layout)
   for _ in 0..bench.head_start { world.step(4) }
 
@@ -68,7 +69,7 @@ fn draw(edit world: World, canvas: HTMLCanvasElement) {
 }
 
 fn measure(world: World) {
-  survey.add_up(world.census_of_rows())
+  survey.add_up(world.census_of_rows(), bench.layout)
   if survey.walk is some(walk) {
     survey.count_loop(walk, world.layers_along(walk), bench.layout.defects)
   }

@@ -5,6 +5,7 @@ import shading { Vec2 }
 import ./places
 import ./rules/census { Census }
 import ./rules/defects { Defects }
+import ./rules/layout { Layout }
 import ./rules/loops { Loop, Tally }
 
 // A scribble stops growing at this many corners, so that it never gets slow to count.
@@ -13,6 +14,9 @@ const max_corners = 1000
 pub data Reading { steps: Tally, twist_inside: Int }
 
 pub var totals: Census? = none
+
+// The layout that the face had when the totals were taken.
+pub var surveyed = Layout()
 
 var corners: List<Vec2> = []
 pub live walk: Loop? = Loop.counterclockwise_through(closed(@corners).map(places.site_near))
@@ -42,14 +46,17 @@ pub action count_loop(counted: Loop, layers: gpu.Buffer<Size>, defects: Defects)
   }
 }
 
-pub action add_up(rows: gpu.Buffer<Census>) {
+pub action add_up(rows: gpu.Buffer<Census>, layout: Layout) {
   skip if running
 
   @totals = census.combined(await rows.read())
+  @surveyed = layout
 }
 
-// A new world shouldn't wait for the answers of an old one, whose GPU may have gone.
-pub fn stop_waiting() {
+// A new world shouldn't wait for the answers of an old one, whose GPU may have gone. None of its
+// defects built the ground that was counted there.
+pub fn start_over() {
   count_loop.stop()
   add_up.stop()
+  @surveyed = Layout()
 }

@@ -29,7 +29,8 @@ pub fn World.new(layout: Layout) -> World {
 pub fn World.follow(edit self, layout: Layout) {
   if layout == @face.layout { return }
   for defect in layout.defects {
-    if not @face.layout.defects.has(defect) { @puff(places.of_spot(defect.spot)) }
+    is_new = layout.has_given_since(@face.layout, defect.tint)
+    if is_new or not @face.layout.defects.has(defect) { @puff(places.of_spot(defect.spot)) }
   }
 
   @face.rearrange(layout)

@@ -2,6 +2,7 @@
 // pinned, so it can't mistake one for another that had the same tint.
 import graphics { Grid }
 import ./atoms { Vapor }
+import ./census
 import ./defects { Tint }
 import ./face { Face }
 import ./lattice { Extent, Spot }
@@ -81,6 +82,11 @@ fn Trial.perform(edit self, step: Step) {
 
   expect @layout.defects.map(defect => (Int(defect.twist), defect.tint))
     == @model.present().map(number => (@model.pinned[number].twist, @model.pinned[number].tint))
+
+  // The census is as old as the last growth, as it can be on the page.
+  counted = census.combined(census.of_each_row(@face).items())
+  expect @layout.defects.map(defect => Int(counted.held_by(defect, @layout, @face.layout)))
+    == @model.present().map(number => @builders.count(builder => builder == number))
 }
 
 // Every atom stays, and so does the tint of any ground whose builder was the last to be given it.

@@ -2,8 +2,9 @@
 // that only a little has to be read back.
 import gpu
 import ./atoms { Total }
-import ./defects { max_defects }
+import ./defects { Defect, max_defects }
 import ./face { Face }
+import ./layout { Layout }
 
 // `held` has the number of cells for each tint.
 pub data Census { atoms: Total, cells: i32 = 0, held: [i32; max_defects] = [0; max_defects] }
@@ -20,6 +21,12 @@ pub fn of_each_row(face: Face) -> gpu.Buffer<Census> {
 
     census
   })
+}
+
+// The cells that a defect of today's layout holds, going by a census of an earlier one. A defect
+// that has been pinned since then holds none, whatever had its tint.
+pub fn Census.held_by(self, defect: Defect, layout: Layout, surveyed: Layout) -> i32 {
+  if layout.has_given_since(surveyed, defect.tint) { 0 } else { @held[defect.tint] }
 }
 
 pub fn combined(rows: [Census]) -> Census {

@@ -2,6 +2,7 @@
 import graphics { Grid }
 import ./atoms { Atoms, Vapor }
 import ./cell { Cell, Pace }
+import ./defects { max_defects }
 import ./ground { Ground, Link, true_link }
 import ./lattice { Direction, Extent, Site }
 import ./layout { Layout }
@@ -27,9 +28,23 @@ pub fn Face.new(layout: Layout, extent: Extent) -> Face {
 }
 
 // Changes the layout, and leaves every atom where it is. A new defect's seam lifts one side of a
-// line above the other, which makes a fresh step from there to the edge of the face.
+// line above the other, which makes a fresh step from there to the edge of the face. Its tint is
+// wiped from the cells, so that it inherits nothing from the last defect that had it.
 pub fn Face.rearrange(edit self, layout: Layout) {
-  claim @layout == layout and @is_laid() and identical(@cells, old @cells)
+  claim @layout == layout and @is_laid() and @extent == old @extent
+  claim every site: Site {
+    (before, after) = (cell_at(old @cells, site), cell_at(@cells, site))
+    is_given_away = before.builder is some(tint) and layout.has_given_since(old @layout, tint)
+    after.atoms == before.atoms
+      and after.builder == if is_given_away { none } else { before.builder }
+  }
+
+  var is_given = [false; max_defects]
+  for tint in 0..max_defects { is_given[tint] = layout.has_given_since(@layout, tint) }
+
+  @cells.update((_, _, edit cell) => {
+    if cell.builder is some(tint) and is_given[tint] { cell.builder = none }
+  })
 
   @ground = Ground.new(layout, @extent)
   @layout = layout

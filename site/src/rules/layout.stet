@@ -14,18 +14,29 @@ pub table feeds(habit: Habit, from: Direction) -> Bool {
   _          | _                                 => true
 }
 
+// `retired` has the tints whose defects are gone, starting with the one that's been gone longest.
+// `times_given` has the number of defects that have had each tint.
 pub type Layout {
   pub readonly defects: Defects = [],
   pub readonly specks: Specks = [],
   pub supply: Supply = 100,
   pub habit: Habit = :hexagon,
+  retired: List<Tint> = [],
+  times_given: [Int; max_defects] = [0; max_defects],
 }
   // No two defects on the face share a tint.
   claim every later in 0..@defects.size {
     every earlier in 0..later { @defects[earlier].tint != @defects[later].tint }
   }
+  claim every defect in @defects { not @retired.has(defect.tint) }
 
 pub fn Layout.new() -> Layout { Layout {} }
+
+// Whether a tint has gone to a new defect between an earlier layout and this one. If so, whatever
+// had that tint then is another defect's work.
+pub fn Layout.has_given_since(self, earlier: Layout, tint: Tint) -> Bool {
+  @times_given[tint] != earlier.times_given[tint]
+}
 
 // ## Changing it
 
@@ -54,14 +65,28 @@ pub fn Layout.pin(edit self, spot: Spot, hand: Hand) {
     @net_twist() == old @net_twist() + hand.twist
   }
 
+  // A tint's count goes up exactly when a new defect gets it.
+  claim every tint: Tint {
+    is_new = @uses(tint) and not old @uses(tint)
+    @times_given[tint] == old @times_given[tint] + if is_new { 1 } else { 0 }
+  }
+
   if @defects.find_where(defect => is_within_reach(defect.spot, spot)) is some(index) {
     twist = Twist.of(@defects[index].twist + hand.twist) else fail Refusal.too_twisted
-    if twist == 0 { _ = @defects.remove(index) } else { @defects[index].twist = twist }
+    if twist == 0 {
+      @retired.push(@defects.remove(index).tint)
+    } else {
+      @defects[index].twist = twist
+    }
+
     return
   }
 
   if @defects.size == max_defects { fail Refusal.too_many_defects }
-  @defects.push(Defect { spot: seated(spot, hand), twist: hand.twist, tint: @free_tint() })
+  tint = @free_tint()
+  @retired.retain(other => other != tint)
+  @times_given[tint] += 1
+  @defects.push(Defect { spot: seated(spot, hand), twist: hand.twist, tint })
 }
 
 // On a triangular crystal, steps go around the lattice's upright triangles one way, and around the
@@ -71,15 +96,15 @@ fn seated(spot: Spot, hand: Hand) -> Spot {
   if is_upright == (hand == :right) { spot } else { Spot { x: spot.x ^ 1, y: spot.y } }
 }
 
-// Tints are handed out in turn, so a new defect seldom matches the hill of one that has just gone.
+fn Layout.uses(self, tint: Tint) -> Bool { @defects.any(defect => defect.tint == tint) }
+
+// Unused tints come first, so that an old hill keeps its tint for as long as it can.
 fn Layout.free_tint(self) -> Tint {
-  first = @defects.last().map(newest => newest.tint + 1) else 0
-  for offset in 0..max_defects {
-    tint = (first + offset) % max_defects
-    if not @defects.any(defect => defect.tint == tint) { return tint }
+  for tint in 0..max_defects {
+    if not @retired.has(tint) and not @uses(tint) { return tint }
   }
 
-  panic("a face that has room for a defect has a tint to spare")
+  @retired.first() else panic("a face that has room for a defect has a tint to spare")
 }
 
 // Drops a speck, unless there's one there already.
@@ -90,6 +115,10 @@ pub fn Layout.drop_speck(edit self, spot: Spot) {
 }
 
 pub fn Layout.erase(edit self, spot: Spot) {
+  for defect in @defects {
+    if is_within_reach(defect.spot, spot) { @retired.push(defect.tint) }
+  }
+
   @defects.retain(defect => not is_within_reach(defect.spot, spot))
   @specks.retain(speck => not is_within_reach(speck, spot))
 }

@@ -44,7 +44,15 @@ test "erasing takes what's within reach, and leaves the rest" {
   var layout = Layout { specks: [near, far] }
   layout.pin(here, :left)
   layout.erase(here)
-  expect layout == Layout { specks: [far] }
+  expect layout == Layout { specks: [far], retired: [0], times_given: layout.times_given }
+}
+
+test "of two defects that are erased together, the older one's tint is given out first" {
+  var layout = Layout {}
+  for k in 0..16 { layout.pin(Spot { x: 12 * k, y: 5 }, :left) }
+  layout.erase(Spot { x: 42, y: 5 })
+  for k in 0..2 { layout.pin(Spot { x: 12 * k, y: 50 }, :left) }
+  expect layout.defects[14..].map(defect => defect.tint) == [3, 4]
 }
 
 type Slot = Int where 0 <= it < 20
