@@ -103,3 +103,29 @@ test "a walk around a growing spiral meets just one more step up than down" {
   tally = walk.count_steps(layers, face.layout.defects)
   expect tally.down >= 2 and tally.up == tally.down + 1
 }
+
+// A defect's first step is untinted, and takes it a good 20 ticks to wind.
+test "a defect that's pinned beside another's summit isn't credited with that one's steps" {
+  (summit, beside) = (Spot { x: 30, y: 17 }, Spot { x: 42, y: 17 })
+  for is_erased in [true, false] {
+    var layout = Layout()
+    layout.pin(summit, :right)
+    var face = grown_face(layout, 100)
+    layout.pin(beside, :left)
+    if is_erased { layout.erase(summit) }
+    face.rearrange(layout)
+    grow_for(edit face, 20)
+    expect face.cells.cells.items().count(cell => cell.builder == 1) == 0
+  }
+}
+
+test "two defects whose cores overlap each get a share of their hill" {
+  for hand in Hand.all {
+    var layout = Layout()
+    layout.pin(Spot { x: 30, y: 15 }, :right)
+    layout.pin(Spot { x: 44, y: 15 }, hand)
+    face = grown_face(layout, 200)
+    held = [0, 1].map(tint => face.cells.cells.items().count(cell => cell.builder == tint))
+    expect held.sum() == 36 * 36 and held.all(cells => cells > 400)
+  }
+}
