@@ -18,7 +18,8 @@ type Ticks = Int where 0 <= it <= 30
 type Step = pin(Place, Hand) | erase(Place) | move(from: Place, to: Place) | grow(Ticks)
 type Steps = List<Step> where it.size <= 24
 
-data Pinned { place: Place, twist: Int, tint: Tint }
+// `age` is the number of ticks for which it has been on the face.
+data Pinned { place: Place, twist: Int, tint: Tint, age: Int = 0 }
 
 // A defect's number is its index in `pinned`. `gone` has numbers, in the order that they went.
 data Model { pinned: List<Pinned> = [], gone: List<Int> = [] }
@@ -101,9 +102,13 @@ fn Trial.rearrange(edit self) {
   }
 }
 
+// A defect can't build anything until it has wound its first step, which takes over 20 ticks.
 fn Trial.grow(edit self, ticks: Ticks) {
   for _ in 0..ticks { @face.grow(Grid.filled(1, 1, Vapor(200_000)), 4) }
+  for number in @model.present() { @model.pinned[number].age += ticks }
+
   @builders = @face.cells.cells.items().map(cell => @model.last_given(try cell.builder))
+  expect @builders.all(builder => builder is none or @model.pinned[builder else 0].age > 20)
 }
 
 test "ground only ever has the tint of the defect that built it" (steps: Steps) {
