@@ -22,8 +22,9 @@ const refill_ticks = 64
 const full_circuit = 24
 type Circuit = Int where 0 <= it <= full_circuit
 
-// `builder` is the tint of the defect that the top layer came from.
-pub data Cell { atoms: Atoms, builder: Tint? = none, circuit: Circuit = 0 }
+// `builder` is the tint of the defect that the top layer came from. The step that last reached the
+// cell had come `circuit` cells through the core of the defect whose tint is `core`.
+pub data Cell { atoms: Atoms, builder: Tint? = none, core: Tint? = none, circuit: Circuit = 0 }
 
 // How far a neighbor stands above this cell, in atoms.
 pub fn Cell.rise_to(self, other: Cell, link: Link) -> Int {
@@ -44,7 +45,9 @@ pub fn Cell.climb(edit self, uphill: Cell, rise: Int, hold: Hold, pace: Pace) {
   @atoms.deposit(min(min(wanted, rise), max_vapor))
 
   // A defect that another's steps are sweeping past isn't building anything, and leaves no mark.
-  @circuit = if hold.core is none { 0 } else { min(uphill.circuit + 1, full_circuit) }
+  so_far = if uphill.core == hold.core { uphill.circuit } else { 0 }
+  @core = hold.core
+  @circuit = if hold.core is none { 0 } else { min(so_far + 1, full_circuit) }
   if @atoms.layer() != layer {
     @builder = if @circuit == full_circuit { hold.core } else { uphill.builder }
   }

@@ -44,6 +44,7 @@ pub fn Face.rearrange(edit self, layout: Layout) {
 
   @cells.update((_, _, edit cell) => {
     if cell.builder is some(tint) and is_given[tint] { cell.builder = none }
+    if cell.core is some(tint) and is_given[tint] { cell.core = none }
   })
 
   @ground = Ground.new(layout, @extent)
