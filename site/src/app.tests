@@ -2,7 +2,7 @@ import test_tabs { css, open_tab, wait }
 import ./helpers {
   atoms_added, brightness, color, colors_along, count_steps, grow_for, hurry_then_pause, is_bare,
   is_blue, is_dirt, is_ember, is_gold, is_green, point_at, is_rose, look, open_page, drag, pause,
-  pin_sixteen, shares, tap, tap_with, tints,
+  pin_sixteen, drop_all_specks, expect_messages_clear_of, tap_middle, shares, tap, tap_with, tints,
 }
 
 with test_tabs
@@ -261,6 +261,32 @@ test "without a GPU, the page says what it needs" {
   tab = open_tab("/")
   wait(1s)
   expect tab.is_visible("This page needs WebGPU.")
+}
+
+test "two refusals can be read, and leave the controls, the hint and the panel clear" {
+  set_time_limit(20m)
+  tab = open_page("bare")
+  pause(tab)
+  tab.set_frame_rate(1)
+  pin_sixteen(tab)
+  drop_all_specks(tab)
+  for (width, height) in [(1143, 696), (390, 800)] {
+    tab.resize(width, height)
+    wait(6s)
+    expect tab.count(css(".toast")) == 0
+    for tool in ["Right-handed", "Dirt"] {
+      tab.click(tool)
+      tap_middle(tab)
+    }
+
+    expect tab.is_visible("The face holds 16 defects. Erase one to make room.")
+    expect tab.is_visible("The face holds 150 specks. Erase some to make room.")
+    expect_messages_clear_of(tab, ".bar, .hint, .readings")
+    for is_pressed in ["false", "true"] {
+      tab.click("Pause")
+      expect tab.attribute("Pause", "aria-pressed") == is_pressed
+    }
+  }
 }
 
 // ## Who built what

@@ -64,6 +64,31 @@ pub fn pin_sixteen(tab: BrowserTab) {
   }
 }
 
+// Drags out more than the 150 specks that the face holds, and keeps clear of its middle.
+pub fn drop_all_specks(tab: BrowserTab) {
+  tab.click("Dirt")
+  for y in [60.0, 75.0, 90.0, 140.0, 155.0] { drag(tab, [(10.0, y), (370.0, y)]) }
+}
+
+pub fn tap_middle(tab: BrowserTab) {
+  canvas = tab.bounding_box(css("canvas"))
+  tab.point_at(css("canvas"), canvas.width / 2.0, canvas.height / 2.0)
+  tab.pointer_down()
+  tab.pointer_up()
+}
+
+// Each message is whole and inside the window, and overlaps neither another nor any of `others`.
+pub fn expect_messages_clear_of(tab: BrowserTab, others: Str) {
+  (window, messages) = (tab.bounding_box(css("canvas")), tab.bounding_boxes(css(".toast")))
+  kept_clear = tab.bounding_boxes(css(others))
+  expect not tab.overflows_horizontally(css(".toasts"))
+  for k, box in messages {
+    expect 0.0 <= box.x and box.x + box.width <= window.width
+    expect 0.0 <= box.y and box.y + box.height <= window.height
+    expect (kept_clear + messages[..k]).filter(other => other.overlaps(box)) == []
+  }
+}
+
 // Pauses, and waits for the panel to catch up.
 pub fn pause(tab: BrowserTab) {
   tab.click("Pause")
