@@ -289,6 +289,26 @@ test "two refusals can be read, and leave the controls, the hint and the panel c
   }
 }
 
+test "all the refusals at once leave the controls and the hint clear, in any window" {
+  set_time_limit(20m)
+  tab = open_page("bare")
+  pause(tab)
+  pin_sixteen(tab)
+  for _ in 0..3 { tap(tab, 110.0, 55.0) }
+  tap_middle(tab)
+  drop_all_specks(tab)
+
+  // This tool has the longest hint.
+  tab.click("Puff")
+  upright = [(320, 568), (375, 667), (390, 800), (640, 600), (641, 600), (768, 1024)]
+  sideways = [(568, 320), (640, 360), (667, 375), (844, 390), (1143, 696), (1920, 1080)]
+  for (width, height) in upright[..] + sideways {
+    tab.resize(width, height)
+    expect tab.count(css(".toast")) == 3
+    expect_messages_clear_of(tab, ".bar, .hint")
+  }
+}
+
 // ## Who built what
 
 test "a defect that's moved starts with no ground, and builds in a new tint" {
