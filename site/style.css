@@ -2,7 +2,7 @@
 
 @palette { color: #6fc3ff; gray: cool }
 
-:root { --font-size: 14px; --radius: 8px; --toasts-inset: 1rem 1rem auto 1rem; }
+:root { --font-size: 14px; --radius: 8px; }
 html, body { height: 100%; overflow: hidden; background: #0d0e24; }
 canvas { position: fixed; inset: 0; width: 100%; height: 100%; touch-action: none; cursor: crosshair; }
 
@@ -43,6 +43,10 @@ canvas { position: fixed; inset: 0; width: 100%; height: 100%; touch-action: non
 .supply b { float: right; color: #f2f3ff; }
 .choices > select, .choices > button { width: auto; background-color: rgb(255 255 255 / 0.06); }
 
+/* Messages go at the top, as far as they can be from the controls, and beside the panel. */
+.toasts { --toasts-inset: 4px 12px auto auto; width: min(27rem, 100vw - 320px); }
+.toast { padding-block: 5px; }
+
 .help { max-width: 34rem; }
 .help p { margin: 0 0 0.7em; color: inherit; }
 .help .shortcuts { display: block; columns: 2; column-gap: 2rem; }
@@ -58,4 +62,14 @@ canvas { position: fixed; inset: 0; width: 100%; height: 100%; touch-action: non
   .tools { gap: 0; }
   .tools button { min-width: 44px; padding-inline: 5px; font-size: 10.5px; }
   .choices { order: 1; }
+  .toasts { --toasts-inset: 0 6px auto; width: auto; }
+  .toast { font-size: 13px; }
+}
+
+/* A phone has no room beside the panel, but it has some below unless it's on its side. */
+@media (max-width: 640px) and (min-height: 560px) {
+  .readings { anchor-name: --readings; }
+  @supports (top: anchor(bottom)) {
+    .toasts { position-anchor: --readings; --toasts-inset: anchor(bottom) 6px auto; }
+  }
 }
