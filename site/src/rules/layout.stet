@@ -68,7 +68,8 @@ pub fn Layout.pin(edit self, spot: Spot, hand: Hand) {
   // A tint's count goes up exactly when a new defect gets it.
   claim every tint: Tint {
     is_new = @uses(tint) and not old @uses(tint)
-    @times_given[tint] == old @times_given[tint] + if is_new { 1 } else { 0 }
+    @times_given[tint] == old @times_given[tint] + (if is_new { 1 } else { 0 })
+      and @has_given_since(old self, tint) == is_new
   }
 
   if @defects.find_where(defect => is_within_reach(defect.spot, spot)) is some(index) {
@@ -115,6 +116,8 @@ pub fn Layout.drop_speck(edit self, spot: Spot) {
 }
 
 pub fn Layout.erase(edit self, spot: Spot) {
+  claim every tint: Tint { not @has_given_since(old self, tint) }
+
   for defect in @defects {
     if is_within_reach(defect.spot, spot) { @retired.push(defect.tint) }
   }
