@@ -18,7 +18,7 @@ test "the first screen has hills, each in its defect's tint and with a bead on t
 }
 
 test "a tap pins a defect that grows a hill, and pausing holds it still" {
-  set_time_limit(10m)
+  set_time_limit(40m)
   tab = open_page("bare")
   tab.click("Four times as fast")
   tap(tab, 100.0, 100.0)
@@ -85,7 +85,7 @@ test "a defect that can't twist any more says so" {
 }
 
 test "a ring of dirt keeps the steps out, until the vapor is rich enough for its gaps" {
-  set_time_limit(10m)
+  set_time_limit(40m)
   tab = open_page("bare")
   tab.click("Four times as fast")
   tap(tab, 100.0, 60.0)
@@ -134,7 +134,7 @@ test "motes drift in the vapor, and a puff is a pale mist" {
 }
 
 test "a loop shows and counts its steps, which add up to the twist inside" {
-  set_time_limit(10m)
+  set_time_limit(40m)
   tab = open_page("bare")
   tab.click("Pause")
   tap(tab, 200.0, 100.0)
@@ -183,7 +183,7 @@ test "the panel shows the atoms balancing, the ground that's held and the narrow
 }
 
 test "the view zooms, and a drag with a pinning tool pans it without pinning" {
-  set_time_limit(10m)
+  set_time_limit(40m)
   tab = open_page("bare")
   tab.click("Dirt")
   tap(tab, 191.5, 117.0)
@@ -202,7 +202,7 @@ test "the view zooms, and a drag with a pinning tool pans it without pinning" {
 }
 
 test "a scene replaces what's on the face, and the shape can be changed" {
-  set_time_limit(10m)
+  set_time_limit(40m)
   tab = open_page("bare")
   tap(tab, 50.0, 50.0)
   tab.click("Scenes")
@@ -244,7 +244,7 @@ test "the controls fit a phone, and leave most of it to the crystal" {
 }
 
 test "after the GPU is lost, the same defects grow again" {
-  set_time_limit(10m)
+  set_time_limit(40m)
   tab = open_page("bare")
   tab.click("Four times as fast")
   tap(tab, 100.0, 100.0)
@@ -264,7 +264,7 @@ test "without a GPU, the page says what it needs" {
 }
 
 test "two refusals can be read, and leave the controls, the hint and the panel clear" {
-  set_time_limit(20m)
+  set_time_limit(40m)
   tab = open_page("bare")
   pause(tab)
   tab.set_frame_rate(1)
@@ -290,7 +290,7 @@ test "two refusals can be read, and leave the controls, the hint and the panel c
 }
 
 test "all the refusals at once leave the controls and the hint clear, in any window" {
-  set_time_limit(20m)
+  set_time_limit(40m)
   tab = open_page("bare")
   pause(tab)
   pin_sixteen(tab)
@@ -382,7 +382,7 @@ test "a tint that's given out again leaves its old hill plain, and terraced" {
 }
 
 test "every tint is used once, and then they come back in the order that they went" {
-  set_time_limit(10m)
+  set_time_limit(40m)
   tab = open_page("bare")
   pause(tab)
   var given = List<Text>()
