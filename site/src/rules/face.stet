@@ -21,6 +21,10 @@ pub type Face {
 // A flat face, under the vapor that the layout supplies.
 pub fn Face.new(layout: Layout, extent: Extent) -> Face {
   claim result.layout == layout and result.extent == extent and result.is_laid()
+  claim every site: Site {
+    cell = cell_at(result.cells, site)
+    cell.atoms.in_crystal == 0 and cell.atoms.in_vapor == layout.supply * atoms.per_percent
+  }
 
   bare = Cell { atoms: Atoms.new(layout.supply * atoms.per_percent) }
   cells = Grid.filled(extent.columns, extent.rows, bare)
@@ -56,6 +60,14 @@ pub fn Face.grow(edit self, offered: Grid<Vapor>, pace: Pace) {
   claim identical(self, Face { ..old self, cells: @cells, spare: @spare })
   claim every site: Site {
     if @is_laid() and site.is_on(@extent) { (old self).may_become(site, cell_at(@cells, site)) }
+  }
+
+  claim every site: Site {
+    (before, after) = (cell_at(old @cells, site).atoms, cell_at(@cells, site).atoms)
+    if site.is_on(@extent) {
+      is_paid_for(before, after, cell_at(offered, site), pace)
+        and depletes_vapor(before, after, cell_at(offered, site))
+    }
   }
 
   @spare.update((column, row, edit cell) => {
@@ -109,6 +121,21 @@ spec fn Face.may_become(self, site: Site, after: Cell) -> Bool {
   } else {
     gain <= before.in_vapor and any direction: Direction { 0 < gain <= @open_rise(site, direction) }
   }
+}
+
+// What a cell gains comes out of its vapor. The source then makes up a 64th of the difference
+// between what's left and what it offers, for each unit of pace, until it reaches its limit.
+spec fn is_paid_for(before: Atoms, after: Atoms, offered: Vapor, pace: Pace) -> Bool {
+  left = before.in_vapor - (after.in_crystal - before.in_crystal)
+  sent = min((offered - left) * pace / 64, atoms.max_supplied - before.supplied)
+  after.in_vapor == left + sent and after.supplied == before.supplied + sent
+}
+
+// The harm would be a source that quietly put back what was taken, since the counts would still
+// agree. So unless it's offering more than is there, the vapor is poorer by nearly all of the gain.
+spec fn depletes_vapor(before: Atoms, after: Atoms, offered: Vapor) -> Bool {
+  (gain, loss) = (after.in_crystal - before.in_crystal, before.in_vapor - after.in_vapor)
+  if offered <= before.in_vapor { 16 * loss >= 15 * gain } else { after.in_vapor <= offered }
 }
 
 // How far a neighbor stands above a site, or 0 if no step can come from there.

@@ -37,6 +37,22 @@ test "a defect builds a hill in its own tint, and its step never runs out" {
   expect layer_at(face, 16, 17) >= summit + 5
 }
 
+// A cell that a source offers nothing has only the vapor that it began with.
+test "with the source off, growth uses up the vapor and stops" {
+  var face = Face.new(layout_with(defects: [defect_at(36, 17, 3)]), small)
+  for _ in 0..400 { face.grow(Grid.filled(1, 1, Vapor(0)), 4) }
+
+  counts = face.cells.cells.items().map(cell => cell.atoms)
+  expect counts.any(count => count.in_crystal > atoms.per_layer)
+  expect counts.all(count => count.in_vapor < 16 and count.supplied < 100_000)
+}
+
+test "a growing hill leaves its vapor leaner than the supply, and flat ground doesn't" {
+  face = grown_face(layout_with(defects: [defect_at(10, 30, 1)]), 20)
+  expect face.cells.at(5, 29).atoms.in_vapor < 99_000
+  expect face.cells.at(30, 2).atoms == Atoms.new(100_000)
+}
+
 test "both hands build equally fast, in every habit" {
   for habit in Habit.all {
     summits = Hand.all.map(hand => {
