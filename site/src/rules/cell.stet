@@ -2,7 +2,7 @@
 // downhill without changing shape, and the steps on it advance. Nothing grows on a flat terrace, so
 // two steps that meet are both gone.
 import ./atoms { Atoms, Vapor, max_vapor, per_layer }
-import ./defects { Tint }
+import ./defects { Lap, Tint }
 import ./ground { Hold, Leeway, Link }
 
 // How many times faster than usual the crystal grows.
@@ -18,12 +18,12 @@ const usual_bend = 75
 // In each tick, the source makes up this fraction of what the vapor lacks.
 const refill_ticks = 64
 
-// A step that has come this many cells without leaving a defect's core is going around it.
-const full_circuit = 24
+// A step that has made this many laps of a defect without leaving its core is that defect's own.
+pub const full_circuit = 8
 type Circuit = Int where 0 <= it <= full_circuit
 
 // `builder` is the tint of the defect that the top layer came from. The step that last reached the
-// cell had come `circuit` cells through the core of the defect whose tint is `core`.
+// cell had made `circuit` laps of the defect whose tint is `core`.
 pub data Cell { atoms: Atoms, builder: Tint? = none, core: Tint? = none, circuit: Circuit = 0 }
 
 // How far a neighbor stands above this cell, in atoms.
@@ -31,8 +31,9 @@ pub fn Cell.rise_to(self, other: Cell, link: Link) -> Int {
   other.atoms.in_crystal - @atoms.in_crystal + link.shear * per_layer
 }
 
-// Grows for one tick toward a neighbor that's higher by `rise`.
-pub fn Cell.climb(edit self, uphill: Cell, rise: Int, hold: Hold, pace: Pace) {
+// Grows for one tick toward a neighbor that's higher by `rise`. The step makes `lap` on its way
+// here.
+pub fn Cell.climb(edit self, uphill: Cell, rise: Int, lap: Lap, hold: Hold, pace: Pace) {
   require rise > 0
   spec before = old @atoms
   claim before.in_crystal <= @atoms.in_crystal <= before.in_crystal + rise
@@ -45,11 +46,11 @@ pub fn Cell.climb(edit self, uphill: Cell, rise: Int, hold: Hold, pace: Pace) {
   @atoms.deposit(min(min(wanted, rise), max_vapor))
 
   // A defect that another's steps are sweeping past isn't building anything, and leaves no mark.
-  so_far = if uphill.core == hold.core { uphill.circuit } else { 0 }
-  @core = hold.core
-  @circuit = if hold.core is none { 0 } else { min(so_far + 1, full_circuit) }
+  @core = hold.core?.tint
+  so_far = if @core is not none and uphill.core == @core { uphill.circuit } else { 0 }
+  @circuit = if so_far == full_circuit { so_far } else { max(so_far + lap, 0) }
   if @atoms.layer() != layer {
-    @builder = if @circuit == full_circuit { hold.core } else { uphill.builder }
+    @builder = if @circuit == full_circuit { @core } else { uphill.builder }
   }
 }
 

@@ -25,6 +25,12 @@ pub fn Defect.shear(self, from: Site, to: Site) -> Twist {
   0
 }
 
+// A step makes a lap of a defect each time that it comes down over its seam. One that crosses back
+// undoes a lap, so the only way to make several is to go around.
+pub type Lap = Int where -1 <= it <= 1
+
+pub fn Defect.lap(self, site: Site, uphill: Site) -> Lap { @shear(site, uphill).clamp(-1, 1) }
+
 pub type Shear = Int where -max_twist * max_defects <= it <= max_twist * max_defects
 
 // The layers that a stride gains from all the seams that it crosses.

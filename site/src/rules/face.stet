@@ -71,24 +71,27 @@ pub fn Face.grow(edit self, offered: Grid<Vapor>, pace: Pace) {
   }
 
   @spare.update((column, row, edit cell) => {
-    cell = grown(@cells, @ground, Site.of_cell(column, row), pace)
+    cell = grown(@cells, @ground, @extent, Site.of_cell(column, row), pace)
     cell.breathe(offered.at(column, row), pace)
   })
 
   swap(edit @cells, edit @spare)
 }
 
-fn grown(cells: Grid<Cell>, ground: Ground, site: Site, pace: Pace) -> Cell {
+fn grown(cells: Grid<Cell>, ground: Ground, extent: Extent, site: Site, pace: Pace) -> Cell {
   var cell = cell_at(cells, site)
-  var uphill = cell, steepest = 0
+  var uphill = cell, way = Direction.east, steepest = 0
   for direction in Direction.all {
     link = ground.link(site, direction)
     other = cell_toward(cells, site, direction)
     rise = cell.rise_to(other, link)
-    if link.is_open and rise > steepest { (uphill, steepest) = (other, rise) }
+    if link.is_open and rise > steepest { (uphill, way, steepest) = (other, direction, rise) }
   }
 
-  if steepest > 0 { cell.climb(uphill, steepest, ground.hold(site), pace) }
+  if steepest == 0 { return cell }
+  hold = ground.hold(site)
+  lap = hold.core?.lap(site, site.neighbor(way, extent) else site) else 0
+  cell.climb(uphill, steepest, lap, hold, pace)
   cell
 }
 

@@ -145,3 +145,18 @@ test "two defects whose cores overlap each get a share of their hill" {
     expect held.sum() == 36 * 36 and held.all(cells => cells > 400)
   }
 }
+
+// On a triangular crystal, such steps take a long way through the weaker one's core.
+test "a defect that's been overrun takes no credit for the steps that sweep past it" {
+  for (supply, x, y, ticks) in [(173, 34, 2, 150), (108, 61, 3, 300)] {
+    var layout = layout_with(supply: supply, habit: :triangle)
+    layout.pin(Spot { x: 36, y: 17 }, :right)
+    for _ in 0..3 { layout.pin(Spot { x, y }, :right) }
+
+    var face = grown_face(layout, 50)
+    expect face.cells.cells.items().count(cell => cell.builder == 0) > 100
+
+    grow_for(edit face, ticks - 50)
+    expect face.cells.cells.items().count(cell => cell.builder == 0) == 0
+  }
+}

@@ -1,7 +1,7 @@
 // What the layout means for each cell. It's worked out whenever the layout changes, so that growing
 // never has to look through the defects or the specks.
 import graphics { Grid }
-import ./defects { Defect, Shear, Tint, total_shear }
+import ./defects { Defect, Shear, total_shear }
 import ./dirt { Gap }
 import ./lattice { Direction, Extent, Site, Spot }
 import ./layout { Layout, feeds }
@@ -20,8 +20,8 @@ const core_radius = 6 * 64
 // so the steps between two specks are slowed more and more until the gap shuts.
 const speck_reach = 6
 
-// `core` is the tint of a defect that the cell is close to.
-pub data Hold { leeway: Leeway = max_leeway, core: Tint? = none }
+// `core` is the nearest defect, if the cell is close to one.
+pub data Hold { leeway: Leeway = max_leeway, core: Defect? = none }
 
 // A row of `links` has six for each cell, in the order of the directions.
 pub type Ground { links: Grid<Link>, holds: Grid<Hold> }
@@ -101,7 +101,7 @@ fn hold_at(site: Site, defects: [Defect], specks: [Spot]) -> Hold {
   for defect in defects {
     away = distance(site, defect.spot)
     if away < hold.leeway {
-      hold = Hold { leeway: away, core: if away < core_radius { defect.tint } else { none } }
+      hold = Hold { leeway: away, core: if away < core_radius { defect } else { none } }
     }
   }
 
