@@ -88,10 +88,12 @@ fn grown(cells: Grid<Cell>, ground: Ground, extent: Extent, site: Site, pace: Pa
     if link.is_open and rise > steepest { (uphill, way, steepest) = (other, direction, rise) }
   }
 
-  if steepest == 0 { return cell }
-  hold = ground.hold(site)
-  lap = hold.core?.lap(site, site.neighbor(way, extent) else site) else 0
-  cell.climb(uphill, steepest, lap, hold, pace)
+  if steepest > 0 {
+    hold = ground.hold(site)
+    lap = hold.core?.lap(site, site.neighbor(way, extent) else site) else 0
+    cell.climb(uphill, steepest, lap, hold, pace)
+  }
+
   cell
 }
 
