@@ -19,7 +19,7 @@ const usual_bend = 75
 const refill_ticks = 64
 
 // A step that has made this many laps of a defect without leaving its core is that defect's own.
-pub const full_circuit = 8
+const full_circuit = 8
 type Circuit = Int where 0 <= it <= full_circuit
 
 // `builder` is the tint of the defect that the top layer came from. The step that last reached the

@@ -1,6 +1,7 @@
 // The whole face of the crystal, which is kept and grown on the GPU.
 import graphics { Grid }
 import ./atoms { Atoms, Vapor }
+import ./builders
 import ./cell { Cell, Pace }
 import ./defects { max_defects }
 import ./ground { Ground, Link, true_link }
@@ -23,7 +24,9 @@ pub fn Face.new(layout: Layout, extent: Extent) -> Face {
   claim result.layout == layout and result.extent == extent and result.is_laid()
   claim every site: Site {
     cell = cell_at(result.cells, site)
-    cell.atoms.in_crystal == 0 and cell.atoms.in_vapor == layout.supply * atoms.per_percent
+    cell.atoms.in_crystal == 0
+      and cell.atoms.in_vapor == layout.supply * atoms.per_percent
+      and cell == Cell { atoms: cell.atoms }
   }
 
   bare = Cell { atoms: Atoms.new(layout.supply * atoms.per_percent) }
@@ -37,10 +40,12 @@ pub fn Face.new(layout: Layout, extent: Extent) -> Face {
 pub fn Face.rearrange(edit self, layout: Layout) {
   claim @layout == layout and @is_laid() and @extent == old @extent
   claim every site: Site {
-    (before, after) = (cell_at(old @cells, site), cell_at(@cells, site))
-    is_given_away = before.builder is some(tint) and layout.has_given_since(old @layout, tint)
-    after.atoms == before.atoms
-      and after.builder == if is_given_away { none } else { before.builder }
+    before = cell_at(old @cells, site)
+    cell_at(@cells, site) == Cell {
+      ..before,
+      builder: builders.unless_given_away(before.builder, old @layout, layout),
+      core: builders.unless_given_away(before.core, old @layout, layout),
+    }
   }
 
   var is_given = [false; max_defects]
@@ -70,6 +75,14 @@ pub fn Face.grow(edit self, offered: Grid<Vapor>, pace: Pace) {
     }
   }
 
+  claim every site: Site {
+    after = cell_at(@cells, site)
+    if @is_laid() and site.is_on(@extent) {
+      builders.may_mark(old self, site, after)
+        and builders.has_a_source(old self, site, after.builder)
+    }
+  }
+
   @spare.update((column, row, edit cell) => {
     cell = grown(@cells, @ground, @extent, Site.of_cell(column, row), pace)
     cell.breathe(offered.at(column, row), pace)
@@ -80,21 +93,45 @@ pub fn Face.grow(edit self, offered: Grid<Vapor>, pace: Pace) {
 
 fn grown(cells: Grid<Cell>, ground: Ground, extent: Extent, site: Site, pace: Pace) -> Cell {
   var cell = cell_at(cells, site)
-  var uphill = cell, way = Direction.east, steepest = 0
+  uphill = highest_feeder(cells, ground, site)
+  if uphill.rise > 0 {
+    hold = ground.hold(site)
+    lap = hold.core?.lap(site, site.neighbor(uphill.direction, extent) else site) else 0
+    cell.climb(uphill.cell, uphill.rise, lap, hold, pace)
+  }
+
+  cell
+}
+
+// `rise` is 0 if no step is coming.
+data Feeder { cell: Cell, direction: Direction, rise: Int }
+
+fn highest_feeder(cells: Grid<Cell>, ground: Ground, site: Site) -> Feeder {
+  spec here = cell_at(cells, site)
+  claim every direction: Direction {
+    link = ground.link(site, direction)
+    if link.is_open {
+      here.rise_to(cell_toward(cells, site, direction), link) <= result.rise
+    }
+  }
+
+  claim if result.rise != 0 {
+    link = ground.link(site, result.direction)
+    link.is_open
+      and result.cell == cell_toward(cells, site, result.direction)
+      and 0 < result.rise == here.rise_to(result.cell, link)
+  }
+
+  cell = cell_at(cells, site)
+  var highest = Feeder { cell, direction: :east, rise: 0 }
   for direction in Direction.all {
     link = ground.link(site, direction)
     other = cell_toward(cells, site, direction)
     rise = cell.rise_to(other, link)
-    if link.is_open and rise > steepest { (uphill, way, steepest) = (other, direction, rise) }
+    if link.is_open and rise > highest.rise { highest = Feeder { cell: other, direction, rise } }
   }
 
-  if steepest > 0 {
-    hold = ground.hold(site)
-    lap = hold.core?.lap(site, site.neighbor(way, extent) else site) else 0
-    cell.climb(uphill, steepest, lap, hold, pace)
-  }
-
-  cell
+  highest
 }
 
 // The steps that a stride to a neighbor goes up, or down if it's negative.
@@ -144,7 +181,7 @@ spec fn depletes_vapor(before: Atoms, after: Atoms, offered: Vapor) -> Bool {
 }
 
 // How far a neighbor stands above a site, or 0 if no step can come from there.
-spec fn Face.open_rise(self, site: Site, direction: Direction) -> Int {
+pub spec fn Face.open_rise(self, site: Site, direction: Direction) -> Int {
   link = true_link(site, direction, @layout, @extent)
   if not link.is_open { return 0 }
   cell_at(@cells, site).rise_to(cell_toward(@cells, site, direction), link)

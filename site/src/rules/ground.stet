@@ -13,8 +13,8 @@ pub data Link { is_open: Bool = false, shear: Shear = 0 }
 pub const max_leeway = 1024
 pub type Leeway = Int where 0 <= it <= max_leeway
 
-// A defect's core reaches this far, in the same units.
-const core_radius = 6 * 64
+// A defect's core reaches this far, in quarters of a cell.
+const core_radius = 6 * 4
 
 // A speck drags on steps six times as far off as a defect does. That's half of the narrowest gap,
 // so the steps between two specks are slowed more and more until the gap shuts.
@@ -29,12 +29,13 @@ pub type Ground { links: Grid<Link>, holds: Grid<Hold> }
 pub fn Ground.new(layout: Layout, extent: Extent) -> Ground {
   claim result.is_laid_for(layout, extent)
 
-  var holds = Grid.filled(extent.columns, extent.rows, Hold {})
-  holds.update((column, row, edit hold) => {
-    hold = hold_at(Site.of_cell(column, row), layout.defects, layout.specks)
+  // A square root counts as using floats, so the leeways are kept out of the loops that are proved.
+  var leeways = Grid.filled(extent.columns, extent.rows, Leeway(0))
+  leeways.update((column, row, edit leeway) => {
+    leeway = leeway_at(Site.of_cell(column, row), layout.defects, layout.specks)
   })
 
-  Ground { links: lay_links(layout, extent), holds }
+  Ground { links: lay_links(layout, extent), holds: lay_holds(layout, extent, leeways) }
 }
 
 pub fn Ground.link(self, site: Site, direction: Direction) -> Link {
@@ -57,10 +58,14 @@ pub spec fn true_link(site: Site, direction: Direction, layout: Layout, extent: 
 }
 
 pub spec fn Ground.is_laid_for(self, layout: Layout, extent: Extent) -> Bool {
-  every site: Site, direction: Direction {
+  has_links = every site: Site, direction: Direction {
     if site.is_on(extent) {
       @link(site, direction) == true_link(site, direction, layout, extent)
     }
+  }
+
+  has_links and every site: Site {
+    if site.is_on(extent) { is_true_core(@hold(site).core, site, layout.defects) }
   }
 }
 
@@ -96,25 +101,75 @@ fn lay_links(layout: Layout, extent: Extent) -> Grid<Link> {
 
 // ## Holds
 
-fn hold_at(site: Site, defects: [Defect], specks: [Spot]) -> Hold {
-  var hold = Hold {}
-  for defect in defects {
-    away = distance(site, defect.spot)
-    if away < hold.leeway {
-      hold = Hold { leeway: away, core: if away < core_radius { defect } else { none } }
+// A cell is in the core of the nearest defect, if that's within six cells.
+spec fn is_true_core(core: Defect?, site: Site, defects: [Defect]) -> Bool {
+  opaque
+  nearest = core else return every defect in defects { not is_in_core(site, defect) }
+  defects.has(nearest)
+    and is_in_core(site, nearest)
+    and every defect in defects { spread(site, nearest.spot) <= spread(site, defect.spot) }
+}
+
+pub spec fn is_in_core(site: Site, defect: Defect) -> Bool { spread(site, defect.spot) < 24 * 24 }
+
+// The square of a distance in quarters of a cell. Rows are √3 half cells apart.
+spec fn spread(site: Site, spot: Spot) -> Int {
+  opaque
+
+  (across, down) = (2 * (site.x - spot.x), 2 * (site.y - spot.y) - 1)
+  across * across + 3 * down * down
+}
+
+fn lay_holds(layout: Layout, extent: Extent, leeways: Grid<Leeway>) -> Grid<Hold> {
+  claim every site: Site {
+    if site.is_on(extent) {
+      is_true_core(result.at(site.column(), site.y).core, site, layout.defects)
     }
   }
 
-  for speck in specks {
-    hold.leeway = min(hold.leeway, distance(site, speck) / speck_reach)
+  var holds = Grid.filled(extent.columns, extent.rows, Hold {})
+  holds.update((column, row, edit hold) => {
+    hold.leeway = leeways.at(column, row)
+    hold.core = core_at(Site.of_cell(column, row), layout.defects)
+  })
+
+  holds
+}
+
+fn core_at(site: Site, defects: [Defect]) -> Defect? {
+  claim is_true_core(result, site, defects)
+  claim never panics
+
+  var core: Defect? = none, nearest = core_radius * core_radius
+  for index, defect in defects {
+    invariant is_true_core(core, site, defects[..index])
+    invariant nearest == if core is some(found) { spread(site, found.spot) } else { 24 * 24 }
+
+    away = squared_distance(site, defect.spot)
+    if away < nearest { (core, nearest) = (defect, away) }
   }
 
-  hold
+  core
+}
+
+fn leeway_at(site: Site, defects: [Defect], specks: [Spot]) -> Leeway {
+  var leeway: Leeway = max_leeway
+  for defect in defects { leeway = min(leeway, distance(site, defect.spot)) }
+  for speck in specks { leeway = min(leeway, distance(site, speck) / speck_reach) }
+
+  leeway
 }
 
 // This is in 64ths of a cell. Anything that's too far off to matter gets the same large answer.
 fn distance(site: Site, spot: Spot) -> Size {
-  (across, down) = ((site.x - spot.x).abs(), (2 * site.y - 2 * spot.y - 1).abs())
-  if across > 200 or down > 200 { return max_leeway * speck_reach }
-  ((4 * across * across + 3 * down * down) * 256).isqrt()
+  (farthest, squared) = (max_leeway * speck_reach, squared_distance(site, spot))
+  if squared >= farthest * farthest / 256 { farthest } else { (squared * 256).isqrt() }
+}
+
+// The distance is in quarters of a cell.
+fn squared_distance(site: Site, spot: Spot) -> Size {
+  claim result == spread(site, spot)
+
+  (across, down) = (site.x - spot.x, 2 * site.y - 2 * spot.y - 1)
+  4 * across * across + 3 * down * down
 }
