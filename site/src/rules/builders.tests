@@ -1,12 +1,16 @@
 // Who built what, however defects come and go. The model knows every defect that has ever been
 // pinned, so it can't mistake one for another that had the same tint.
 import graphics { Grid }
+import math
 import ./atoms { Vapor }
 import ./census
-import ./defects { Tint }
-import ./face { Face }
 import ./lattice { Extent, Spot }
-import ./layout { Hand, Layout }
+import ./layout { Habit, Hand }
+
+const extent = Extent { columns: 40, rows: 36 }
+const sites = List.filled_by(40 * 36, k => Site.of_cell(k % 40, k / 40))
+
+fn index_of(site: Site) -> Int { site.y * 40 + site.column() }
 
 // These places are too far apart to be taken for each other, but their cores overlap.
 type Place = Int where 0 <= it < 20
@@ -19,7 +23,29 @@ type Step = pin(Place, Hand) | erase(Place) | move(from: Place, to: Place) | gro
 type Steps = List<Step> where it.size <= 24
 
 // `age` is the number of ticks for which it has been on the face.
-data Pinned { place: Place, twist: Int, tint: Tint, age: Int = 0 }
+data Pinned { place: Place, spot: Spot, twist: Int, tint: Tint, age: Int = 0 }
+
+// The way from a defect to a site, in half cells.
+fn Pinned.way_to(self, site: Site) -> (F64, F64) {
+  (F64(site.x - @spot.x), (F64(site.y - @spot.y) - 0.5) * 3.0.sqrt())
+}
+
+fn Pinned.cells_to(self, site: Site) -> F64 {
+  (across, down) = @way_to(site)
+  (across * across + down * down).sqrt().round_to(6) / 2.0
+}
+
+// This is in turns, clockwise from the west, so it jumps by a whole one where it passes east.
+fn Pinned.bearing_of(self, site: Site) -> F64 {
+  (across, down) = @way_to(site)
+  (-down).atan2(-across) / math.tau
+}
+
+// A right-handed defect's steps go clockwise.
+fn Pinned.laps_between(self, from: Site, to: Site) -> Int {
+  clockwise = (@bearing_of(from) - @bearing_of(to)).round().to_int_clamped()
+  if @twist > 0 { clockwise } else { -clockwise }
+}
 
 // A defect's number is its index in `pinned`. `gone` has numbers, in the order that they went.
 data Model { pinned: List<Pinned> = [], gone: List<Int> = [] }
@@ -36,6 +62,16 @@ fn Model.last_given(self, tint: Tint) -> Int? {
   @pinned.find_last_where(defect => defect.tint == tint)
 }
 
+fn Model.tint_of_ground(self, builder: Int) -> Tint? {
+  tint = @pinned[builder].tint
+  if @last_given(tint) == builder { tint } else { none }
+}
+
+fn Model.core_at(self, site: Site) -> Int? {
+  near = @present().filter(number => @pinned[number].cells_to(site) < 6.0)
+  near.min_by(number => @pinned[number].cells_to(site))
+}
+
 fn Model.next_tint(self) -> Tint {
   if @pinned.size < 16 { return @pinned.size }
   longest_gone = @gone.first_where(number => @last_given(@pinned[number].tint) == number)
@@ -47,18 +83,22 @@ fn Model.pin(edit self, place: Place, hand: Hand) {
     @pinned[number].twist = (@pinned[number].twist + hand.twist).clamp(-3, 3)
     if @pinned[number].twist == 0 { @gone.push(number) }
   } else if @present().size < 16 {
-    @pinned.push(Pinned { place, twist: hand.twist, tint: @next_tint() })
+    // The places are on upright triangles in every other row, which is where a right hand sits.
+    Spot { x, y } = spot_of(place)
+    spot = Spot { x: if (y % 2 == 0) == (hand == :right) { x } else { x + 1 }, y }
+    @pinned.push(Pinned { place, spot, twist: hand.twist, tint: @next_tint() })
   }
 }
 
-// `builders` has the number of the defect that built each cell, if its tint is still there.
-data Trial { layout: Layout, face: Face, model: Model = Model {}, builders: List<Int?> }
+// A cell's marks, with defects' numbers in place of tints, so that they never need to be wiped.
+data Mark { builder: Int? = none, core: Int? = none, laps: Int = 0 }
 
-fn Trial.new() -> Trial {
+data Trial { layout: Layout, face: Face, model: Model = Model {}, marks: List<Mark> }
+
+fn Trial.new(habit: Habit) -> Trial {
   var layout = Layout()
-  layout.supply = 200
-  face = Face.new(layout, Extent { columns: 40, rows: 36 })
-  Trial { layout, face, builders: List.filled(40 * 36, none) }
+  (layout.supply, layout.habit) = (200, habit)
+  Trial { layout, face: Face.new(layout, extent), marks: List.filled(sites.size, Mark {}) }
 }
 
 fn Trial.perform(edit self, step: Step) {
@@ -87,37 +127,84 @@ fn Trial.perform(edit self, step: Step) {
   // The census is as old as the last growth, as it can be on the page.
   counted = census.combined(census.of_each_row(@face).items())
   expect @layout.defects.map(defect => Int(counted.held_by(defect, @layout, @face.layout)))
-    == @model.present().map(number => @builders.count(builder => builder == number))
+    == @model.present().map(number => @marks.count(mark => mark.builder == number))
 }
 
 // Every atom stays, and so does the tint of any ground whose builder was the last to be given it.
 fn Trial.rearrange(edit self) {
   before = @face.cells.cells.items().map(cell => cell.atoms)
   @face.rearrange(@layout)
-  for k, cell in @face.cells.cells.items() {
-    tint = @builders[k].map(number => @model.pinned[number].tint)
-    is_kept = tint is some(kept) and @model.last_given(kept) == @builders[k]
-    expect cell.atoms == before[k]
-    expect cell.builder == if is_kept { tint } else { none }
-  }
+  expect @face.cells.cells.items().map(cell => cell.atoms) == before
+  @expect_tints()
+}
+
+fn Trial.expect_tints(self) {
+  tints = List.filled_by(@model.pinned.size, number => @model.tint_of_ground(number))
+  expect @face.cells.cells.items().map(cell => cell.builder)
+    == @marks.map(mark => tints[try mark.builder])
 }
 
 // A defect can't build anything until it has wound its first step, which takes over 20 ticks.
 fn Trial.grow(edit self, ticks: Ticks) {
-  for _ in 0..ticks { @face.grow(Grid.filled(1, 1, Vapor(200_000)), 4) }
+  cores = sites.map(site => @model.core_at(site))
+  for _ in 0..ticks {
+    before = copy @face
+    @face.grow(Grid.filled(1, 1, Vapor(200_000)), 4)
+    @marks = List.filled_by(sites.size, k => @next_mark(before, sites[k], cores[k]))
+  }
+
   for number in @model.present() { @model.pinned[number].age += ticks }
 
-  @builders = @face.cells.cells.items().map(cell => @model.last_given(try cell.builder))
-  expect @builders.all(builder => builder is none or @model.pinned[builder else 0].age > 20)
+  @expect_tints()
+  expect @marks.all(mark => mark.builder is none or @model.pinned[mark.builder else 0].age > 20)
 }
 
-test "ground only ever has the tint of the defect that built it" (steps: Steps) {
-  set_time_limit(5m)
-  var trial = Trial.new()
+// The model takes the heights and the ways between cells from the face, but never a tint.
+fn Trial.next_mark(self, before: Face, site: Site, core: Int?) -> Mark {
+  here = cell_at(before.cells, site)
+  var highest: Site? = none, steepest = 0
+  for direction in Direction.all {
+    (link, other) =
+      (before.ground.link(site, direction), site.neighbor(direction, extent) else continue)
+    rise = here.rise_to(cell_at(before.cells, other), link)
+    if link.is_open and rise > steepest { (highest, steepest) = (other, rise) }
+  }
+
+  var mark = @marks[index_of(site)]
+  from = highest else return mark
+  uphill = @marks[index_of(from)]
+  (mark.core, mark.laps) = (core, if uphill.core == core { uphill.laps } else { 0 })
+  if core is some(number) and mark.laps < 8 {
+    mark.laps = max(mark.laps + @model.pinned[number].laps_between(from, site), 0)
+  }
+
+  if cell_at(@face.cells, site).atoms.layer() > here.atoms.layer() {
+    mark.builder = if mark.laps == 8 { core } else { uphill.builder }
+  }
+
+  mark
+}
+
+test "ground only ever has the tint of the defect that built it" (habit: Habit, steps: Steps) {
+  set_time_limit(10m)
+  var trial = Trial.new(habit)
   for place in 0..15 { trial.perform(:pin(place, :right)) }
   for _ in 0..2 { trial.perform(:grow(30)) }
-  expect Set.of(trial.builders).size >= 8
+  expect Set.of(trial.marks.map(mark => mark.builder)).size >= 8
 
   for step in steps { trial.perform(step) }
   trial.perform(:grow(10))
+}
+
+test "an overrun defect's hill changes hands as the model says, in every habit" {
+  set_time_limit(5m)
+  for habit in Habit.all {
+    for rival in [0, 2, 4, 10, 19] {
+      var trial = Trial.new(habit)
+      trial.perform(:pin(12, :left))
+      for _ in 0..3 { trial.perform(:pin(rival, :right)) }
+      for _ in 0..8 { trial.perform(:grow(30)) }
+      expect trial.marks.all(mark => mark.builder == 1)
+    }
+  }
 }
