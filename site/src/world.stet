@@ -6,7 +6,7 @@ import ./picture/picture { Picture, Viewer }
 import ./places { extent }
 import ./rules/cell { Pace }
 import ./rules/census { Census }
-import ./rules/face { Face, cell_at }
+import ./rules/face { Face }
 import ./rules/layout { Layout }
 import ./rules/loops { Loop }
 import ./weather { Weather }
@@ -53,9 +53,7 @@ pub fn World.step(edit self, pace: Pace) {
 pub fn World.census_of_rows(self) -> gpu.Buffer<Census> { census.of_each_row(@face) }
 
 // The top layer at each of a walk's sites.
-pub fn World.layers_along(self, walk: Loop) -> gpu.Buffer<Size> {
-  gpu.Buffer.filled_by(walk.sites.size, k => cell_at(@face.cells, walk.sites[k]).atoms.layer())
-}
+pub fn World.layers_along(self, walk: Loop) -> gpu.Buffer<Size> { @face.layers_along(walk) }
 
 pub fn World.draw(edit self, canvas: HTMLCanvasElement, viewer: Viewer) {
   @picture.draw(canvas, @face, viewer, @ticks)

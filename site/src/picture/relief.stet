@@ -69,9 +69,7 @@ pub fn Relief.measure(edit self, face: Face) {
   })
 }
 
-pub fn progress(cell: Cell) -> F32 {
-  F32((cell.atoms.in_crystal + per_layer / 2) % per_layer) / per_layer
-}
+pub fn progress(cell: Cell) -> F32 { F32(cell.atoms.progress()) / per_layer }
 
 fn rise(face: Face, site: Site, direction: Direction) -> F32 {
   other = cell_toward(face.cells, site, direction)

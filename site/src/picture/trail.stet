@@ -26,7 +26,7 @@ pub fn Trail.new(walk: Loop, face: Face) -> Trail {
     strides: gpu.Buffer.filled_by(sites.size - 1, k => {
       (here, there) = (cell_at(face.cells, sites[k]), cell_at(face.cells, sites[k + 1]))
       shear = total_shear(face.layout.defects, sites[k], sites[k + 1])
-      climb = F32(there.atoms.layer() - here.atoms.layer() + shear)
+      climb = F32(face.steps_between(sites[k], sites[k + 1]))
       rise = F32(here.rise_to(there, Link { shear })) / per_layer
       along = if climb == 0 { 0 } else { (step(0, rise) - relief.progress(here)) / rise }
       (from, to) = (smoothed(sites, k), smoothed(sites, k + 1))

@@ -32,7 +32,14 @@ pub fn Atoms.new(vapor: Vapor) -> Atoms {
 }
 
 // The number of the top layer. A layer counts once its step is halfway across the cell.
-pub fn Atoms.layer(self) -> Size { (@in_crystal + per_layer / 2) / per_layer }
+pub fn Atoms.layer(self) -> Size {
+  claim -per_layer <= 2 * (@in_crystal - result * per_layer) < per_layer
+
+  (@in_crystal + per_layer / 2) / per_layer
+}
+
+// The atoms that have been added since the top layer began to count.
+pub fn Atoms.progress(self) -> Size { (@in_crystal + per_layer / 2) % per_layer }
 
 // Moves atoms from the vapor to the crystal, as far as the vapor has them.
 pub fn Atoms.deposit(edit self, wanted: Vapor) {

@@ -1,12 +1,14 @@
 // The whole face of the crystal, which is kept and grown on the GPU.
+import gpu
 import graphics { Grid }
 import ./atoms { Atoms, Vapor }
 import ./builders
 import ./cell { Cell, Pace }
-import ./defects { max_defects }
+import ./defects { max_defects, total_shear }
 import ./ground { Ground, Link, true_link }
 import ./lattice { Direction, Extent, Site }
 import ./layout { Layout }
+import ./loops { Loop }
 
 // Each tick works out the new cells from the old, so `cells` and `spare` take turns.
 pub type Face {
@@ -134,8 +136,35 @@ fn highest_feeder(cells: Grid<Cell>, ground: Ground, site: Site) -> Feeder {
   highest
 }
 
-// The steps that a stride to a neighbor goes up, or down if it's negative.
+// ## Reading the steps
+
+// The steps that a stride goes up, or down if it's negative. The loop's marks show these.
+pub fn Face.steps_between(self, from: Site, to: Site) -> Int {
+  claim result == loops.true_climb(from, to, @layer_at(from), @layer_at(to), @layout.defects)
+
+  @layer_at(to) - @layer_at(from) + total_shear(@layout.defects, from, to)
+}
+
+// The top layer at each of a walk's sites. Counting from these meets the very steps that are
+// marked.
+pub fn Face.layers_along(self, walk: Loop) -> gpu.Buffer<Size> {
+  claim result.items() == walk.sites.map(site => @layer_at(site))
+  claim every i in 1..walk.sites.size {
+    walk.climb_to(i, result.items(), @layout.defects)
+      == @steps_between(walk.sites[i - 1], walk.sites[i])
+  }
+
+  gpu.Buffer.filled_by(walk.sites.size, k => @layer_at(walk.sites[k]))
+}
+
+fn Face.layer_at(self, site: Site) -> Size { cell_at(@cells, site).atoms.layer() }
+
+// The same steps, without looking through the defects.
 pub fn Face.steps_toward(self, site: Site, direction: Direction) -> Int {
+  claim if @is_laid() and site.is_on(@extent) and site.neighbor(direction, @extent) is some(other) {
+    result == @steps_between(site, other)
+  }
+
   (here, there) = (cell_at(@cells, site), cell_toward(@cells, site, direction))
   there.atoms.layer() - here.atoms.layer() + @ground.link(site, direction).shear
 }
@@ -196,4 +225,14 @@ pub proof fn rises_are_to_neighbors(face: Face, site: Site, direction: Direction
         + link.shear * atoms.per_layer
         - here.atoms.in_crystal
   }
+}
+
+// The picture draws a step wherever a cell's progress and its rise to a neighbor pass a whole
+// layer.
+pub proof fn drawn_steps_are_counted(face: Face, site: Site, direction: Direction) {
+  spec here = cell_at(face.cells, site)
+  spec rise =
+    here.rise_to(cell_toward(face.cells, site, direction), face.ground.link(site, direction))
+  claim (here.atoms.progress() + rise).floor_div(atoms.per_layer)
+    == face.steps_toward(site, direction)
 }

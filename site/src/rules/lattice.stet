@@ -28,6 +28,7 @@ pub table Direction | dx: Int | dy: Int {
 
 pub fn Site.of_cell(column: Int, row: Int) -> Site {
   require 0 <= column < max_cells and 0 <= row < max_cells
+  claim result.column() == column and result.y == row
 
   Site { x: 2 * column + row % 2, y: row }
 }
@@ -43,6 +44,10 @@ pub fn Site.is_on(self, extent: Extent) -> Bool { @column() < extent.columns and
 // The next site in a direction, unless that's off the face.
 pub fn Site.neighbor(self, direction: Direction, extent: Extent) -> Site? {
   claim if result is some(other) { @is_next_to(other) }
+  claim every other: Site {
+    (result == other)
+      == (other.is_on(extent) and other.x == @x + direction.dx and other.y == @y + direction.dy)
+  }
 
   (x, y) = (@x + direction.dx, @y + direction.dy)
   if 0 <= x < 2 * extent.columns and 0 <= y < extent.rows { Site { x, y } } else { none }
@@ -53,11 +58,21 @@ pub fn Site.is_next_to(self, other: Site) -> Bool {
   (across == 2 and down == 0) or (across == 1 and down == 1)
 }
 
+// The six directions lead to all of a site's neighbors.
+pub proof fn no_neighbor_is_left_out(site: Site, other: Site, extent: Extent) {
+  claim if site.is_next_to(other) and other.is_on(extent) {
+    Direction.all.any(direction => site.neighbor(direction, extent) == other)
+  }
+}
+
 // A neighbor that's one stride nearer to a goal.
 pub fn Site.stride_toward(self, goal: Site) -> Site {
   proved require self != goal
   claim @is_next_to(result)
   claim result.strides_to(goal) == @strides_to(goal) - 1
+  claim every extent: Extent {
+    if @is_on(extent) and goal.is_on(extent) { result.is_on(extent) }
+  }
 
   (across, down) = (goal.x - @x, goal.y - @y)
   sideways = if across > 0 or (across == 0 and @x == 0) { 1 } else { -1 }

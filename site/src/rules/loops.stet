@@ -1,7 +1,7 @@
 // Closed walks over the face, and the first rule: around any loop, the steps up minus the steps
 // down equal the net twist of the defects inside.
 import ./defects { Defect, max_defects, total_shear }
-import ./lattice { Site, Spot }
+import ./lattice { Extent, Site, Spot }
 
 // A walk from neighbor to neighbor that ends where it began. It may cross itself.
 pub type Loop { pub readonly sites: List<Site> }
@@ -11,6 +11,11 @@ pub type Loop { pub readonly sites: List<Site> }
 // The loop that visits these corners in order, and then returns to the first.
 pub fn Loop.through(corners: [Site]) -> Loop? {
   claim (result is none) == corners.is_empty()
+  claim every extent: Extent {
+    if result is some(walk) and corners.all(corner => corner.is_on(extent)) {
+      walk.sites.all(site => site.is_on(extent))
+    }
+  }
 
   start = try corners.first()
   var sites: List<Site> = [start]
@@ -35,6 +40,11 @@ fn walk_on(edit sites: List<Site>, goal: Site) {
   proved require every i in 1..sites.size { sites[i - 1].is_next_to(sites[i]) }
   claim sites.size > 0 and sites[0] == (old sites)[0] and sites[sites.size - 1] == goal
   claim every i in 1..sites.size { sites[i - 1].is_next_to(sites[i]) }
+  claim every extent: Extent {
+    if goal.is_on(extent) and (old sites).all(site => site.is_on(extent)) {
+      sites.all(site => site.is_on(extent))
+    }
+  }
 
   while sites[sites.size - 1] != goal {
     decreases sites[sites.size - 1].strides_to(goal)
@@ -73,11 +83,26 @@ pub fn Loop.twist_inside(self, defects: [Defect]) -> Int {
 
 pub data Tally { up: Size = 0, down: Size = 0 }
 
+// The steps that a stride goes up, or down if it's negative, given the top layer at each end.
+pub spec fn true_climb(from: Site, to: Site, start: Int, end: Int, defects: [Defect]) -> Int {
+  end - start + defects.sum(defect => defect.shear(from, to))
+}
+
+// The same, for the stride that ends at the loop's site `i`.
+pub spec fn Loop.climb_to(self, i: Int, layers: [Size], defects: [Defect]) -> Int {
+  if not (1 <= i < @sites.size and i < layers.size) { return 0 }
+  true_climb(@sites[i - 1], @sites[i], layers[i - 1], layers[i], defects)
+}
+
 // Walks the loop, where `layers` has the number of the top layer at each of its sites.
 pub fn Loop.count_steps(self, layers: [Size], defects: [Defect]) -> Tally {
   proved require defects.size <= max_defects
   require layers.size == @sites.size and layers[0] == layers[layers.size - 1]
   claim result.up - result.down == @twist_inside(defects)
+
+  // Every step is counted, and not just the ones that are left over.
+  claim result.up == range_list(1, @sites.size).sum(i => max(@climb_to(i, layers, defects), 0))
+  claim result.down == range_list(1, @sites.size).sum(i => max(-@climb_to(i, layers, defects), 0))
 
   var tally = Tally {}
   for i in 1..@sites.size {
