@@ -5,7 +5,7 @@ import ./loops { Loop }
 
 const small = Extent { columns: 36, rows: 36 }
 
-fn defect_at(x: Int, y: Int, twist: Twist, tint: Tint = 0) -> Defect {
+pub fn defect_at(x: Int, y: Int, twist: Twist, tint: Tint = 0) -> Defect {
   Defect { spot: Spot { x, y }, twist, tint }
 }
 
@@ -14,10 +14,27 @@ fn grow_for(edit face: Face, ticks: Int) {
   for _ in 0..ticks { face.grow(offered, 4) }
 }
 
-fn grown_face(layout: Layout, ticks: Int) -> Face {
+pub fn grown_face(layout: Layout, ticks: Int) -> Face {
   var face = Face.new(layout, small)
   grow_for(edit face, ticks)
   face
+}
+
+// The same face, as if it had grown some more whole layers everywhere.
+pub fn raised(face: Face, layers: Size) -> Face {
+  var cells = face.cells
+  cells.update((_, _, edit cell) => {
+    cell.atoms = atoms.atoms_with(cell.atoms.in_crystal + layers * atoms.per_layer, 0)
+  })
+
+  Face { ..face, cells }
+}
+
+// Hills of both hands, with one's seam running past the other, and a fence that steps pile up at.
+pub fn busy_face() -> Face {
+  defects = [defect_at(12, 16, 2), defect_at(36, 8, -1, 1), defect_at(50, 26, -3, 2)]
+  specks = [Spot { x: 24, y: 22 }, Spot { x: 30, y: 30 }]
+  grown_face(layout_with(defects: defects, specks: specks), 90)
 }
 
 fn layer_at(face: Face, column: Int, row: Int) -> Int { face.cells.at(column, row).atoms.layer() }
