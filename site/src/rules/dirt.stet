@@ -13,6 +13,12 @@ pub data Gap { from: Spot, to: Spot }
 
 // The width is squared to keep it whole. x is in half cells, and rows are √3 half cells apart.
 pub fn Gap.is_wide_enough(self, supply: Supply) -> Bool {
+  // The way across is so many half cells east and so many southeast. This is the law of cosines.
+  spec southeast = 2 * (@to.y - @from.y)
+  spec east = @to.x - @from.x - southeast / 2
+  spec squared = east * east + east * southeast + southeast * southeast
+  claim result == (squared * (supply * supply) >= 2800 * 2800)
+
   (across, down) = (@to.x - @from.x, @to.y - @from.y)
   (across * across + 3 * down * down) * (supply * supply) >= 4 * stiffness * stiffness
 }

@@ -1,3 +1,4 @@
+import ../places
 import ./loops { Loop }
 
 fn level_gap(cells: Int) -> Gap {
@@ -17,6 +18,18 @@ test "an upright gap is measured in cells, and not in rows" {
   expect Gap { from: top, to: Spot { x: 20, y: 27 } }.is_wide_enough(100)
 }
 
+type Offset = Int where -60 <= it <= 60
+
+test "a gap is shut when it looks narrower than the panel says" (
+  across: Offset,
+  down: Offset,
+  supply: Supply,
+) {
+  gap = Gap { from: Spot { x: 400, y: 130 }, to: Spot { x: 400 + across, y: 130 + down } }
+  spare = (places.of_spot(gap.to) - places.of_spot(gap.from)).length() - narrowest_gap(supply)
+  if spare.abs() > 0.001 { expect gap.is_wide_enough(supply) == (spare > 0) }
+}
+
 test "a stride crosses a gap between its specks, but not beside or beyond them" {
   gap = level_gap(5)
   expect gap.is_crossed_by(Site { x: 24, y: 10 }, Site { x: 25, y: 11 })
@@ -28,9 +41,8 @@ test "a stride crosses a gap between its specks, but not beside or beyond them" 
 type Near = Int where 0 <= it < 12
 
 // A walk that went into a ring has to come out, so a leak would show as an odd number of crossings.
-test "a ring of gaps has no leaks" (ring: List<(Near, Near)>, corners: List<(Near, Near)>) {
-  specks = ring.map(((x, y)) => Spot { x: 2 * x + y / 6, y })
-  walk = Loop.through(corners.map(((x, y)) => Site { x: 2 * x + y % 2, y })) else return
+fn expect_no_leaks(specks: [Spot], corners: [Site]) {
+  walk = Loop.through(corners) else return
   var crossings = 0
   for k, speck in specks {
     gap = Gap { from: speck, to: specks[(k + 1) % specks.size] }
@@ -40,4 +52,16 @@ test "a ring of gaps has no leaks" (ring: List<(Near, Near)>, corners: List<(Nea
   }
 
   expect crossings % 2 == 0
+}
+
+// In a small corner, cells often lie right on a gap's line.
+test "a ring of gaps has no leaks" (ring: List<(Near, Near)>, corners: List<(Near, Near)>) {
+  expect_no_leaks(
+    ring.map(((x, y)) => Spot { x: 2 * x + y / 6, y }),
+    corners.map(((x, y)) => Site { x: 2 * x + y % 2, y }),
+  )
+}
+
+test "nor has one of any size, anywhere on the lattice" (ring: List<Spot>, corners: List<Site>) {
+  expect_no_leaks(ring, corners)
 }
