@@ -50,14 +50,17 @@ pub type Refusal = too_many_defects | too_twisted | too_many_specks
 // Things of a kind that are within this many cells are taken to be in the same place.
 pub const reach = 5
 
-fn is_within_reach(a: Spot, b: Spot) -> Bool {
+fn is_within_reach(a: Spot, b: Spot) -> Bool { squared_distance(a, b) < 4 * reach * reach }
+
+// The distance is in half cells.
+fn squared_distance(a: Spot, b: Spot) -> Int {
   (across, down) = (a.x - b.x, a.y - b.y)
-  across * across + 3 * down * down < 4 * reach * reach
+  across * across + 3 * down * down
 }
 
 pub fn Layout.net_twist(self) -> Int { @defects.sum(defect => defect.twist) }
 
-// Pins a new defect, or adds to the twist of one that's there. Opposite twists cancel.
+// Pins a new defect, or adds to the twist of the nearest one that's there. Opposite twists cancel.
 pub fn Layout.pin(edit self, spot: Spot, hand: Hand) {
   claim if fails {
     identical(self, old self)
@@ -72,7 +75,7 @@ pub fn Layout.pin(edit self, spot: Spot, hand: Hand) {
       and @has_given_since(old self, tint) == is_new
   }
 
-  if @defects.find_where(defect => is_within_reach(defect.spot, spot)) is some(index) {
+  if @nearest_defect(spot) is some(index) {
     twist = Twist.of(@defects[index].twist + hand.twist) else fail Refusal.too_twisted
     if twist == 0 {
       @retired.push(@defects.remove(index).tint)
@@ -88,6 +91,17 @@ pub fn Layout.pin(edit self, spot: Spot, hand: Hand) {
   @retired.retain(other => other != tint)
   @times_given[tint] += 1
   @defects.push(Defect { spot: seated(spot, hand), twist: hand.twist, tint })
+}
+
+// The index of the nearest defect that's within reach. Of two that are as near, it's the older.
+fn Layout.nearest_defect(self, spot: Spot) -> Size? {
+  var nearest: Size? = none, least = 4 * reach * reach
+  for index, defect in @defects {
+    away = squared_distance(defect.spot, spot)
+    if away < least { (nearest, least) = (index, away) }
+  }
+
+  nearest
 }
 
 // On a triangular crystal, steps go around the lattice's upright triangles one way, and around the

@@ -71,3 +71,13 @@ test "no two defects share a tint" (changes: List<(Slot, Hand?)>) {
     expect Set.of(layout.defects.map(defect => defect.tint)).size == layout.defects.size
   }
 }
+
+test "a tap changes the nearest defect, though an older one is within reach too" {
+  for (apart, tapped) in [(10, 9), (12, 9)] {
+    var layout = Layout {}
+    layout.pin(Spot { x: 41, y: 21 }, :right)
+    layout.pin(Spot { x: 41 + apart, y: 21 }, :left)
+    layout.pin(Spot { x: 41 + tapped, y: 21 }, :left)
+    expect layout.defects.map(defect => defect.twist) == [1, -2]
+  }
+}
