@@ -29,6 +29,12 @@ pub type Layout {
     every earlier in 0..later { @defects[earlier].tint != @defects[later].tint }
   }
   claim every defect in @defects { not @retired.has(defect.tint) }
+  // A tint that has been given out is either on the face or retired.
+  claim every tint: Tint {
+    @times_given[tint] >= 0
+      and (@times_given[tint] > 0)
+        == (@retired.has(tint) or @defects.any(defect => defect.tint == tint))
+  }
 
 pub fn Layout.new() -> Layout { Layout {} }
 
@@ -65,8 +71,18 @@ pub fn Layout.pin(edit self, spot: Spot, hand: Hand) {
   claim if fails {
     identical(self, old self)
   } else {
-    @net_twist() == old @net_twist() + hand.twist
+    @net_twist() == old @net_twist() + hand.twist and @is_pinned_from(old self, spot, hand)
   }
+
+  // It's only refused for want of room, or for too much twist.
+  claim fails
+    == if old @nearest_defect(spot) is some(index) {
+      (old @defects)[index].twist == 3 * hand.twist
+    } else {
+      (old @defects).size == 16
+    }
+
+  claim @specks == old @specks and @supply == old @supply and @habit == old @habit
 
   // A tint's count goes up exactly when a new defect gets it.
   claim every tint: Tint {
@@ -95,6 +111,14 @@ pub fn Layout.pin(edit self, spot: Spot, hand: Hand) {
 
 // The index of the nearest defect that's within reach. Of two that are as near, it's the older.
 fn Layout.nearest_defect(self, spot: Spot) -> Size? {
+  claim if result is some(index) {
+    index < @defects.size and is_close(@defects[index].spot, spot) and every other in @defects {
+      spread(@defects[index].spot, spot) <= spread(other.spot, spot)
+    }
+  } else {
+    every defect in @defects { not is_close(defect.spot, spot) }
+  }
+
   var nearest: Size? = none, least = 4 * reach * reach
   for index, defect in @defects {
     away = squared_distance(defect.spot, spot)
@@ -115,8 +139,22 @@ fn Layout.uses(self, tint: Tint) -> Bool { @defects.any(defect => defect.tint ==
 
 // Unused tints come first, so that an old hill keeps its tint for as long as it can.
 fn Layout.free_tint(self) -> Tint {
+  proved require @defects.size < max_defects
+  claim @is_next_tint(result)
+  claim never panics
+
   for tint in 0..max_defects {
     if not @retired.has(tint) and not @uses(tint) { return tint }
+  }
+
+  // If none were retired, 16 tints would each be on a different one of 15 defects.
+  prove if @retired.is_empty() { false } by {
+    pigeonhole_in_range(
+      range_list(0, max_defects),
+      tint => @defects.find_where(defect => defect.tint == tint) else 0,
+      0,
+      @defects.size,
+    )
   }
 
   @retired.first() else panic("a face that has room for a defect has a tint to spare")
@@ -124,12 +162,23 @@ fn Layout.free_tint(self) -> Tint {
 
 // Drops a speck, unless there's one there already.
 pub fn Layout.drop_speck(edit self, spot: Spot) {
+  spec is_taken = any speck in old @specks { is_close(speck, spot) }
+  claim fails == (not is_taken and (old @specks).size == 150)
+  claim @specks == if fails or is_taken { old @specks } else { old @specks + [spot] }
+  claim identical(self, Layout { ..old self, specks: @specks })
+
   if @specks.any(speck => is_within_reach(speck, spot)) { return }
   if @specks.size == max_specks { fail Refusal.too_many_specks }
   @specks.push(spot)
 }
 
+// Takes away every defect and speck that's within reach, and nothing else.
 pub fn Layout.erase(edit self, spot: Spot) {
+  spec erased = (old @defects).filter(defect => is_close(defect.spot, spot))
+  claim @defects == (old @defects).filter(defect => not is_close(defect.spot, spot))
+  claim @specks == (old @specks).filter(speck => not is_close(speck, spot))
+  claim @retired == old @retired + erased.map(defect => defect.tint)
+  claim @supply == old @supply and @habit == old @habit
   claim every tint: Tint { not @has_given_since(old self, tint) }
 
   for defect in @defects {
@@ -138,4 +187,47 @@ pub fn Layout.erase(edit self, spot: Spot) {
 
   @defects.retain(defect => not is_within_reach(defect.spot, spot))
   @specks.retain(speck => not is_within_reach(speck, spot))
+}
+
+// ## What's proved
+
+// Two spots are close if they're less than five cells apart.
+spec fn is_close(a: Spot, b: Spot) -> Bool { spread(a, b) < 10 * 10 }
+
+// The square of a distance in half cells. Rows are √3 half cells apart.
+spec fn spread(a: Spot, b: Spot) -> Int {
+  (a.x - b.x) * (a.x - b.x) + 3 * (a.y - b.y) * (a.y - b.y)
+}
+
+// One defect is added, changed or cancelled, and the others stay as they were.
+spec fn Layout.is_pinned_from(self, before: Layout, spot: Spot, hand: Hand) -> Bool {
+  if before.nearest_defect(spot) is some(index) {
+    tapped = before.defects[index]
+    if tapped.twist == -hand.twist {
+      return @defects == before.defects.without(index)
+        and @retired == before.retired + [tapped.tint]
+    }
+
+    return @retired == before.retired
+      and @defects.size == before.defects.size
+      and every k, defect in before.defects {
+        @defects[k].spot == defect.spot
+          and @defects[k].tint == defect.tint
+          and @defects[k].twist == defect.twist + (if k == index { hand.twist } else { 0 })
+      }
+  }
+
+  added = @defects.last() else return false
+  @defects == before.defects + [added]
+    and added.twist == hand.twist
+    and added.spot.y == spot.y
+    and (added.spot.x - spot.x).abs() <= 1
+    and before.is_next_tint(added.tint)
+    and @retired == before.retired.filter(tint => tint != added.tint)
+}
+
+// The first tint that has never been given out, or else the one whose defect has been gone longest.
+spec fn Layout.is_next_tint(self, tint: Tint) -> Bool {
+  if every other: Tint { @times_given[other] > 0 } { return @retired.first() == tint }
+  @times_given[tint] == 0 and every earlier in 0..tint { @times_given[earlier] > 0 }
 }

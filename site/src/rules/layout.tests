@@ -5,7 +5,10 @@ pub fn layout_with(
   supply: Supply = 100,
   habit: Habit = :hexagon,
 ) -> Layout {
-  Layout { defects, specks, supply, habit }
+  var times_given = [0; max_defects]
+  for defect in defects { times_given[defect.tint] = 1 }
+
+  Layout { defects, specks, supply, habit, times_given }
 }
 
 const here = Spot { x: 40, y: 20 }
