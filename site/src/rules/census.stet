@@ -2,7 +2,7 @@
 // that only a little has to be read back.
 import gpu
 import ./atoms { Total }
-import ./defects { Defect, max_defects }
+import ./defects { Defect, Tint, max_defects }
 import ./face { Face }
 import ./layout { Layout }
 
@@ -10,17 +10,40 @@ import ./layout { Layout }
 pub data Census { atoms: Total, cells: i32 = 0, held: [i32; max_defects] = [0; max_defects] }
 
 pub fn of_each_row(face: Face) -> gpu.Buffer<Census> {
-  gpu.Buffer.filled_by(face.extent.rows, row => {
-    var census = Census { atoms: Total() }
-    for column in 0..face.extent.columns {
-      cell = face.cells.at(column, row)
-      census.atoms.add(Total.of(cell.atoms))
-      census.cells += 1
-      if cell.builder is some(tint) { census.held[tint] += 1 }
-    }
+  claim result.items() == range_list(0, face.extent.rows).map(row => of_row(face, row))
 
-    census
-  })
+  gpu.Buffer.filled_by(face.extent.rows, row => of_row(face, row))
+}
+
+fn of_row(face: Face, row: Int) -> Census {
+  claim result.is_of(face, row, face.extent.columns)
+  claim never panics
+
+  var census = Census { atoms: Total() }
+  for column in 0..face.extent.columns {
+    invariant census.is_of(face, row, column)
+    invariant 0 <= census.atoms.in_crystal <= column * atoms.max_supplied
+    invariant 0 <= census.atoms.in_vapor <= column * atoms.max_vapor
+    invariant every tint: Tint { 0 <= census.held[tint] <= column }
+
+    cell = face.cells.at(column, row)
+    census.atoms.add(Total.of(cell.atoms))
+    census.cells += 1
+    if cell.builder is some(tint) { census.held[tint] += 1 }
+  }
+
+  census
+}
+
+// Each of a row's first cells is counted once. Totals that left some out would still balance.
+spec fn Census.is_of(self, face: Face, row: Int, count: Int) -> Bool {
+  columns = range_list(0, count)
+  @cells == count
+    and @atoms.in_crystal == columns.sum(column => face.cells.at(column, row).atoms.in_crystal)
+    and @atoms.in_vapor == columns.sum(column => face.cells.at(column, row).atoms.in_vapor)
+    and every tint: Tint {
+      @held[tint] == columns.count(column => face.cells.at(column, row).builder == tint)
+    }
 }
 
 // The cells that a defect of today's layout holds, going by a census of an earlier one. A defect
@@ -30,6 +53,11 @@ pub fn Census.held_by(self, defect: Defect, layout: Layout, surveyed: Layout) ->
 }
 
 pub fn combined(rows: [Census]) -> Census {
+  claim result.atoms.in_crystal == rows.sum(row => row.atoms.in_crystal)
+  claim result.atoms.in_vapor == rows.sum(row => row.atoms.in_vapor)
+  claim result.cells == rows.sum(row => Int(row.cells))
+  claim every tint: Tint { result.held[tint] == rows.sum(row => Int(row.held[tint])) }
+
   var whole = Census { atoms: Total() }
   for row in rows {
     whole.atoms.add(row.atoms)
