@@ -16,7 +16,14 @@ const steps_per_drift = 6
 
 pub type World { face: Face, weather: Weather, picture: Picture, steps: Int = 0, ticks: Int = 0 }
 
+// The gaps that are open are those for this layout's specks and supply.
+pub spec fn World.is_ready_for(self, layout: Layout) -> Bool {
+  @face.layout == layout and @face.is_laid()
+}
+
 pub fn World.new(layout: Layout) -> World {
+  claim result.is_ready_for(layout)
+
   World {
     face: Face.new(layout, extent),
     weather: Weather.new(extent),
@@ -27,6 +34,8 @@ pub fn World.new(layout: Layout) -> World {
 // Brings the face up to date with what the person has done. A new defect comes with a puff of
 // vapor, or else the steps of an older hill would sweep over it before it had one of its own.
 pub fn World.follow(edit self, layout: Layout) {
+  claim if (old @face).is_laid() { @is_ready_for(layout) }
+
   if layout == @face.layout { return }
   for defect in layout.defects {
     is_new = layout.has_given_since(@face.layout, defect.tint)
@@ -41,6 +50,9 @@ pub fn World.puff(edit self, at: Vec2) { @weather.puff(at) }
 
 // The page calls this 60 times a second, and each step counts for `pace` ticks.
 pub fn World.step(edit self, pace: Pace) {
+  proved require @face.is_laid()
+  claim @is_ready_for(old @face.layout)
+
   if @steps % steps_per_drift == 0 {
     @weather.drift(u8(steps_per_drift * pace), @face.layout.supply)
   }

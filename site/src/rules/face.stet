@@ -64,36 +64,31 @@ pub fn Face.rearrange(edit self, layout: Layout) {
 
 // Grows for one tick. `offered` is the vapor that the source is bringing to each cell.
 pub fn Face.grow(edit self, offered: Grid<Vapor>, pace: Pace) {
+  proved require @is_laid()
   claim identical(self, Face { ..old self, cells: @cells, spare: @spare })
   claim every site: Site {
-    if @is_laid() and site.is_on(@extent) { (old self).may_become(site, cell_at(@cells, site)) }
-  }
-
-  claim every site: Site {
-    (before, after) = (cell_at(old @cells, site).atoms, cell_at(@cells, site).atoms)
     if site.is_on(@extent) {
-      is_paid_for(before, after, cell_at(offered, site), pace)
-        and depletes_vapor(before, after, cell_at(offered, site))
+      (old self).keeps_the_rules(site, cell_at(@cells, site), cell_at(offered, site), pace)
     }
-  }
-
-  claim every site: Site {
-    after = cell_at(@cells, site)
-    if @is_laid() and site.is_on(@extent) {
-      builders.may_mark(old self, site, after)
-        and builders.has_a_source(old self, site, after.builder)
-    }
+  } by {
+    grown_cells_keep_the_rules(old self, site, cell_at(offered, site), pace)
   }
 
   @spare.update((column, row, edit cell) => {
-    cell = grown(@cells, @ground, @extent, Site.of_cell(column, row), pace)
-    cell.breathe(offered.at(column, row), pace)
+    cell = grown(@cells, @ground, @extent, Site.of_cell(column, row), offered.at(column, row), pace)
   })
 
   swap(edit @cells, edit @spare)
 }
 
-fn grown(cells: Grid<Cell>, ground: Ground, extent: Extent, site: Site, pace: Pace) -> Cell {
+fn grown(
+  cells: Grid<Cell>,
+  ground: Ground,
+  extent: Extent,
+  site: Site,
+  offered: Vapor,
+  pace: Pace,
+) -> Cell {
   var cell = cell_at(cells, site)
   uphill = highest_feeder(cells, ground, site)
   if uphill.rise > 0 {
@@ -102,6 +97,7 @@ fn grown(cells: Grid<Cell>, ground: Ground, extent: Extent, site: Site, pace: Pa
     cell.climb(uphill.cell, uphill.rise, lap, hold, pace)
   }
 
+  cell.breathe(offered, pace)
   cell
 }
 
@@ -179,8 +175,34 @@ pub fn cell_toward<T: Plain>(grid: Grid<T>, site: Site, direction: Direction) ->
 // ## What's proved
 
 // This can't be a claim on the type, since it reads the GPU's memory. So `new` and `rearrange` each
-// claim to make it true, and `grow` claims to leave the ground alone. Nothing else changes a Face.
-spec fn Face.is_laid(self) -> Bool { @ground.is_laid_for(@layout, @extent) }
+// claim to make it true, and whoever calls `grow` has to prove that it still is.
+pub spec fn Face.is_laid(self) -> Bool { @ground.is_laid_for(@layout, @extent) }
+
+// All that has to hold of a cell after a tick.
+spec fn Face.keeps_the_rules(self, site: Site, after: Cell, offered: Vapor, pace: Pace) -> Bool {
+  opaque
+
+  before = cell_at(@cells, site).atoms
+  @may_become(site, after)
+    and is_paid_for(before, after.atoms, offered, pace)
+    and depletes_vapor(before, after.atoms, offered)
+    and builders.may_mark(self, site, after)
+    and builders.has_a_source(self, site, after.builder)
+}
+
+proof fn grown_cells_keep_the_rules(face: Face, site: Site, offered: Vapor, pace: Pace) {
+  require face.is_laid() and site.is_on(face.extent)
+
+  spec after = grown(face.cells, face.ground, face.extent, site, offered, pace)
+  claim face.keeps_the_rules(site, after, offered, pace)
+
+  // Taken one at a time, these are each quick to prove.
+  prove is_paid_for(cell_at(face.cells, site).atoms, after.atoms, offered, pace)
+  prove depletes_vapor(cell_at(face.cells, site).atoms, after.atoms, offered)
+  prove face.may_become(site, after)
+  prove builders.may_mark(face, site, after)
+  prove builders.has_a_source(face, site, after.builder)
+}
 
 // A cell gains atoms exactly when it has vapor and a step is coming to it by an open way. It never
 // loses any, and never rises above the neighbor that the step came from.
