@@ -1,4 +1,4 @@
-import ../rules/face { Face, busy_face, raised }
+import ../rules/face { Face, busy_face, cell_at, cell_toward, raised }
 import ../rules/lattice { Direction, Site }
 import ./relief { Relief }
 
@@ -74,4 +74,21 @@ test "a crystal that has grown for hours or months looks as it did" {
       expect [first.r - later.r, first.g - later.g, first.b - later.b].all(gap => gap.abs() < 0.01)
     }
   }
+}
+
+test "a terrace has its builder's tint right up to the foot of the next step" {
+  face = busy_face()
+  samples = samples_of(face)
+  var at_borders = 0
+  for k in 0..32 * 32 {
+    site = Site.of_cell(2 + k % 32, 2 + k / 32)
+    builder = cell_at(face.cells, site).builder
+    others = Direction.all.filter(way => cell_toward(face.cells, site, way).builder != builder)
+    if others.any(way => face.steps_toward(site, way) == 0) { continue }
+
+    if not others.is_empty() { at_borders += 1 }
+    expect (point_at(samples, places.of_site(site)).tint - colors.on_wheel(builder)).length() < 0.05
+  }
+
+  expect at_borders > 10
 }

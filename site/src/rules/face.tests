@@ -82,6 +82,34 @@ test "both hands build equally fast, in every habit" {
   }
 }
 
+test "an island spreads to a corner in each direction that its habit has one" {
+  for (habit, corners) in [
+    (Habit.hexagon, "east northeast northwest west southwest southeast"),
+    (:triangle, "northeast west southeast"),
+    (:rectangle, "northeast northwest southwest southeast"),
+  ] {
+    var face = Face.new(layout_with(habit: habit), small)
+    face.cells.update((column, row, edit cell) => {
+      if column == 18 and row == 18 { cell.atoms = atoms.atoms_with(atoms.per_layer, 0) }
+    })
+
+    grow_for(edit face, 6)
+    reached = Direction.all.filter(way => {
+      cell_at(face.cells, Site { x: 36 + 6 * way.dx, y: 18 + 6 * way.dy }).atoms.in_crystal > 0
+    })
+
+    expect reached.map(way => way.name).join(" ") == corners
+  }
+}
+
+test "a straight step moves a twelfth of a cell in a tick, times the vapor and the pace" {
+  for (supply, pace, gain) in [(100, 1, 834), (50, 1, 417), (200, 1, 1667), (100, 4, 3334)] {
+    var face = Face.new(layout_with(defects: [defect_at(2, 17, 1)], supply: supply), small)
+    face.grow(Grid.filled(1, 1, Vapor(0)), pace)
+    expect [17, 18].map(row => face.cells.at(30, row).atoms.in_crystal) == [0, gain]
+  }
+}
+
 test "twice the supply builds well over twice as fast" {
   defects = [defect_at(36, 17, 1)]
   lean = layer_at(grown_face(layout_with(defects: defects, supply: 70), 200), 16, 17)

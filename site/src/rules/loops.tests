@@ -36,6 +36,12 @@ test "a loop that's drawn either way can be walked counterclockwise" {
   expect Loop.counterclockwise_through(corners.reversed())?.twist_inside(inside) == 1
 }
 
+test "so can one that's just a cell across" {
+  (corners, inside) = (box(10, 10, 11, 11), [defect_at(21, 10, 1)])
+  expect Loop.counterclockwise_through(corners)?.twist_inside(inside) == 1
+  expect Loop.counterclockwise_through(corners.reversed())?.twist_inside(inside) == 1
+}
+
 test "a walk over a terrace and a seam counts each step that it takes" {
   around = loop_through(box(10, 10, 20, 20))
   layers = around.sites.map(site => Size(if site.x > 30 { 7 } else { 5 }))
