@@ -164,6 +164,23 @@ test "a loop shows and counts its steps, which add up to the twist inside" {
   expect tab.count(css(".loop")) == 0
 }
 
+test "a loop's count follows the defects as they're pinned and erased, even while paused" {
+  set_time_limit(10m)
+  tab = open_page("bare")
+  tab.click("Pause")
+  tab.click("Loop")
+  drag(tab, [(170.0, 60.0), (240.0, 60.0), (240.0, 140.0), (170.0, 140.0)])
+  for (tool, x, y, counts) in [
+    ("Left-handed", 200.0, 120.0, "0 1 −1 −1"),
+    ("Right-handed", 120.0, 80.0, "1 2 −1 −1"),
+    ("Erase", 200.0, 120.0, "1 1 0 0"),
+  ] {
+    tap_with(tab, tool, x, y)
+    wait(400ms)
+    expect tab.texts(css(".loop dd")).join(" ") == counts
+  }
+}
+
 test "the panel shows the atoms balancing, the ground that's held and the narrowest gap" {
   set_time_limit(10m)
   tab = open_page("bare")
@@ -201,6 +218,20 @@ test "the view zooms, and a drag with a pinning tool pans it without pinning" {
   expect tab.count(css(".standings span")) == 0
 }
 
+test "scrolling zooms in on the pointer" {
+  set_time_limit(10m)
+  tab = open_page("bare")
+  tab.click("Pause")
+  tap_with(tab, "Dirt", 191.5, 117.0)
+  tab.click("Right-handed")
+  look(tab)
+  expect is_dirt(color(tab, 191.5, 117.3)) and not is_dirt(color(tab, 194.5, 117.3))
+
+  for _ in 0..4 { tab.scroll_by(css("canvas"), 0.0, -200.0) }
+  look(tab)
+  expect is_dirt(color(tab, 194.5, 117.3))
+}
+
 test "a scene replaces what's on the face, and the shape can be changed" {
   set_time_limit(40m)
   tab = open_page("bare")
@@ -229,6 +260,11 @@ test "keys choose the tools and pause, and the help lists them" {
   expect tab.has_text(css("dialog"), "Left-handed")
   tab.click("Close")
   expect tab.count(css("dialog")) == 0
+
+  tab.press("f")
+  expect tab.attribute("Four times as fast", "aria-pressed") == "true"
+  tab.press("?")
+  expect tab.has_text(css("dialog"), "Left-handed")
 }
 
 test "the controls fit a phone, and leave most of it to the crystal" {
