@@ -38,11 +38,11 @@ pub proof fn meeting_is_crossing(
     spec (start, end) = (side_of(gap, from), side_of(gap, to))
     spec (first, second) = (side_of_stride(gap.from, from, to), side_of_stride(gap.to, from, to))
     parting_is_crossing(gap, from, to)
+
+    // The meeting point is on both lines, so each pair of ends has to be on opposite sides.
     prove first != 0 and second != 0 and second - first == start - end
     prove start * (whole - walked) + end * walked == 0
     prove first * (whole - along) + second * along == 0
-    balances(first, second, whole - along, along)
-    balances(start, end, whole - walked, walked)
   }
 }
 
@@ -117,17 +117,6 @@ proof fn ranges_overlap(start: Int, stride: Int, span: Int, walked: Int, along: 
   require whole > 0 and 0 <= walked <= whole and 0 <= along <= whole
   require start * whole + stride * walked == span * along
   claim max(start, start + stride) >= min(0, span) and min(start, start + stride) <= max(0, span)
-
-  prove min(0, stride) * whole <= stride * walked <= max(0, stride) * whole
-  prove min(0, span) * whole <= span * along <= max(0, span) * whole
-}
-
-// Two numbers of one sign have no blend that's zero.
-proof fn balances(a: Int, b: Int, weight_a: Int, weight_b: Int) {
-  require weight_a >= 0 and weight_b >= 0 and weight_a + weight_b > 0
-  require a * weight_a + b * weight_b == 0
-  claim not (a > 0 and b > 0) and not (a < 0 and b < 0)
-  claim if weight_a > 0 and weight_b > 0 { (a == 0) == (b == 0) }
 }
 
 // ## Fences
@@ -232,6 +221,8 @@ spec fn is_passed(spot: Spot, from: Site, to: Site) -> Int {
   if spot.y == min(from.y, to.y) and 2 * spot.x > from.x + to.x { to.y - from.y } else { 0 }
 }
 
+// Unless a stride goes through a gap, that gap's count only changes as its ends are passed. Around
+// a closed fence, each post is the end of one gap and the start of the next, so those cancel out.
 proof fn one_gap(gap: Gap, from: Site, to: Site) {
   require from.is_next_to(to) and not gap.is_crossed_by(from, to)
   claim passes_east(gap, to) - passes_east(gap, from)

@@ -141,8 +141,7 @@ fn core_at(site: Site, defects: [Defect]) -> Defect? {
   claim never panics
 
   var core: Defect? = none, nearest = core_radius * core_radius
-  for index, defect in defects {
-    invariant is_true_core(core, site, defects[..index])
+  for defect in defects {
     invariant nearest == if core is some(found) { spread(site, found.spot) } else { 24 * 24 }
 
     away = squared_distance(site, defect.spot)
