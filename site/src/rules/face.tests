@@ -205,3 +205,19 @@ test "a defect that's been overrun takes no credit for the steps that sweep past
     expect face.cells.cells.items().count(cell => cell.builder == 0) == 0
   }
 }
+
+// In lean vapor, the quickest way for a step to wind is around both of them at once.
+test "a rival gets no credit for a hill that two close defects wind together" {
+  set_time_limit(2m)
+  var layout = layout_with(supply: 50)
+  layout.pin(Spot { x: 8, y: 4 }, :right)
+  var face = grown_face(layout, 300)
+  for x in [43, 53] {
+    for _ in 0..3 { layout.pin(Spot { x, y: 23 }, :right) }
+  }
+
+  face.rearrange(layout)
+  grow_for(edit face, 900)
+  expect layer_at(face, 24, 23) > layer_at(face, 4, 4) + 3
+  expect face.cells.cells.items().count(cell => cell.builder == 0) == 0
+}
