@@ -221,3 +221,38 @@ test "a rival gets no credit for a hill that two close defects wind together" {
   expect layer_at(face, 24, 23) > layer_at(face, 4, 4) + 3
   expect face.cells.cells.items().count(cell => cell.builder == 0) == 0
 }
+
+// These are the shortest ways from one defect to another that a tap doesn't take for the first.
+const close_by = [(11, 0), (6, 5), (0, 6), (-6, 5), (-11, 0), (-6, -5), (0, -6), (6, -5)]
+
+type Way = Int where 0 <= it < 8
+type Taps = Int where 1 <= it <= 3
+type Group = List<(Way, Taps)> where 1 <= it.size <= 5
+
+fn is_held_by_its_defects(face: Face) -> Bool {
+  face.cells.cells.items()
+    .all(cell => face.layout.defects.any(defect => cell.builder == defect.tint))
+}
+
+// This knows nothing of laps. With no one else to build it, all the ground has to become theirs.
+test "any group of defects tints all that it builds" (habit: Habit, hand: Hand, group: Group) {
+  set_time_limit(10m)
+  for supply in [50, 60, 100] {
+    var layout = layout_with(supply: supply, habit: habit), spot = Spot { x: 36, y: 18 }
+    for _ in 0..3 { layout.pin(spot, hand) }
+    for (way, taps) in group {
+      (across, down) = close_by[way]
+      spot = Spot { x: (spot.x + across).clamp(10, 60), y: (spot.y + down).clamp(5, 30) }
+      for _ in 0..taps {
+        layout.pin(spot, hand) catch _ {}
+      }
+    }
+
+    var face = Face.new(layout, small)
+    for _ in 0..40 {
+      if not is_held_by_its_defects(face) { grow_for(edit face, 50) }
+    }
+
+    expect is_held_by_its_defects(face)
+  }
+}
