@@ -32,17 +32,35 @@ spec fn is_marked_from(face: Face, site: Site, direction: Direction, after: Cell
   from = site.neighbor(direction, face.extent) else return false
   (before, uphill) = (cell_at(face.cells, site), cell_at(face.cells, from))
   core = face.ground.hold(site).core
-  laps = if core is some(defect) { laps_of(defect, uphill, defect.shear(site, from)) } else { 0 }
-  credited = if laps == 8 { core?.tint } else { uphill.builder }
+  is_counted = if core is some(defect) {
+    counts_laps(defect, uphill, defect.shear(site, from), after)
+  } else {
+    after.core == uphill.core and after.circuit == uphill.circuit and after.passed == uphill.passed
+  }
+
+  is_wound = core is some(nearest) and after.core == nearest.tint and after.circuit == 8
+  credited = if is_wound { after.core } else { uphill.builder }
   is_new_layer = after.atoms.layer() != before.atoms.layer()
-  after.core == core?.tint
-    and after.circuit == laps
-    and after.builder == if is_new_layer { credited } else { before.builder }
+  is_counted and after.builder == if is_new_layer { credited } else { before.builder }
 }
 
-// `lift` is what the defect's own seam adds to the way uphill.
-spec fn laps_of(defect: Defect, uphill: Cell, lift: Int) -> Int {
-  so_far = if uphill.core == defect.tint { uphill.circuit } else { 0 }
+// `lift` is what the nearest defect's own seam adds to the way uphill. A step that has laps of
+// another keeps them, until it laps this one for a second time.
+spec fn counts_laps(nearest: Defect, uphill: Cell, lift: Int, after: Cell) -> Bool {
+  bit: u32 = if lift > 0 { 1 << nearest.tint } else { 0 }
+  is_same = uphill.core == nearest.tint
+  if not is_same and uphill.core is not none and uphill.circuit > 0 and uphill.passed & bit == 0 {
+    return after.core == uphill.core
+      and after.circuit == uphill.circuit
+      and after.passed == uphill.passed | bit
+  }
+
+  after.core == nearest.tint
+    and after.circuit == laps_from(if is_same { uphill.circuit } else { 0 }, lift)
+    and after.passed == if is_same and lift <= 0 { uphill.passed } else { 0 }
+}
+
+spec fn laps_from(so_far: Int, lift: Int) -> Int {
   if so_far == 8 or lift == 0 { return so_far }
   if lift > 0 { so_far + 1 } else { max(so_far - 1, 0) }
 }

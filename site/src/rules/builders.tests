@@ -91,7 +91,8 @@ fn Model.pin(edit self, place: Place, hand: Hand) {
 }
 
 // A cell's marks, with defects' numbers in place of tints, so that they never need to be wiped.
-data Mark { builder: Int? = none, core: Int? = none, laps: Int = 0 }
+// `passed` has the tints of the others that its step has lapped since it last lapped `core`.
+data Mark { builder: Int? = none, core: Int? = none, laps: Int = 0, passed: List<Tint> = [] }
 
 data Trial { layout: Layout, face: Face, model: Model = Model {}, marks: List<Mark> }
 
@@ -170,18 +171,37 @@ fn Trial.next_mark(self, before: Face, site: Site, core: Int?) -> Mark {
     if link.is_open and rise > steepest { (highest, steepest) = (other, rise) }
   }
 
-  var mark = @marks[index_of(site)]
-  from = highest else return mark
+  from = highest else return @marks[index_of(site)]
   uphill = @marks[index_of(from)]
-  (mark.core, mark.laps) = (core, if uphill.core == core { uphill.laps } else { 0 })
-  if core is some(number) and mark.laps < 8 {
-    mark.laps = max(mark.laps + @model.pinned[number].laps_between(from, site), 0)
+  var mark = if core is some(number) { @model.wound_on(uphill, number, from, site) } else { uphill }
+
+  mark.builder = if cell_at(@face.cells, site).atoms.layer() == here.atoms.layer() {
+    @marks[index_of(site)].builder
+  } else if mark.laps == 8 and mark.core == core {
+    core
+  } else {
+    uphill.builder
   }
 
-  if cell_at(@face.cells, site).atoms.layer() > here.atoms.layer() {
-    mark.builder = if mark.laps == 8 { core } else { uphill.builder }
+  mark
+}
+
+// A step's laps after a stride into the core of the defect that has this number.
+fn Model.wound_on(self, uphill: Mark, number: Int, from: Site, to: Site) -> Mark {
+  (tint, lap) = (@pinned[number].tint, @pinned[number].laps_between(from, to))
+  var mark = uphill
+  if mark.core != number {
+    has_laps = mark.laps > 0 and mark.core is some(other) and @tint_of_ground(other) is not none
+    if has_laps and lap <= 0 { return mark }
+    if has_laps and not mark.passed.has(tint) {
+      return Mark { ..mark, passed: mark.passed + [tint] }
+    }
+
+    mark = Mark { core: number }
   }
 
+  if lap > 0 { mark.passed = [] }
+  if mark.laps < 8 { mark.laps = max(mark.laps + lap, 0) }
   mark
 }
 

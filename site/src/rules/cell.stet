@@ -18,13 +18,20 @@ const usual_bend = 75
 // In each tick, the source makes up this fraction of what the vapor lacks.
 const refill_ticks = 64
 
-// A step that has made this many laps of a defect without leaving its core is that defect's own.
+// A step that has made this many laps of a defect, each through its core, is that defect's own.
 const full_circuit = 8
 type Circuit = Int where 0 <= it <= full_circuit
 
 // `builder` is the tint of the defect that the top layer came from. The step that last reached the
-// cell had made `circuit` laps of the defect whose tint is `core`.
-pub data Cell { atoms: Atoms, builder: Tint? = none, core: Tint? = none, circuit: Circuit = 0 }
+// cell had made `circuit` laps of the defect whose tint is `core`. `passed` has a bit for the tint
+// of each other defect that it had lapped since the last of those.
+pub data Cell {
+  atoms: Atoms,
+  builder: Tint? = none,
+  core: Tint? = none,
+  circuit: Circuit = 0,
+  passed: u32 = 0,
+}
 
 // How far a neighbor stands above this cell, in atoms.
 pub fn Cell.rise_to(self, other: Cell, link: Link) -> Int {
@@ -46,12 +53,29 @@ pub fn Cell.climb(edit self, uphill: Cell, rise: Int, lap: Lap, hold: Hold, pace
   @atoms.deposit(min(min(wanted, rise), max_vapor))
 
   // A defect that another's steps are sweeping past isn't building anything, and leaves no mark.
-  @core = hold.core?.tint
-  so_far = if @core is not none and uphill.core == @core { uphill.circuit } else { 0 }
-  @circuit = if so_far == full_circuit { so_far } else { max(so_far + lap, 0) }
+  nearest = hold.core?.tint
+  (@core, @circuit, @passed) = laps_after(uphill, nearest, lap)
   if @atoms.layer() != layer {
-    @builder = if @circuit == full_circuit { @core } else { uphill.builder }
+    is_wound = nearest is not none and @core == nearest and @circuit == full_circuit
+    @builder = if is_wound { nearest } else { uphill.builder }
   }
+}
+
+// A step can wind around several close defects at once, so it keeps its count when it leaves a
+// core. It starts again if it laps another twice in between, since then it's winding around that.
+fn laps_after(uphill: Cell, nearest: Tint?, lap: Lap) -> (Tint?, Circuit, u32) {
+  tint = nearest else return (uphill.core, uphill.circuit, uphill.passed)
+  if uphill.core == tint {
+    circuit = if uphill.circuit == full_circuit { full_circuit } else { max(uphill.circuit + lap, 0) }
+    return (tint, circuit, if lap > 0 { 0 } else { uphill.passed })
+  }
+
+  lapped: u32 = if lap > 0 { 1 << tint } else { 0 }
+  if uphill.core is none or uphill.circuit == 0 or uphill.passed & lapped != 0 {
+    return (tint, max(lap, 0), 0)
+  }
+
+  (uphill.core, uphill.circuit, uphill.passed | lapped)
 }
 
 const full_speed = 1 << 16

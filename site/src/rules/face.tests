@@ -256,3 +256,14 @@ test "any group of defects tints all that it builds" (habit: Habit, hand: Hand, 
     expect is_held_by_its_defects(face)
   }
 }
+
+// On a rectangular crystal, the way around these leaves all of their cores.
+test "a ring of close defects tints its hill" {
+  set_time_limit(2m)
+  var layout = layout_with(supply: 50, habit: :rectangle)
+  for (x, y, taps) in [(36, 18, 3), (47, 18, 2), (53, 23, 1), (47, 28, 2), (41, 23, 3)] {
+    for _ in 0..taps { layout.pin(Spot { x, y }, :right) }
+  }
+
+  expect is_held_by_its_defects(grown_face(layout, 1200))
+}
