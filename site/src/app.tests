@@ -120,6 +120,20 @@ test "a drag lays a row of specks, a ring shows the narrowest gap, and erasing c
     == [true, false, false, true]
 }
 
+// Its last speck would fall too close to its first, and the one before that is 15 cells from it.
+test "a fence that's dragged all the way around is closed" {
+  set_time_limit(10m)
+  tab = open_page("bare")
+  tab.click("Pause")
+  tab.click("Dirt")
+  drag(tab, [(100.0, 100.0), (122.2, 100.0), (122.0, 122.2), (100.1, 126.0), (100.0, 95.0)])
+  point_at(tab, 300.0, 100.0)
+  look(tab)
+  for y in [103.5, 111.0, 120.0] {
+    expect colors_along(tab, (99.0, y), (0.33, 0.0), 7).any(is_ember)
+  }
+}
+
 test "motes drift in the vapor, and a puff is a pale mist" {
   set_time_limit(10m)
   tab = open_page("bare")
