@@ -9,6 +9,7 @@ import ./rules/defects
 import ./rules/dirt
 import ./rules/layout { Habit, Hand, Layout, Refusal }
 import ./scenes { Scene }
+import ./strokes
 
 pub var layout: Layout = linked_scene().layout()
 
@@ -51,6 +52,14 @@ pub fn pin(at: Vec2, hand: Hand) {
 
 pub fn drop_speck(at: Vec2) {
   @layout.drop_speck(places.spot_near(at)) catch refusal { explain(refusal) }
+}
+
+// Returns where the fence now ends.
+pub fn extend_fence(from: Vec2, to: Vec2) -> Vec2 {
+  strokes.extend_fence(edit @layout, from, to) catch refusal {
+    explain(refusal)
+    to
+  }
 }
 
 pub fn erase(at: Vec2) { @layout.erase(places.spot_near(at)) }

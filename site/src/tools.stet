@@ -5,6 +5,7 @@ import ./bench
 import ./picture/cursor { Ring }
 import ./rules/dirt
 import ./rules/layout
+import ./strokes
 import ./survey
 import ./weather
 
@@ -59,22 +60,20 @@ pub fn tap(at: Vec2) {
   if @chosen == :lasso { survey.clear_loop() } else { dab(at) }
 }
 
-// A drag is a row of evenly spaced dabs, however quickly the pointer moves. Specks fall close
-// enough together to shut the gaps between them in the usual vapor.
 pub fn drag(from: Vec2, to: Vec2) {
   if @last_dab is none {
     if @chosen == :lasso { survey.clear_loop() }
     dab(from)
   }
 
-  spacing: F32 = if @chosen == :dirt { 11 } else { 3 }
-  var at = @last_dab else from
-  while (to - at).length() >= spacing {
-    at += (to - at).normalize_or_zero() * spacing
-    dab(at)
+  last = @last_dab else from
+  if @chosen == :dirt {
+    @last_dab = bench.extend_fence(last, to)
+  } else {
+    dabs = strokes.dabs(last, to)
+    for at in dabs { dab(at) }
+    @last_dab = dabs.last() else last
   }
-
-  @last_dab = at
 }
 
 fn dab(at: Vec2) {

@@ -1,0 +1,61 @@
+import math { tau }
+import shading { direction, vec2 }
+import ./rules/dirt
+import ./rules/lattice { Direction, Site }
+
+const middle = vec2(100, 100)
+
+// The pointer's places as it goes around a circle, with 60 to a turn.
+fn circle(center: Vec2, radius: F32, start: Int, count: Size) -> List<Vec2> {
+  List.filled_by(count, k => center + direction(F32(start + k) * tau / 60) * radius)
+}
+
+// Whether a step could get from the middle to this far off, without crossing a thread.
+fn leaks(layout: Layout, distance: F32) -> Bool {
+  threads = dirt.narrow_gaps(layout.specks, layout.supply)
+  var pending: List<Site> = [places.site_near(middle)], reached = Set<Site>()
+  while pending.pop() is some(site) {
+    if (places.of_site(site) - middle).length() > distance { return true }
+    for way in Direction.all {
+      other = site.neighbor(way, places.extent) else continue
+      if reached.has(other) or threads.any(gap => gap.is_crossed_by(site, other)) { continue }
+      reached.add(other)
+      pending.push(other)
+    }
+  }
+
+  false
+}
+
+type Bearing = Int where 0 <= it < 60
+type Tenths = Int where 150 <= it <= 300
+type Aside = Int where -6 <= it <= 6
+type Litter = List<(Bearing, Aside)> where it.size <= 12
+
+test "a dragged ring holds in the usual vapor, whatever dirt it runs into" (
+  tenths: Tenths,
+  start: Bearing,
+  litter: Litter,
+) {
+  set_time_limit(5m)
+  radius = F32(tenths) / 10
+  var layout = Layout()
+  for (bearing, aside) in litter {
+    layout.drop_speck(places.spot_near(circle(middle, radius + F32(aside), bearing, 1)[0]))
+  }
+
+  path = circle(middle, radius, start, 68)
+  layout.drop_speck(places.spot_near(path[0]))
+  var end = path[0]
+  for at in path { end = extend_fence(edit layout, end, at) }
+
+  expect not leaks(layout, radius + 7)
+}
+
+test "half a ring doesn't" {
+  path = circle(middle, 20, 0, 30)
+  var layout = Layout(), end = path[0]
+  for at in path { end = extend_fence(edit layout, end, at) }
+
+  expect layout.specks.size == 5 and leaks(layout, 27)
+}
