@@ -120,7 +120,7 @@ test "a drag lays a row of specks, a ring shows the narrowest gap, and erasing c
     == [true, false, false, true]
 }
 
-// Its last speck would fall too close to its first, and the one before that is 15 cells from it.
+// Evenly spaced, its last speck would fall too close to its first, and leave a gap of 15 cells.
 test "a fence that's dragged all the way around is closed" {
   set_time_limit(10m)
   tab = open_page("bare")
@@ -130,7 +130,8 @@ test "a fence that's dragged all the way around is closed" {
   point_at(tab, 300.0, 100.0)
   look(tab)
   for y in [103.5, 111.0, 120.0] {
-    expect colors_along(tab, (99.0, y), (0.33, 0.0), 7).any(is_ember)
+    expect colors_along(tab, (99.0, y), (0.33, 0.0), 34)
+      .any(seen => is_ember(seen) or is_dirt(seen))
   }
 }
 

@@ -59,3 +59,14 @@ test "half a ring doesn't" {
 
   expect layout.specks.size == 5 and leaks(layout, 27)
 }
+
+test "a fence is refused once the face is full, and keeps the specks that fitted" {
+  var layout = Layout()
+  for row in 0..4 {
+    y = 20 + 20 * F32(row)
+    _ = extend_fence(edit layout, vec2(1, y), vec2(382, y))
+  }
+
+  expect extend_fence(edit layout, vec2(1, 200), vec2(382, 200)) fails _
+  expect layout.specks.size == 150
+}

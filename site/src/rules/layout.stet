@@ -160,6 +160,11 @@ fn Layout.free_tint(self) -> Tint {
   @retired.first() else panic("a face that has room for a defect has a tint to spare")
 }
 
+// A speck that's within reach, and so takes the place of one that's dropped here.
+pub fn Layout.speck_at(self, spot: Spot) -> Spot? {
+  @specks.first_where(speck => is_within_reach(speck, spot))
+}
+
 // Drops a speck, unless there's one there already.
 pub fn Layout.drop_speck(edit self, spot: Spot) {
   spec is_taken = any speck in old @specks { is_close(speck, spot) }
@@ -167,7 +172,7 @@ pub fn Layout.drop_speck(edit self, spot: Spot) {
   claim @specks == if fails or is_taken { old @specks } else { old @specks + [spot] }
   claim identical(self, Layout { ..old self, specks: @specks })
 
-  if @specks.any(speck => is_within_reach(speck, spot)) { return }
+  if @speck_at(spot) is not none { return }
   if @specks.size == max_specks { fail Refusal.too_many_specks }
   @specks.push(spot)
 }
