@@ -1,3 +1,4 @@
+import math
 import test_tabs { css, open_tab, wait }
 import ./helpers {
   atoms_added, brightness, color, colors_along, count_steps, grow_for, hurry_then_pause, is_bare,
@@ -194,6 +195,25 @@ test "a loop's count follows the defects as they're pinned and erased, even whil
     wait(400ms)
     expect tab.texts(css(".loop dd")).join(" ") == counts
   }
+}
+
+// At eight times the size, the bead is 10 of these units in radius, and Erase's ring is 40.
+test "zoomed in, a tight loop counts its defect, and a short drag erases what its ring covers" {
+  set_time_limit(10m)
+  tab = open_page("bare")
+  tab.click("Pause")
+  tap(tab, 191.5, 117.3)
+  for _ in 0..14 { tab.press_in(css("canvas"), "+") }
+
+  tab.click("Loop")
+  angles = List.filled_by(9, k => F64(k) * math.tau / 8.0)
+  drag(tab, angles.map(angle => (191.5 + 11.5 * angle.cos(), 119.0 + 11.5 * angle.sin())))
+  wait(400ms)
+  expect tab.texts(css(".loop dd")) == ["1", "0", "+1", "+1"]
+
+  tab.click("Erase")
+  drag(tab, [(241.0, 119.0), (219.0, 119.0)])
+  expect shares(tab) == []
 }
 
 test "the panel shows the atoms balancing, the ground that's held and the narrowest gap" {
