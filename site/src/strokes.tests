@@ -2,6 +2,7 @@ import math { tau }
 import shading { direction, vec2 }
 import ./rules/dirt
 import ./rules/lattice { Direction, Site }
+import ./rules/loops { Loop }
 
 const middle = vec2(100, 100)
 
@@ -69,4 +70,38 @@ test "a fence is refused once the face is full, and keeps the specks that fitted
 
   expect extend_fence(edit layout, vec2(1, 200), vec2(382, 200)) fails _
   expect layout.specks.size == 150
+}
+
+fn dabs_along(path: [Vec2]) -> List<Vec2> {
+  var all: List<Vec2> = [path[0]]
+  for at in path { all += dabs(all[all.size - 1], at) }
+
+  all
+}
+
+// A defect's bead is a cell and a quarter in radius.
+type Snug = Int where 13 <= it <= 60
+type Nudge = Int where 0 <= it < 4
+
+test "a loop that's drawn around a defect's bead has that defect inside" (
+  tenths: Snug,
+  start: Bearing,
+  across: Nudge,
+  down: Nudge,
+  is_clockwise: Bool,
+) {
+  var layout = Layout()
+  layout.pin(Spot { x: 200 + across, y: 100 + down }, :right)
+  path = circle(places.of_spot(layout.defects[0].spot), F32(tenths) / 10, start, 61)
+  corners = dabs_along(if is_clockwise { path } else { path.reversed() }).map(places.site_near)
+  expect Loop.counterclockwise_through(corners)?.twist_inside(layout.defects) == 1
+}
+
+test "a drag is never a cell behind the pointer" (moves: List<(i8, i8)>) {
+  var pointer = middle, last = middle
+  for (across, down) in moves {
+    pointer += vec2(F32(across), F32(down)) / 16
+    last = dabs(last, pointer).last() else last
+    expect (pointer - last).length() < 1.001
+  }
 }
