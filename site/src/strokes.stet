@@ -5,7 +5,9 @@ import ./rules/dirt { Gap }
 import ./rules/lattice { Spot }
 import ./rules/layout { Layout }
 
-const dab_spacing: F32 = 3
+// A loop or an eraser follows the pointer as closely as the lattice can, since a cell is large once
+// the view is zoomed in.
+const dab_spacing: F32 = 1
 
 // The usual vapor shuts gaps of under 14 cells. A speck that's there already may be five cells
 // beyond the place for the next, which only the shorter spacing leaves room for.

@@ -9,7 +9,7 @@ import ./rules/layout { Layout }
 import ./rules/loops { Loop, Tally }
 
 // A scribble stops growing at this many corners, so that it never gets slow to count.
-const max_corners = 1000
+const max_corners = 3000
 
 pub data Reading { steps: Tally, twist_inside: Int }
 
