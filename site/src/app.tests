@@ -282,6 +282,24 @@ test "a scene replaces what's on the face, and the shape can be changed" {
   expect is_blue(color(tab, 160.0, 110.0)) and is_bare(color(tab, 224.0, 110.0))
 }
 
+test "a link opens its scene in a tab that's open already, and the address follows the menu" {
+  set_time_limit(10m)
+  tab = open_page("bare")
+  tab.visit("/#pair")
+  wait(400ms)
+  expect shares(tab).size == 2
+
+  tab.click("Scenes")
+  tab.click("One spiral")
+  expect tab.address() == "/#single"
+
+  // A mistyped link leaves the face alone.
+  tap(tab, 100.0, 100.0)
+  tab.visit("/#pear")
+  wait(400ms)
+  expect shares(tab).size == 2 and tab.value("Vapor") == "80"
+}
+
 test "keys choose the tools and pause, and the help lists them" {
   set_time_limit(10m)
   tab = open_page("bare")
