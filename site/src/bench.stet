@@ -1,5 +1,6 @@
 // The state of the experiment that the person controls. None of it is on the GPU, so it outlasts
 // one that's lost.
+import router
 import shading { Vec2 }
 import widgets/toasts
 import ./places
@@ -11,23 +12,32 @@ import ./rules/layout { Habit, Hand, Layout, Refusal }
 import ./scenes { Scene }
 import ./strokes
 
-pub var layout: Layout = linked_scene().layout()
+pub var layout: Layout = first_scene().layout()
 
 // The world starts again from a flat face whenever this changes, and grows for `head_start` steps
 // before it's shown.
 pub var faces_cut = 0
-pub var head_start = linked_scene().head_start
+pub var head_start = first_scene().head_start
 
 pub var is_paused = Window.matches_media("(prefers-reduced-motion: reduce)")
 pub var is_hurried = false
 pub live pace: Pace = if @is_hurried { 4 } else { 1 }
 
 // An address that ends in "#pair", say, opens that scene.
-fn linked_scene() -> Scene {
-  Scene.from_name(Window.address().cut('#').1 else "") else :range
+fn linked_scene() -> Scene? { Scene.from_name(Window.address().cut('#').1 else "") }
+
+fn first_scene() -> Scene { linked_scene() else :range }
+
+// A browser doesn't load the page again for a link that only differs after the "#".
+task follow_links {
+  loop {
+    await Window.wait_for(["hashchange"])
+    if linked_scene() is some(scene) { open(scene) }
+  }
 }
 
 pub fn open(scene: Scene) {
+  router.replace("#{scene.name}")
   @layout = scene.layout()
   flatten()
   (@head_start, @is_paused) = (scene.head_start, false)
