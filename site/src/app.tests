@@ -1,5 +1,5 @@
 import math
-import test_tabs { css, open_tab, wait }
+import test_tabs { BrowserTab, css, open_tab, wait }
 import ./helpers {
   atoms_added, brightness, color, colors_along, count_steps, grow_for, hurry_then_pause, is_bare,
   is_blue, is_dirt, is_ember, is_gold, is_green, point_at, is_rose, look, open_page, drag, pause,
@@ -318,6 +318,42 @@ test "keys choose the tools and pause, and the help lists them" {
   expect tab.attribute("Four times as fast", "aria-pressed") == "true"
   tab.press("?")
   expect tab.has_text(css("dialog"), "Left-handed")
+}
+
+fn hold_key(tab: BrowserTab, key: Str, presses: Int) {
+  tab.key_down(key)
+  for _ in 1..presses { tab.key_repeat(key) }
+  tab.key_up(key)
+}
+
+// The pointer starts in the middle, at (191.5, 117), and a key moves it by four cells.
+test "every tool can be used with only a keyboard" {
+  set_time_limit(40m)
+  tab = open_page("bare")
+  pause(tab)
+  for key in ["e", "e", "d", "d", "2", "e"] { tab.press(key) }
+  expect shares(tab).size == 2
+
+  // The loop goes around the first defect alone, and a ring shows where it has got to.
+  for key in ["5", "a", "s"] { tab.press(key) }
+  for way in "wwaassdd".chars { tab.press("shift+{way}") }
+  grow_for(tab, 400ms)
+  expect tab.texts(css(".loop dd")) == ["2", "0", "+2", "+2"]
+  expect colors_along(tab, (197.0, 121.0), (0.33, 0.0), 4).any(seen => brightness(seen) > 150)
+
+  for key in ["e", "6", "w", "d", "e"] { tab.press(key) }
+  expect tab.count(css(".loop")) == 0 and shares(tab).size == 1
+
+  hold_key(tab, "s", 5)
+  tab.press("3")
+  for _ in 0..3 { tab.press("shift+d") }
+  for key in ["4", "s", "s", "e", "p"] { tab.press(key) }
+  grow_for(tab, 700ms)
+  expect is_dirt(color(tab, 199.5, 137.3)) and is_dirt(color(tab, 210.5, 137.3))
+  expect brightness(color(tab, 211.5, 145.0)) > brightness(color(tab, 300.0, 190.0)) + 20
+
+  tab.press("?")
+  expect tab.has_text(css("dialog"), "Use the tool") and tab.has_text(css("dialog"), "arrow keys")
 }
 
 test "the controls fit a phone, and leave most of it to the crystal" {
