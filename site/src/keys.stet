@@ -1,17 +1,29 @@
 // The keyboard's shortcuts, and the help that lists them.
+import shading { vec2 }
 import widgets/dialog
 import widgets/shortcuts { Command }
 import ./bench
 import ./tools { Tool }
+import ./touch
 
-type Shortcut = choose(Tool) | pause | hurry | help
+table Way | letter: Str | dx: F32 | dy: F32 {
+  up | "w" | 0 | -1
+  left | "a" | -1 | 0
+  down | "s" | 0 | 1
+  right | "d" | 1 | 0
+}
+
+type Shortcut = choose(Tool) | tap | move(Way) | drag(Way) | pause | hurry | help
 
 const commands: List<Command<Shortcut>> = Tool.all.map(tool => Command {
   id: Shortcut.choose(tool),
   label: tool.label,
   keys: "{Int(tool) + 1}",
 })
+  + Way.all.map(way => Command { id: Shortcut.move(way), label: "Point {way.name}", keys: way.letter })
+  + Way.all.map(way => Command { id: Shortcut.drag(way), label: "Drag {way.name}", keys: "shift+{way.letter}" })
   + [
+    Command { id: Shortcut.tap, label: "Use the tool", keys: "e" },
     Command { id: Shortcut.pause, label: "Pause", keys: "p" },
     Command { id: Shortcut.hurry, label: "Four times as fast", keys: "f" },
     Command { id: Shortcut.help, label: "Help", keys: "?" },
@@ -26,6 +38,9 @@ pub fn press(event: KeyEvent) {
   shortcut = @listener.press(event, commands) else return
   match shortcut {
     :choose(tool) => tools.choose(tool)
+    :tap => touch.tap_by_key()
+    :move(way) => touch.steer(vec2(way.dx, way.dy), false)
+    :drag(way) => touch.steer(vec2(way.dx, way.dy), true)
     :pause => bench.toggle_pause()
     :hurry => bench.toggle_hurry()
     :help => show_help()
@@ -42,7 +57,7 @@ pub view Help() {
       <p>
         "Richer vapor winds it tighter and faster. Steps cancel where they meet, so the hill that turns fastest takes ground from the rest. Clouds in the vapor keep changing which one that is."
       </p>
-      <p>"Scroll or pinch to zoom. To move around, drag with two fingers or with a defect tool."</p>
+      <p>"Scroll or pinch to zoom. To move around, drag with two fingers or with a defect tool. When the face has the focus, the arrow keys move around, and +, − and 0 zoom."</p>
       <shortcuts.Sheet commands={commands}/>
       <footer><button class="primary" on.click={@shows_help = false}>"Close"</button></footer>
     </dialog.Dialog>

@@ -31,8 +31,11 @@ pub table hint(tool: Tool) -> Str {
 pub var chosen = Tool.right
 
 // Where the pointer is, if it's over the face.
-var pointer: Vec2? = none
+pub var pointer: Vec2? = none
 var is_held = false
+
+// The browser has no cursor to show where the keys have moved it.
+var is_keyed = false
 
 // Where the drag that's under way last did something.
 var last_dab: Vec2? = none
@@ -45,14 +48,17 @@ pub live reach: Ring? = match @chosen {
   :dirt => @pointer.map(center => Ring { center, radius: dirt.narrowest_gap(bench.layout.supply) })
   :puff => @pointer.map(center => Ring { center, radius: weather.puff_radius })
   :erase => @pointer.map(center => Ring { center, radius: layout.reach })
+  :right | :left | :lasso if @is_keyed => @pointer.map(center => Ring { center, radius: 2 })
   :right | :left | :lasso => none
 }
 
-pub fn choose(tool: Tool) { @chosen = tool }
+pub fn choose(tool: Tool) { (@chosen, @last_dab) = (tool, none) }
 
-pub fn hover(at: Vec2?) { @pointer = at }
+pub fn hover(at: Vec2?) { (@pointer, @is_keyed) = (at, false) }
 
-pub fn press(at: Vec2) { (@pointer, @is_held) = (at, true) }
+pub fn aim(at: Vec2) { (@pointer, @is_keyed) = (at, true) }
+
+pub fn press(at: Vec2) { (@pointer, @last_dab, @is_held) = (at, none, true) }
 
 pub fn release() { (@last_dab, @is_held) = (none, false) }
 

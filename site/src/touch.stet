@@ -1,8 +1,11 @@
-// Turns the canvas's events into moves of the view and uses of the tools.
+// Turns the canvas's events and the pointer's keys into moves of the view and uses of the tools.
 import shading { Vec2, vec2 }
 import extra/gestures { Motion, Pointers }
 import ./tools
 import ./viewport { Viewport }
+
+// A key moves the pointer by this many pixels.
+const key_stride: F32 = 12
 
 pub var viewport = Viewport()
 var pointers = Pointers.new()
@@ -43,9 +46,36 @@ pub fn turn_wheel(event: PointerEvent) {
 
 // The arrows pan, and +, - and 0 zoom.
 pub fn press_key(event: KeyEvent) {
+  window = whole_window()
+  motion = gestures.key(event, F64(window.x), F64(window.y)) else return
+  move_view(motion, window)
+}
+
+// Moves the pointer for a key. A drag lasts until it's moved without one.
+pub fn steer(way: Vec2, is_dragging: Bool) {
+  from = keyed_place()
+  to = @viewport.shifted(from, way * key_stride, whole_window())
+  if is_dragging and tools.chosen.takes_drags { tools.drag(from, to) } else { tools.release() }
+  tools.aim(to)
+}
+
+pub fn tap_by_key() {
+  at = keyed_place()
+  tools.release()
+  tools.aim(at)
+  tools.tap(at)
+}
+
+// The keys take the pointer from where it is, or from the middle, and keep it in view.
+fn keyed_place() -> Vec2 {
+  window = whole_window()
+  at = tools.pointer else return @viewport.locate(window / 2, window)
+  @viewport.shifted(at, Vec2.zero(), window)
+}
+
+fn whole_window() -> Vec2 {
   (width, height) = Window.size()
-  motion = gestures.key(event, F64(width), F64(height)) else return
-  move_view(motion, vec2(F32(max(width, 1)), F32(max(height, 1))))
+  vec2(F32(max(width, 1)), F32(max(height, 1)))
 }
 
 fn move_view(motion: Motion, window: Vec2) {

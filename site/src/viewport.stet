@@ -23,6 +23,12 @@ pub fn Viewport.locate(self, point: Vec2, window: Vec2) -> Vec2 {
   camera.top_left + (point / window).map(saturate) * camera.size
 }
 
+// The place that's some pixels from another, or the nearest to it that the window shows.
+pub fn Viewport.shifted(self, at: Vec2, pixels: Vec2, window: Vec2) -> Vec2 {
+  camera = @camera(window)
+  @locate((at - camera.top_left) / camera.size * window + pixels, window)
+}
+
 // Zooms by `scale`, and moves what was under one point to another, as far as the face's edges
 // allow.
 pub fn Viewport.follow(edit self, from: Vec2, to: Vec2, scale: F32, window: Vec2) {
