@@ -47,9 +47,9 @@ canvas { position: fixed; inset: 0; width: 100%; height: 100%; touch-action: non
 .toasts { --toasts-inset: 4px 12px auto auto; width: min(27rem, 100vw - 320px); }
 .toast { padding-block: 5px; }
 
-.help { max-width: 34rem; }
+.help { width: 46rem; max-width: calc(100vw - 2rem); }
 .help p { margin: 0 0 0.7em; color: inherit; }
-.help .shortcuts { display: block; columns: 2; column-gap: 2rem; }
+.help .shortcuts { display: block; columns: 3 9rem; column-gap: 2rem; }
 
 @media (max-width: 640px) {
   .readings { inset: 6px 6px auto; width: auto; padding: 6px 12px; }
