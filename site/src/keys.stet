@@ -7,10 +7,10 @@ import ./tools { Tool }
 import ./touch
 
 table Way | letter: Str | dx: F32 | dy: F32 {
-  up | "w" | 0 | -1
-  left | "a" | -1 | 0
-  down | "s" | 0 | 1
-  right | "d" | 1 | 0
+  up      | "w"         | 0       | -1
+  left    | "a"         | -1      | 0
+  down    | "s"         | 0       | 1
+  right   | "d"         | 1       | 0
 }
 
 type Shortcut = choose(Tool) | tap | move(Way) | drag(Way) | pause | hurry | help
@@ -20,8 +20,16 @@ const commands: List<Command<Shortcut>> = Tool.all.map(tool => Command {
   label: tool.label,
   keys: "{Int(tool) + 1}",
 })
-  + Way.all.map(way => Command { id: Shortcut.move(way), label: "Point {way.name}", keys: way.letter })
-  + Way.all.map(way => Command { id: Shortcut.drag(way), label: "Drag {way.name}", keys: "shift+{way.letter}" })
+  + Way.all.map(way => Command {
+    id: Shortcut.move(way),
+    label: "Point {way.name}",
+    keys: way.letter,
+  })
+  + Way.all.map(way => Command {
+    id: Shortcut.drag(way),
+    label: "Drag {way.name}",
+    keys: "shift+{way.letter}",
+  })
   + [
     Command { id: Shortcut.tap, label: "Use the tool", keys: "e" },
     Command { id: Shortcut.pause, label: "Pause", keys: "p" },
@@ -57,7 +65,9 @@ pub view Help() {
       <p>
         "Richer vapor winds it tighter and faster. Steps cancel where they meet, so the hill that turns fastest takes ground from the rest. Clouds in the vapor keep changing which one that is."
       </p>
-      <p>"Scroll or pinch to zoom. To move around, drag with two fingers or with a defect tool. When the face has the focus, the arrow keys move around, and +, − and 0 zoom."</p>
+      <p>
+        "Scroll or pinch to zoom. To move around, drag with two fingers or with a defect tool. When the face has the focus, the arrow keys move around, and +, − and 0 zoom."
+      </p>
       <shortcuts.Sheet commands={commands}/>
       <footer><button class="primary" on.click={@shows_help = false}>"Close"</button></footer>
     </dialog.Dialog>

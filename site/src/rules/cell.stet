@@ -66,7 +66,12 @@ pub fn Cell.climb(edit self, uphill: Cell, rise: Int, lap: Lap, hold: Hold, pace
 fn laps_after(uphill: Cell, nearest: Tint?, lap: Lap) -> (Tint?, Circuit, u32) {
   tint = nearest else return (uphill.core, uphill.circuit, uphill.passed)
   if uphill.core == tint {
-    circuit = if uphill.circuit == full_circuit { full_circuit } else { max(uphill.circuit + lap, 0) }
+    circuit = if uphill.circuit == full_circuit {
+      full_circuit
+    } else {
+      max(uphill.circuit + lap, 0)
+    }
+
     return (tint, circuit, if lap > 0 { 0 } else { uphill.passed })
   }
 
