@@ -564,3 +564,16 @@ test "a scene that's opened while the GPU is away gets none of the lost ground" 
   tab.click("Opposite hands")
   expect shares(tab) == [0.0, 0.0]
 }
+
+test "a defect on a thread builds a blue hill, and holds it in the bar" {
+  set_time_limit(40m)
+  tab = open_page("bare")
+  pause(tab)
+  for x in [94.0, 106.0] { tap_with(tab, "Dirt", x, 110.0) }
+  tap_with(tab, "Right-handed", 100.0, 110.0)
+  tab.click("Pause")
+  hurry_then_pause(tab, 30s)
+  look(tab)
+  expect shares(tab)[0] > 50.0
+  expect is_blue(color(tab, 100.0, 125.0)) and is_blue(color(tab, 180.0, 70.0))
+}

@@ -1,5 +1,6 @@
 import shading { vec2 }
 import ./rules/face
+import ./scenes { Scene }
 
 test "a defect that's pinned on another's hillside gets a hill of its own" {
   set_time_limit(5m)
@@ -73,4 +74,55 @@ test "hurrying speeds up the crystal and its weather alike" {
 
 fn atoms_added(world: World) -> Int {
   census.combined(world.census_of_rows().items()).atoms.in_crystal
+}
+
+// ## A defect on a thread
+
+fn held_percent(world: World, tint: Int) -> Int {
+  totals = census.combined(world.census_of_rows().items())
+  100 * Int(totals.held[tint]) / totals.cells
+}
+
+// The specks are 12 cells apart, and the defect that's pinned here is midway between them.
+fn drop_specks_around(edit layout: Layout, at: Vec2) {
+  for across in [F32(-6), 6] { layout.drop_speck(places.spot_near(at + vec2(across, 0))) }
+}
+
+test "a defect holds its hill though a thread is laid over it" {
+  set_time_limit(20m)
+  var layout = Layout(), world = World.new(Layout())
+  layout.pin(places.spot_near(vec2(100, 110)), :right)
+  world.follow(layout)
+  drop_specks_around(edit layout, vec2(100, 110))
+  world.follow(layout)
+  for _ in 0..1800 { world.step(4) }
+
+  expect atoms_added(world) == 6_431_072_245
+  expect held_percent(world, 0) > 50
+}
+
+test "a defect on a thread builds in its own tint on an erased one's hill" {
+  set_time_limit(20m)
+  var layout = Scene.single.layout(), world = World.new(Scene.single.layout())
+  for _ in 0..360 { world.step(4) }
+
+  layout.erase(places.spot_near(vec2(192, 110)))
+  layout.supply = 100
+  drop_specks_around(edit layout, vec2(150, 110))
+  layout.pin(places.spot_near(vec2(150, 110)), :right)
+  world.follow(layout)
+  for _ in 0..1800 { world.step(4) }
+
+  expect layout.defects.map(defect => defect.tint) == [1] and held_percent(world, 1) > 25
+}
+
+test "a defect on a thread gets no credit for the steps of a free one that overruns it" {
+  set_time_limit(20m)
+  var layout = Layout(), world = World.new(Layout())
+  drop_specks_around(edit layout, vec2(100, 110))
+  for x in [F32(100), 160] { layout.pin(places.spot_near(vec2(x, 110)), :right) }
+  world.follow(layout)
+  for _ in 0..1800 { world.step(4) }
+
+  expect held_percent(world, 0) == 0 and held_percent(world, 1) >= 99
 }

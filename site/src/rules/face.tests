@@ -267,3 +267,28 @@ test "a ring of close defects tints its hill" {
 
   expect is_held_by_its_defects(grown_face(layout, 1200))
 }
+
+// ## Defects in the dirt
+
+fn held_by(face: Face, tint: Tint) -> Int {
+  face.cells.cells.items().count(cell => cell.builder == tint)
+}
+
+test "a defect on a thread tints all that it builds, and builds no faster for it" {
+  set_time_limit(5m)
+  var added = List<Int>()
+  for habit in Habit.all {
+    for (hand, taps) in [(Hand.right, 1), (:left, 1), (:right, 3)] {
+      var layout = layout_with(specks: [Spot { x: 24, y: 17 }, Spot { x: 48, y: 17 }], habit: habit)
+      for _ in 0..taps { layout.pin(Spot { x: 36, y: 17 }, hand) }
+      face = grown_face(layout, 2400)
+      expect held_by(face, 0) == 1296
+      added.push(face.cells.cells.items().sum(cell => Int(cell.atoms.in_crystal)))
+    }
+  }
+
+  expect added == [
+    143_467_318, 143_466_062, 414_773_447, 107_494_869, 107_615_209, 311_874_614, 102_122_497,
+    102_122_003, 296_653_554,
+  ]
+}
