@@ -292,3 +292,110 @@ test "a defect on a thread tints all that it builds, and builds no faster for it
     102_122_003, 296_653_554,
   ]
 }
+
+// For each cell that's growing, the one that its step is coming from.
+fn feeders(face: Face) -> Map<Site, Site> {
+  var found = Map<Site, Site>()
+  for k in 0..36 * 36 {
+    site = Site.of_cell(k % 36, k / 36)
+    uphill = highest_feeder(face.cells, face.ground, site)
+    if uphill.rise > 0 {
+      found[site] = site.neighbor(uphill.direction, small) else continue
+    }
+  }
+
+  found
+}
+
+// A step that never runs out can be followed uphill until it comes around in a ring. These are the
+// tints of the defects inside such a ring whose twist is driving it.
+fn builders_of(face: Face) -> Set<Tint> {
+  fed_from = feeders(face)
+  var seen = Set<Site>(), tints = Set<Tint>()
+  for start, _ in fed_from {
+    var way = List<Site>(), site = start
+    while not seen.has(site) {
+      seen.add(site)
+      way.push(site)
+      site = fed_from.get(site) else break
+    }
+
+    ring = Loop.through(way[(way.find(site) else continue)..]) else continue
+    for defect in face.layout.defects {
+      if ring.twist_inside([defect]) > 0 { tints.add(defect.tint) }
+    }
+  }
+
+  tints
+}
+
+fn is_held_by_its_builders(face: Face) -> Bool {
+  tints = builders_of(face)
+  tints.size > 0 and feeders(face).all((site, _) => {
+    cell_at(face.cells, site).builder is some(tint) and tints.has(tint)
+  })
+}
+
+// A fence wanders from speck to speck. Each defect is midway between two of them, or anywhere.
+type Wander = List<Way> where 1 <= it.size <= 6
+type Column = Int where 4 <= it < 68
+type Row = Int where 2 <= it < 34
+type Seat = on_thread(Way) | at(Column, Row)
+type Pins = List<(Seat, Hand, Taps)> where 1 <= it.size <= 3
+
+fn dirty_layout(habit: Habit, supply: atoms.Supply, fence: Wander, pins: Pins) -> Layout {
+  var layout = layout_with(supply: supply, habit: habit)
+  var posts: List<Spot> = [Spot { x: 28, y: 17 }]
+  for way in fence {
+    ((across, down), last) = (close_by[way], posts[posts.size - 1])
+    posts.push(Spot { x: (last.x + 2 * across).clamp(8, 62), y: (last.y + 2 * down).clamp(5, 29) })
+  }
+
+  for post in posts { layout.drop_speck(post) }
+  for (seat, hand, taps) in pins {
+    spot = match seat {
+      :on_thread(k) => {
+        (from, to) = (posts[k % fence.size], posts[k % fence.size + 1])
+        Spot { x: (from.x + to.x) / 2, y: (from.y + to.y) / 2 }
+      }
+      :at(x, y) => Spot { x, y }
+    }
+
+    for _ in 0..taps {
+      layout.pin(spot, hand) catch _ {}
+    }
+  }
+
+  layout
+}
+
+// This knows nothing of laps or cores. Twists that cancel on one fence build nothing.
+test "wherever the dirt lies, growing ground takes the tint of a defect that's building" (
+  habit: Habit,
+  supply: atoms.Supply,
+  fence: Wander,
+  pins: Pins,
+) {
+  set_time_limit(20m)
+  var face = grown_face(dirty_layout(habit, supply, fence, pins), 600)
+  for _ in 0..60 {
+    if is_held_by_its_builders(face) or feeders(face).is_empty() { return }
+    grow_for(edit face, 100)
+  }
+
+  expect builders_of(face).size == 0
+}
+
+test "a defect tints its hill from a long fence, beside a speck and outside its own pit" {
+  set_time_limit(5m)
+  fence = List.filled_by(5, k => Spot { x: 12 + 12 * k, y: 9 + 4 * k })
+  for (specks, x, y, supply) in [
+    (fence, 30, 15, 200),
+    (fence[2..3], 37, 17, 50),
+    (pen(), 40, 24, 100),
+  ] {
+    face =
+      grown_face(layout_with(defects: [defect_at(x, y, 1)], specks: specks, supply: supply), 2400)
+    expect held_by(face, 0) == 1296
+  }
+}
