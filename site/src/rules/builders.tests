@@ -41,8 +41,9 @@ fn Pinned.bearing_of(self, site: Site) -> F64 {
   (-down).atan2(-across) / math.tau
 }
 
-// A right-handed defect's steps go clockwise.
+// A right-handed defect's steps go clockwise. Only a stride across its row can pass east of it.
 fn Pinned.laps_between(self, from: Site, to: Site) -> Int {
+  if (from.y <= @spot.y) == (to.y <= @spot.y) { return 0 }
   clockwise = (@bearing_of(from) - @bearing_of(to)).round().to_int_clamped()
   if @twist > 0 { clockwise } else { -clockwise }
 }
@@ -91,8 +92,10 @@ fn Model.pin(edit self, place: Place, hand: Hand) {
 }
 
 // A cell's marks, with defects' numbers in place of tints, so that they never need to be wiped.
-// `passed` has the tints of the others that its step has lapped since it last lapped `core`.
-data Mark { builder: Int? = none, core: Int? = none, laps: Int = 0, passed: List<Tint> = [] }
+// `laps` has each defect's number once for each lap that its step has made of it.
+data Mark { builder: Int? = none, laps: List<Int> = [] }
+
+fn Mark.laps_of(self, number: Int) -> Int { @laps.count(lapped => lapped == number) }
 
 data Trial { layout: Layout, face: Face, model: Model = Model {}, marks: List<Mark> }
 
@@ -173,12 +176,17 @@ fn Trial.next_mark(self, before: Face, site: Site, core: Int?) -> Mark {
 
   from = highest else return @marks[index_of(site)]
   uphill = @marks[index_of(from)]
-  var mark = if core is some(number) { @model.wound_on(uphill, number, from, site) } else { uphill }
+  var mark = @model.wound_on(uphill, core, from, site)
+  wound_wide = @model.present().first_where(number => {
+    mark.laps_of(number) == 10 and @model.pinned[number].laps_between(from, site) > 0
+  })
 
   mark.builder = if cell_at(@face.cells, site).atoms.layer() == here.atoms.layer() {
     @marks[index_of(site)].builder
-  } else if mark.laps == 8 and mark.core == core {
+  } else if core is some(number) and mark.laps_of(number) >= 8 {
     core
+  } else if wound_wide is not none {
+    wound_wide
   } else {
     uphill.builder
   }
@@ -186,22 +194,16 @@ fn Trial.next_mark(self, before: Face, site: Site, core: Int?) -> Mark {
   mark
 }
 
-// A step's laps after a stride into the core of the defect that has this number.
-fn Model.wound_on(self, uphill: Mark, number: Int, from: Site, to: Site) -> Mark {
-  (tint, lap) = (@pinned[number].tint, @pinned[number].laps_between(from, to))
+// A step's laps after a stride. `core` is the number of the defect whose core it ends in.
+fn Model.wound_on(self, uphill: Mark, core: Int?, from: Site, to: Site) -> Mark {
   var mark = uphill
-  if mark.core != number {
-    has_laps = mark.laps > 0 and mark.core is some(other) and @tint_of_ground(other) is not none
-    if has_laps and lap <= 0 { return mark }
-    if has_laps and not mark.passed.has(tint) {
-      return Mark { ..mark, passed: mark.passed + [tint] }
-    }
-
-    mark = Mark { core: number }
+  for number in @present() {
+    (lap, most) = (@pinned[number].laps_between(from, to), if core == number { 8 } else { 10 })
+    if lap > 0 and mark.laps_of(number) >= most { return Mark { laps: List.filled(most, number) } }
+    if lap > 0 { mark.laps.push(number) }
+    if lap < 0 and mark.laps.find(number) is some(k) { _ = mark.laps.remove(k) }
   }
 
-  if lap > 0 { mark.passed = [] }
-  if mark.laps < 8 { mark.laps = max(mark.laps + lap, 0) }
   mark
 }
 
@@ -226,5 +228,22 @@ test "an overrun defect's hill changes hands as the model says, in every habit" 
       for _ in 0..8 { trial.perform(:grow(30)) }
       expect trial.marks.all(mark => mark.builder == 1)
     }
+  }
+}
+
+// The first two defects are on the fence, and the third is pinned clear of it once they have a
+// hill.
+test "a fence's hill is won and lost as the model says, in every habit" {
+  set_time_limit(10m)
+  for habit in Habit.all {
+    var trial = Trial.new(habit)
+    for k in 0..4 { trial.layout.drop_speck(Spot { x: 18 + 12 * k, y: 22 }) }
+    for place in [11, 12] { trial.perform(:pin(place, :right)) }
+    for _ in 0..50 { trial.perform(:grow(30)) }
+    expect trial.marks.all(mark => mark.builder is not none)
+
+    trial.perform(:pin(4, :left))
+    for _ in 0..20 { trial.perform(:grow(30)) }
+    expect trial.marks.all(mark => mark.builder == 2)
   }
 }

@@ -4,8 +4,9 @@ import graphics { Grid }
 import ./atoms { Atoms, Vapor }
 import ./builders
 import ./cell { Cell, Pace }
-import ./defects { max_defects, total_shear }
+import ./defects { Defect, max_defects, total_shear }
 import ./ground { Ground, Link, true_link }
+import ./laps { Descent }
 import ./lattice { Direction, Extent, Site }
 import ./layout { Layout }
 import ./loops { Loop }
@@ -42,12 +43,7 @@ pub fn Face.new(layout: Layout, extent: Extent) -> Face {
 pub fn Face.rearrange(edit self, layout: Layout) {
   claim @layout == layout and @is_laid() and @extent == old @extent
   claim every site: Site {
-    before = cell_at(old @cells, site)
-    cell_at(@cells, site) == Cell {
-      ..before,
-      builder: builders.unless_given_away(before.builder, old @layout, layout),
-      core: builders.unless_given_away(before.core, old @layout, layout),
-    }
+    builders.is_wiped(cell_at(old @cells, site), cell_at(@cells, site), old @layout, layout)
   }
 
   var is_given = [false; max_defects]
@@ -55,7 +51,7 @@ pub fn Face.rearrange(edit self, layout: Layout) {
 
   @cells.update((_, _, edit cell) => {
     if cell.builder is some(tint) and is_given[tint] { cell.builder = none }
-    if cell.core is some(tint) and is_given[tint] { cell.core = none }
+    cell.laps.forget(is_given)
   })
 
   @ground = Ground.new(layout, @extent)
@@ -75,7 +71,8 @@ pub fn Face.grow(edit self, offered: Grid<Vapor>, pace: Pace) {
   }
 
   @spare.update((column, row, edit cell) => {
-    cell = grown(@cells, @ground, @extent, Site.of_cell(column, row), offered.at(column, row), pace)
+    site = Site.of_cell(column, row)
+    cell = grown(@cells, @ground, @layout.defects, @extent, site, offered.at(column, row), pace)
   })
 
   swap(edit @cells, edit @spare)
@@ -84,6 +81,7 @@ pub fn Face.grow(edit self, offered: Grid<Vapor>, pace: Pace) {
 fn grown(
   cells: Grid<Cell>,
   ground: Ground,
+  defects: [Defect],
   extent: Extent,
   site: Site,
   offered: Vapor,
@@ -92,9 +90,12 @@ fn grown(
   var cell = cell_at(cells, site)
   uphill = highest_feeder(cells, ground, site)
   if uphill.rise > 0 {
-    hold = ground.hold(site)
-    lap = hold.core?.lap(site, site.neighbor(uphill.direction, extent) else site) else 0
-    cell.climb(uphill.cell, uphill.rise, lap, hold, pace)
+    (hold, link) = (ground.hold(site), ground.link(site, uphill.direction))
+    from = site.neighbor(uphill.direction, extent) else site
+    way = Descent { uphill: from, site, core: hold.core?.tint, crosses_seam: link.crosses_seam }
+    laps = uphill.cell.laps.after(way, defects)
+    tint = laps.tint(way, defects, uphill.cell.builder)
+    cell.climb(uphill.rise, laps, tint, hold.leeway, pace)
   }
 
   cell.breathe(offered, pace)
@@ -187,13 +188,13 @@ spec fn Face.keeps_the_rules(self, site: Site, after: Cell, offered: Vapor, pace
     and is_paid_for(before, after.atoms, offered, pace)
     and depletes_vapor(before, after.atoms, offered)
     and builders.may_mark(self, site, after)
-    and builders.has_a_source(self, site, after.builder)
+    and builders.has_a_source(self, site, after)
 }
 
 proof fn grown_cells_keep_the_rules(face: Face, site: Site, offered: Vapor, pace: Pace) {
   require face.is_laid() and site.is_on(face.extent)
 
-  spec after = grown(face.cells, face.ground, face.extent, site, offered, pace)
+  spec after = grown(face.cells, face.ground, face.layout.defects, face.extent, site, offered, pace)
   claim face.keeps_the_rules(site, after, offered, pace)
 
   // Taken one at a time, these are each quick to prove.
@@ -201,7 +202,7 @@ proof fn grown_cells_keep_the_rules(face: Face, site: Site, offered: Vapor, pace
   prove depletes_vapor(cell_at(face.cells, site).atoms, after.atoms, offered)
   prove face.may_become(site, after)
   prove builders.may_mark(face, site, after)
-  prove builders.has_a_source(face, site, after.builder)
+  prove builders.has_a_source(face, site, after)
 }
 
 // A cell gains atoms exactly when it has vapor and a step is coming to it by an open way. It never

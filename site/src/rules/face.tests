@@ -379,11 +379,11 @@ test "wherever the dirt lies, growing ground takes the tint of a defect that's b
   set_time_limit(20m)
   var face = grown_face(dirty_layout(habit, supply, fence, pins), 600)
   for _ in 0..60 {
-    if is_held_by_its_builders(face) or feeders(face).is_empty() { return }
+    if is_held_by_its_builders(face) or feeders(face).is_empty() { break }
     grow_for(edit face, 100)
   }
 
-  expect builders_of(face).size == 0
+  expect is_held_by_its_builders(face) or builders_of(face).size == 0
 }
 
 test "a defect tints its hill from a long fence, beside a speck and outside its own pit" {

@@ -1,13 +1,14 @@
 // What the layout means for each cell. It's worked out whenever the layout changes, so that growing
-// never has to look through the defects or the specks.
+// never has to look through the specks, or through the defects unless it's at a seam.
 import graphics { Grid }
 import ./defects { Defect, Shear, total_shear }
 import ./dirt { Gap }
 import ./lattice { Direction, Extent, Site, Spot }
 import ./layout { Layout, feeds }
 
-// The way to a neighbor. Steps only come along it if it's open.
-pub data Link { is_open: Bool = false, shear: Shear = 0 }
+// The way to a neighbor. Steps only come along it if it's open. It may cross seams whose shears
+// cancel.
+pub data Link { is_open: Bool = false, crosses_seam: Bool = false, shear: Shear = 0 }
 
 // How far a cell is from anything that holds on to a step, in 64ths of a cell.
 pub const max_leeway = 1024
@@ -53,6 +54,7 @@ pub spec fn true_link(site: Site, direction: Direction, layout: Layout, extent: 
   Link {
     is_open: feeds(layout.habit, direction)
       and not dirt.is_barred(layout.specks, layout.supply, site, other),
+    crosses_seam: layout.defects.any(defect => defect.shear(site, other) != 0),
     shear: total_shear(layout.defects, site, other),
   }
 }
@@ -93,6 +95,7 @@ fn lay_links(layout: Layout, extent: Extent) -> Grid<Link> {
     is_barred =
       dirt.is_near_a_speck(layout.specks, site) and gaps.any(gap => gap.is_crossed_by(site, other))
     link.is_open = feeds(layout.habit, direction) and not is_barred
+    link.crosses_seam = layout.defects.any(defect => defect.shear(site, other) != 0)
     link.shear = total_shear(layout.defects, site, other)
   })
 
