@@ -4,7 +4,9 @@ import ./helpers {
   atoms_added, brightness, color, colors_along, count_steps, grow_for, hurry_then_pause, is_bare,
   is_blue, is_dirt, is_ember, is_gold, is_green, point_at, is_rose, look, open_page, drag, pause,
   pin_sixteen, drop_all_specks, expect_messages_clear_of, tap_middle, shares, tap, tap_with, tints,
+  marks_near, marks_near_pixel,
 }
+import ./picture/eye { Seen }
 
 with test_tabs
 
@@ -195,6 +197,68 @@ test "a loop's count follows the defects as they're pinned and erased, even whil
     wait(400ms)
     expect tab.texts(css(".loop dd")).join(" ") == counts
   }
+}
+
+test "a mark shows how many steps it stands for, and keeps up as the twist changes" {
+  set_time_limit(40m)
+  tab = open_page("bare")
+  pause(tab)
+  for _ in 0..3 { tap(tab, 192.0, 110.0) }
+  tab.click("Loop")
+  drag(tab, [(160.0, 80.0), (224.0, 80.0), (224.0, 140.0), (160.0, 140.0)])
+  for (counts, marks) in [
+    ("3 0", Seen { ups: 1, numbers: [3] }),
+    ("2 0", Seen { ups: 1, numbers: [2] }),
+    ("1 0", Seen { ups: 1 }),
+    ("0 0", Seen {}),
+    ("0 1", Seen { downs: 1 }),
+    ("0 2", Seen { downs: 1, numbers: [-2] }),
+  ] {
+    grow_for(tab, 400ms)
+    expect tab.texts(css(".loop dd"))[..2].join(" ") == counts
+    expect marks_near(tab, 224.0, 110.0) == marks
+    tap_with(tab, "Left-handed", 192.0, 110.0)
+  }
+}
+
+// The steps of four defects in a row run east together, and make a wall of 12 layers.
+test "a mark's digits can be read at any zoom, in a small window, and at the window's edge" {
+  set_time_limit(40m)
+  tab = open_page("bare")
+  pause(tab)
+  for k in 0..12 { tap(tab, 140.0 + 10.0 * F64(k / 3), 117.3) }
+  tab.click("Loop")
+  drag(tab, [(120.0, 80.0), (191.5, 80.0), (191.5, 140.0), (120.0, 140.0)])
+  for (width, height, zooms) in [(568, 320, 0), (390, 800, 0), (1143, 696, 0), (1143, 696, 14)] {
+    tab.resize(width, height)
+    for _ in 0..zooms { tab.press_in(css("canvas"), "+") }
+    grow_for(tab, 100ms)
+    expect marks_near_pixel(tab, F64(width / 2 + 10), F64(height / 2)).numbers == [12]
+  }
+
+  tab.press_in(css("canvas"), "0")
+  drag(tab, [(120.0, 100.0), (381.0, 100.0), (381.0, 140.0), (120.0, 140.0)])
+  grow_for(tab, 100ms)
+  expect marks_near_pixel(tab, 1106.0, 348.0).numbers == [12]
+}
+
+// One wall of the pit is among pale terraces, and the other among dark ones.
+test "both of a pit's walls have a number, on a laptop and on a phone" {
+  set_time_limit(40m)
+  tab = open_page("fence")
+  hurry_then_pause(tab, 10s)
+  tab.click("Loop")
+  drag(tab, [(100.0, 70.0), (262.0, 70.0), (262.0, 150.0), (100.0, 150.0)])
+  grow_for(tab, 400ms)
+  expect tab.texts(css(".loop dd")) == ["28", "27", "+1", "+1"]
+  expect [83.0, 141.0].map(y => marks_near(tab, 262.0, y).numbers) == [[9], [-7]]
+
+  // The pit is off to the east of what a phone shows at first.
+  tab.resize(390, 800)
+  tab.click("Right-handed")
+  drag(tab, [(111.0, 134.0), (44.0, 134.0)])
+  grow_for(tab, 100ms)
+  expect [283.0, 483.0].map(y => marks_near_pixel(tab, 240.0, y).numbers) == [[9], [-7]]
 }
 
 // At eight times the size, the bead is 10 of these units in radius, and Erase's ring is 40.

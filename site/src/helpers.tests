@@ -1,5 +1,6 @@
 // Ways to open the page and look at it. Places are in cells, as in places.stet.
 import test_tabs { BrowserTab, TestColor, css, open_blank_tab, wait }
+import ./picture/eye { Seen, Shade }
 
 // The window is just the shape of the face, with this many pixels to a cell.
 const scale = 3.0
@@ -130,6 +131,18 @@ pub fn colors_along(
   count: Size,
 ) -> List<TestColor> {
   List.filled_by(count, k => color(tab, from.0 + by.0 * F64(k), from.1 + by.1 * F64(k)))
+}
+
+// The marks that can be made out within 32 pixels across and 13 down of a point in the window.
+pub fn marks_near_pixel(tab: BrowserTab, x: F64, y: F64) -> Seen {
+  eye.read_marks(List.filled_by(26, row => List.filled_by(64, column => {
+    seen = tab.color_at(css("canvas"), x + F64(column - 32), y + F64(row - 13))
+    Shade { r: seen.r, g: seen.g, b: seen.b }
+  })))
+}
+
+pub fn marks_near(tab: BrowserTab, x: F64, y: F64) -> Seen {
+  marks_near_pixel(tab, (x - 1.0) * scale, (y - 1.0) * scale)
 }
 
 pub fn brightness(color: TestColor) -> Int { (color.r + color.g + color.b) / 3 }
