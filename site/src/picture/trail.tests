@@ -1,6 +1,8 @@
-import ../rules/face { busy_face, defect_at, grown_face }
+import shading { Rgb, vec2 }
+import ../rules/face { busy_face, defect_at, face_with_wall, grown_face }
 import ../rules/layout { layout_with }
 import ../rules/loops { Tally }
+import ./eye { Seen, Shade }
 
 type Place = Int where 0 <= it < 36
 
@@ -28,4 +30,56 @@ test "a mark sits where its step is halfway across the cell" {
   // to it.
   along = marked.map(stride => (stride.crossing.y - stride.from.y) / (stride.to.y - stride.from.y))
   expect (along[0] - 0.75).abs() < 0.01 and (along[1] - 0.25).abs() < 0.01
+}
+
+// ## Reading the marks
+
+// A cell is a pixel here, and a mark has the size that it has in a window 700 pixels high.
+fn painted(strides: [Stride], k: Size, at: Vec2, ground: Rgb) -> Rgb {
+  layer = mark((at - strides[k].crossing) / 5, strides[k].climb, 0.2)
+  ground.mix(layer.rgb(), layer.a)
+}
+
+// What a person would make of the mark on a loop's stride `k`, if it had no others near it.
+fn read_mark(strides: [Stride], k: Size, ground: Rgb) -> Seen {
+  corner = strides[k].crossing.map(F32.floor) - vec2(62, 32)
+  eye.read_marks(List.filled_by(64, y => List.filled_by(124, x => {
+    color = painted(strides, k, corner + vec2(F32(x), F32(y)), ground).to_srgb() * 255
+    Shade { r: color.r.to_int_clamped(), g: color.g.to_int_clamped(), b: color.b.to_int_clamped() }
+  })))
+}
+
+fn mark_of(steps: Int) -> Seen {
+  Seen {
+    ups: if steps > 0 { 1 } else { 0 },
+    downs: if steps < 0 { 1 } else { 0 },
+    numbers: if steps.abs() > 1 { [steps] } else { [] },
+  }
+}
+
+// The loop goes up the wall on its south side, and comes down on its north.
+fn expect_marks_at_wall(layers: Size, ground: Rgb) {
+  corners = [(10, 10), (10, 26), (26, 26), (26, 10)].map(((x, y)) => Site.of_cell(x, y))
+  walk = Loop.through(corners) else panic("it has corners")
+  strides = Trail.new(walk, face_with_wall(layers)).strides.items()
+  marked = List.filled_by(strides.size, k => k).filter(k => strides[k].climb != 0)
+  expect marked.map(k => read_mark(strides, k, ground)) == [mark_of(layers), mark_of(-layers)]
+}
+
+test "the mark at a wall shows every digit of its height" {
+  for layers in [1, 2, 12, 105, 1000, 1_234_567_890] { expect_marks_at_wall(layers, black) }
+}
+
+// No cell can hold more layers than this.
+type Layers = Int where 1 <= it <= 1_759_218_603
+type Cut = Int where 0 <= it <= 9
+
+// Cutting digits off a height makes short numbers as likely as long ones.
+test "a mark reads as the steps that it stands for, on any ground" (
+  layers: Layers,
+  cut: Cut,
+  lightness: u8,
+) {
+  set_time_limit(10m)
+  expect_marks_at_wall(max(layers / 10.pow(cut), 1), gray(F32(lightness) / 255))
 }

@@ -30,6 +30,16 @@ pub fn raised(face: Face, layers: Size) -> Face {
   Face { ..face, cells }
 }
 
+// A flat face, which is some layers higher from its column 18 on.
+pub fn face_with_wall(layers: Size) -> Face {
+  var face = Face.new(Layout(), small)
+  face.cells.update((column, _, edit cell) => {
+    if column >= 18 { cell.atoms = atoms.atoms_with(layers * atoms.per_layer, 0) }
+  })
+
+  face
+}
+
 // Hills of both hands, with one's seam running past the other, and a fence that steps pile up at.
 pub fn busy_face() -> Face {
   defects = [defect_at(12, 16, 2), defect_at(36, 8, -1, 1), defect_at(50, 26, -3, 2)]
