@@ -229,17 +229,19 @@ test "a mark's digits can be read at any zoom, in a small window, and at the win
   for k in 0..12 { tap(tab, 140.0 + 10.0 * F64(k / 3), 117.3) }
   tab.click("Loop")
   drag(tab, [(120.0, 80.0), (191.5, 80.0), (191.5, 140.0), (120.0, 140.0)])
-  for (width, height, zooms) in [(568, 320, 0), (390, 800, 0), (1143, 696, 0), (1143, 696, 14)] {
+  for (width, height, zooms, mark_y) in [
+    (568, 320, 0, 160.0), (390, 800, 0, 400.0), (1143, 696, 0, 348.0), (1143, 696, 14, 354.0),
+  ] {
     tab.resize(width, height)
     for _ in 0..zooms { tab.press_in(css("canvas"), "+") }
     grow_for(tab, 100ms)
-    expect marks_near_pixel(tab, F64(width / 2 + 10), F64(height / 2)).numbers == [12]
+    expect marks_near_pixel(tab, F64(width / 2 + 10), mark_y).numbers == [12]
   }
 
   tab.press_in(css("canvas"), "0")
   drag(tab, [(120.0, 100.0), (381.0, 100.0), (381.0, 140.0), (120.0, 140.0)])
   grow_for(tab, 100ms)
-  expect marks_near_pixel(tab, 1106.0, 348.0).numbers == [12]
+  expect marks_near_pixel(tab, 1111.0, 348.0).numbers == [12]
 }
 
 // One wall of the pit is among pale terraces, and the other among dark ones.

@@ -2,7 +2,7 @@
 import browser
 import gpu
 import graphics { Frame }
-import shading { Camera2d, Vec2, black, vec2 }
+import shading { Camera2d, Vec2, black, clamp, vec2 }
 import ../rules/dirt { Gap }
 import ../rules/face { Face }
 import ../rules/lattice { Extent }
@@ -40,7 +40,10 @@ pub fn Picture.rearrange(edit self, layout: Layout) {
 
 pub fn Picture.draw(edit self, canvas: HTMLCanvasElement, face: Face, viewer: Viewer, ticks: Int) {
   @relief.measure(face)
-  trail = viewer.walk.map(walk => Trail.new(walk, face))
+  trail = viewer.walk.map(walk => {
+    Trail.new(walk, face, digit_height(canvas, viewer.camera), viewer.camera)
+  })
+
   var frame = Frame.new(canvas)
   lighting = light.draw(edit frame, @relief, face)
   pixel_size = viewer.camera.size.y / F32(frame.height)
@@ -65,6 +68,12 @@ pub fn Picture.draw(edit self, canvas: HTMLCanvasElement, face: Face, viewer: Vi
 
     if viewer.reach is some(ring) { cursor.draw(edit pass, ring, pixel_size) }
   })
+}
+
+// This is in cells. The loop's digits grow with the window, as its marks do, but they're never less
+// than 11 of the page's pixels high.
+fn digit_height(canvas: HTMLCanvasElement, camera: Camera2d) -> F32 {
+  camera.size.y / clamp(F32(canvas.client_height) / 11, 1, 62)
 }
 
 // The corners are darker, as they are in a microscope.

@@ -1,7 +1,10 @@
-// Draws the loop as a marching line, with a mark wherever it goes up or down a step.
+// Draws the loop as a marching line, with a mark wherever it goes up or down a step. A mark
+// for several steps has a tag that says how many.
 import gpu
 import graphics { RenderPass }
-import shading { Quad, Rgba, Vec2, abs, black, fract, gray, rgb, saturate, sign, step }
+import shading {
+  Camera2d, Quad, Rgb, Rgba, Vec2, abs, black, fract, gray, rgb, saturate, sign, step,
+}
 import ../places
 import ../rules/atoms { per_layer }
 import ../rules/defects { total_shear }
@@ -11,28 +14,34 @@ import ../rules/lattice { Site }
 import ../rules/loops { Loop }
 import ./relief
 import ./shapes { distance_to_line, inside }
+import ./tags { Tag }
 
-const up_color = rgb(1, 0.72, 0.1)
-const down_color = rgb(0.15, 0.75, 1)
+pub fn color_of(climb: i32) -> Rgb {
+  if climb > 0 { rgb(1, 0.72, 0.1) } else { rgb(0.15, 0.75, 1) }
+}
 
 // `climb` is the steps that it goes up, and `crossing` is where it meets the first of them.
-data Stride { from: Vec2, to: Vec2, index: F32, climb: F32, crossing: Vec2 }
+pub data Stride { from: Vec2, to: Vec2, index: F32, climb: i32, crossing: Vec2 }
 
-pub type Trail { strides: gpu.Buffer<Stride> }
+pub type Trail { strides: gpu.Buffer<Stride>, tags: gpu.Buffer<Tag>, digit_height: F32 }
 
-pub fn Trail.new(walk: Loop, face: Face) -> Trail {
+pub fn Trail.new(walk: Loop, face: Face, digit_height: F32, camera: Camera2d) -> Trail {
+  strides = strides_of(walk, face)
+  tags = gpu.Buffer.filled_by(strides.size, k => Tag.new(strides.items(), k, digit_height, camera))
+  Trail { strides, tags, digit_height }
+}
+
+fn strides_of(walk: Loop, face: Face) -> gpu.Buffer<Stride> {
   sites = walk.sites
-  Trail {
-    strides: gpu.Buffer.filled_by(sites.size - 1, k => {
-      (here, there) = (cell_at(face.cells, sites[k]), cell_at(face.cells, sites[k + 1]))
-      shear = total_shear(face.layout.defects, sites[k], sites[k + 1])
-      climb = F32(face.steps_between(sites[k], sites[k + 1]))
-      rise = F32(here.rise_to(there, Link { shear })) / per_layer
-      along = if climb == 0 { 0 } else { (step(0, rise) - relief.progress(here)) / rise }
-      (from, to) = (smoothed(sites, k), smoothed(sites, k + 1))
-      Stride { from, to, index: F32(k), climb, crossing: from.mix(to, saturate(along)) }
-    }),
-  }
+  gpu.Buffer.filled_by(sites.size - 1, k => {
+    (here, there) = (cell_at(face.cells, sites[k]), cell_at(face.cells, sites[k + 1]))
+    shear = total_shear(face.layout.defects, sites[k], sites[k + 1])
+    climb = i32(face.steps_between(sites[k], sites[k + 1]))
+    rise = F32(here.rise_to(there, Link { shear })) / per_layer
+    along = if climb == 0 { 0 } else { (step(0, rise) - relief.progress(here)) / rise }
+    (from, to) = (smoothed(sites, k), smoothed(sites, k + 1))
+    Stride { from, to, index: F32(k), climb, crossing: from.mix(to, saturate(along)) }
+  })
 }
 
 // A walk zigzags from cell to cell, so it's drawn through the average of a few.
@@ -51,6 +60,12 @@ pub fn Trail.draw(self, edit pass: RenderPass, march: F32, unit: F32, pixel_size
   @draw_line(edit pass, unit * 0.4, pixel_size, 0, march)
   @draw_line(edit pass, unit * 0.2, pixel_size, 1, march)
   pass.draw_quads(
+    @tags,
+    :alpha,
+    tag => Quad.stroke(tag.mark, tag.center, tag.reach.y / 2),
+    (pixel, tag) => tag.tie(pixel.position_2d(), @digit_height, pixel_size),
+  )
+  pass.draw_quads(
     @strides,
     :alpha,
     stride => Quad.square(stride.crossing, if stride.climb == 0 { 0 } else { unit * 2 }),
@@ -59,6 +74,14 @@ pub fn Trail.draw(self, edit pass: RenderPass, march: F32, unit: F32, pixel_size
       stride.climb,
       pixel_size / unit,
     ),
+  )
+
+  // The numbers come last, so that no triangle hides one.
+  pass.draw_quads(
+    @tags,
+    :alpha,
+    tag => Quad.rectangle(tag.center, tag.reach * 2.2, 0),
+    (pixel, tag) => tag.face(pixel.position_2d(), @digit_height, pixel_size),
   )
 }
 
@@ -83,9 +106,9 @@ fn Trail.draw_line(
 }
 
 // A triangle that points up for a step up, and down for a step down.
-fn mark(away: Vec2, climb: F32, pixel_size: F32) -> Rgba {
-  below = away.y * sign(climb)
+fn mark(away: Vec2, climb: i32, pixel_size: F32) -> Rgba {
+  below = away.y * sign(F32(climb))
   outside = max(abs(away.x) * 0.866 - below * 0.5, below) - 0.55
-  color = if climb > 0 { up_color } else { down_color }
-  black.mix(color, inside(outside, pixel_size)).with_alpha(inside(outside - 0.3, pixel_size))
+  black.mix(color_of(climb), inside(outside, pixel_size))
+    .with_alpha(inside(outside - 0.3, pixel_size))
 }

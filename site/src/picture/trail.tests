@@ -1,8 +1,10 @@
-import shading { Rgb, vec2 }
+import shading { vec2 }
 import ../rules/face { busy_face, defect_at, face_with_wall, grown_face }
 import ../rules/layout { layout_with }
 import ../rules/loops { Tally }
 import ./eye { Seen, Shade }
+
+const window = Camera2d { top_left: vec2(-999, -999), size: vec2(2000, 2000) }
 
 type Place = Int where 0 <= it < 36
 
@@ -10,7 +12,10 @@ test "a loop's marks are the steps that the panel counts" (corners: List<(Place,
   set_time_limit(2m)
   face = busy_face()
   walk = Loop.through(corners.map(((column, row)) => Site.of_cell(column, row))) else return
-  climbs = Trail.new(walk, face).strides.items().map(stride => stride.climb.to_int_clamped())
+
+  // A mark counts as the number on its tag, or as one if it has none.
+  tags = Trail.new(walk, face, 4, window).tags.items()
+  climbs = tags.map(tag => Int(if tag.reach.x > 0 { tag.climb } else { tag.climb.clamp(-1, 1) }))
   marked = Tally {
     up: climbs.sum(climb => max(climb, 0)),
     down: climbs.sum(climb => max(-climb, 0)),
@@ -23,7 +28,7 @@ test "a mark sits where its step is halfway across the cell" {
   face = grown_face(layout_with(defects: [defect_at(2, 17, 1)]), 1)
   (top, bottom) = (Site.of_cell(30, 12), Site.of_cell(30, 24))
   walk = Loop.through([top, bottom]) else panic("it has corners")
-  marked = Trail.new(walk, face).strides.items().filter(stride => stride.climb != 0)
+  marked = strides_of(walk, face).items().filter(stride => stride.climb != 0)
   expect marked.map(stride => stride.climb) == [-1, 1]
 
   // The cell below the seam has grown a third of a layer, so the step is three quarters of the way
@@ -36,8 +41,17 @@ test "a mark sits where its step is halfway across the cell" {
 
 // A cell is a pixel here, and a mark has the size that it has in a window 700 pixels high.
 fn painted(strides: [Stride], k: Size, at: Vec2, ground: Rgb) -> Rgb {
-  layer = mark((at - strides[k].crossing) / 5, strides[k].climb, 0.2)
-  ground.mix(layer.rgb(), layer.a)
+  (stride, tag) = (strides[k], Tag.new(strides, k, 11, window))
+  var color = ground
+  for layer in [
+    tag.tie(at, 11, 1),
+    mark((at - stride.crossing) / 5, stride.climb, 0.2),
+    tag.face(at, 11, 1),
+  ] {
+    color = color.mix(layer.rgb(), layer.a)
+  }
+
+  color
 }
 
 // What a person would make of the mark on a loop's stride `k`, if it had no others near it.
@@ -61,7 +75,7 @@ fn mark_of(steps: Int) -> Seen {
 fn expect_marks_at_wall(layers: Size, ground: Rgb) {
   corners = [(10, 10), (10, 26), (26, 26), (26, 10)].map(((x, y)) => Site.of_cell(x, y))
   walk = Loop.through(corners) else panic("it has corners")
-  strides = Trail.new(walk, face_with_wall(layers)).strides.items()
+  strides = strides_of(walk, face_with_wall(layers)).items()
   marked = List.filled_by(strides.size, k => k).filter(k => strides[k].climb != 0)
   expect marked.map(k => read_mark(strides, k, ground)) == [mark_of(layers), mark_of(-layers)]
 }
