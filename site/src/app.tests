@@ -377,6 +377,7 @@ test "keys choose the tools and pause, and the help lists them" {
 
   tab.click("Help")
   expect tab.has_text(css("dialog"), "Left-handed")
+  expect tab.has_text(css("dialog"), "even inside a fence: the crystal slips beneath the dirt")
   tab.click("Close")
   expect tab.count(css("dialog")) == 0
 

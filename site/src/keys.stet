@@ -66,6 +66,9 @@ pub view Help() {
         "Richer vapor winds it tighter and faster. Steps cancel where they meet, so the hill that turns fastest takes ground from the rest. Clouds in the vapor keep changing which one that is."
       </p>
       <p>
+        "Pinning, changing or erasing a defect makes its step at once, even inside a fence: the crystal slips beneath the dirt, and no step passes between specks."
+      </p>
+      <p>
         "Scroll or pinch to zoom. To move around, drag with two fingers or with a defect tool. When the face has the focus, the arrow keys move around, and +, − and 0 zoom."
       </p>
       <shortcuts.Sheet commands={commands}/>
