@@ -409,3 +409,15 @@ test "a defect tints its hill from a long fence, beside a speck and outside its 
     expect held_by(face, 0) == 1296
   }
 }
+
+test "only a defect's first few layers are plain, however long its fence is" {
+  set_time_limit(5m)
+  for length in [2, 4, 5] {
+    specks = List.filled_by(length, k => Spot { x: 12 + 12 * k, y: 17 })
+    var face = Face.new(layout_with(defects: [defect_at(18, 17, 1)], specks: specks), small)
+    while layer_at(face, 0, 0) < 6 {
+      grow_for(edit face, 20)
+      expect face.cells.cells.items().all(cell => cell.atoms.layer() <= 4 or cell.builder == 0)
+    }
+  }
+}
