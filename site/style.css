@@ -41,6 +41,8 @@ canvas { position: fixed; inset: 0; width: 100%; height: 100%; touch-action: non
 
 .supply { width: 130px; gap: 0; font-size: 12px; color: #c3c7e6; }
 .supply b { float: right; color: #f2f3ff; }
+.clouds { display: grid; justify-items: center; gap: 3px; padding: 6px 0 4px; font-size: 11.5px; font-weight: 400; color: #c3c7e6; }
+.clouds input { margin: 0; }
 .choices > select, .choices > button { width: auto; background-color: rgb(255 255 255 / 0.06); }
 
 /* Messages go at the top, as far as they can be from the controls, and beside the panel. */

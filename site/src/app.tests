@@ -348,6 +348,23 @@ test "a scene replaces what's on the face, and the shape can be changed" {
   expect is_blue(color(tab, 160.0, 110.0)) and is_bare(color(tab, 224.0, 110.0))
 }
 
+test "the clouds are on at first, and stay off through a scene and its head start" {
+  set_time_limit(40m)
+  tab = open_page("bare")
+  expect tab.is_checked("Clouds")
+  var built = List<Text>()
+  for has_clouds in [false, true, false] {
+    tab.click("Clouds")
+    tab.click("Scenes")
+    tab.click("Triangles")
+    pause(tab)
+    expect tab.is_checked("Clouds") == has_clouds
+    built.push(atoms_added(tab))
+  }
+
+  expect built[0] == built[2] and built[0] != built[1]
+}
+
 test "a link opens its scene in a tab that's open already, and the address follows the menu" {
   set_time_limit(10m)
   tab = open_page("bare")

@@ -19,6 +19,9 @@ pub var layout: Layout = first_scene().layout()
 pub var faces_cut = 0
 pub var head_start = first_scene().head_start
 
+// This isn't part of the layout, since scenes leave it alone.
+pub var has_clouds = true
+
 pub var is_paused = Window.matches_media("(prefers-reduced-motion: reduce)")
 pub var is_hurried = false
 pub live pace: Pace = if @is_hurried { 4 } else { 1 }
@@ -51,6 +54,8 @@ pub fn flatten() {
 pub fn toggle_pause() { @is_paused = not @is_paused }
 
 pub fn toggle_hurry() { @is_hurried = not @is_hurried }
+
+pub fn toggle_clouds() { @has_clouds = not @has_clouds }
 
 pub fn set_supply(supply: Supply) { @layout.supply = supply }
 

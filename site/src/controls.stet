@@ -38,6 +38,15 @@ view Settings() {
       on.input={bench.set_supply(value)}
     />
   </label>
+  <label class="clouds">
+    <input
+      type="checkbox"
+      role="switch"
+      checked={bench.has_clouds}
+      on.change={bench.toggle_clouds()}
+    />
+    "Clouds"
+  </label>
   <div class="choices">
     <select aria-label="Shape" value={bench.layout.habit} on.change={bench.set_habit(value)}>
       for habit in Habit.all { <option value={habit.name}>{habit_title(habit)}</option> }

@@ -38,12 +38,14 @@ task play {
 
   survey.start_over()
   var world = World.new(bench.layout)
+  world.set_clouds(bench.has_clouds)
   for _ in 0..bench.head_start { world.step(4) }
 
   var last_frame = await Window.next_frame(), last_measured = 0.0, unspent = tick_ms / 4.0
   loop {
     now = await Window.next_frame()
     world.follow(bench.layout)
+    world.set_clouds(bench.has_clouds)
     if tools.take_breath() is some(at) { world.puff(at) }
 
     // Ticks are all the same length. A hidden tab gets no frames, so the gap is limited.

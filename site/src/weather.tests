@@ -28,3 +28,15 @@ test "a puff enriches the vapor near it, and then fades" {
 
   expect puffed.offered.at(100, 0) - calm.offered.at(100, 0) < 1000
 }
+
+test "a clear sky offers every cell just the supply, plus any puffs" (supply: Supply, ticks: u8) {
+  var weather = Weather.new(strip)
+  weather.follow(supply, false)
+  weather.drift(ticks, supply)
+  expect weather.offered.cells.items().all(vapor => vapor == 1000 * supply)
+
+  weather.puff(vec2(100, 0))
+  weather.drift(1, supply)
+  expect 188 * supply < weather.offered.at(100, 0) / 10 < 190 * supply
+  expect weather.offered.at(250, 0) == 1000 * supply
+}

@@ -46,6 +46,10 @@ pub fn World.follow(edit self, layout: Layout) {
   @picture.rearrange(layout)
 }
 
+pub fn World.set_clouds(edit self, has_clouds: Bool) {
+  @weather.follow(@face.layout.supply, has_clouds)
+}
+
 pub fn World.puff(edit self, at: Vec2) { @weather.puff(at) }
 
 // The page calls this 60 times a second, and each step counts for `pace` ticks.

@@ -59,6 +59,23 @@ test "the slider sets the vapor that's offered" {
   expect (offered_at(world, vec2(100, 100)) - 2 * usual).abs() <= 1
 }
 
+test "the switch takes effect in the very next step, and so does the slider without clouds" {
+  var layout = Layout(), world = World.new(Layout()), at = vec2(100, 100)
+  world.step(1)
+  cloudy = offered_at(world, at)
+  expect cloudy != 100_000
+
+  for supply in [Int(100), 55, 200, 100] {
+    layout.supply = supply
+    world.follow(layout)
+    world.set_clouds(false)
+    expect offered_at(world, at) == 1000 * supply
+  }
+
+  world.set_clouds(true)
+  expect offered_at(world, at) == cloudy
+}
+
 test "hurrying speeds up the crystal and its weather alike" {
   set_time_limit(5m)
   var layout = Layout()
