@@ -1,5 +1,6 @@
 import ../rules/face { Face, busy_face, cell_at, cell_toward, raised }
 import ../rules/lattice { Direction, Site }
+import ../rules/rulers { Height, Place, ruler_from }
 import ./relief { Relief }
 
 fn samples_of(face: Face) -> Grid<Sample> {
@@ -50,6 +51,44 @@ test "the steps that are drawn across each stride are the ones that a loop would
 
   expect strides.count(((from, to)) => face.steps_between(from, to) != 0) > 500
 }
+
+// In layers, on the slope between the two stations that are on either side.
+fn height_at(heights: [Height], along: F64) -> F64 {
+  reached = heights.map(height => F64(height.reached.part) / F64(height.reached.whole))
+  k = reached.find_where(other => other > along) else panic("it's short of the end")
+  share = (along - reached[k - 1]) / (reached[k] - reached[k - 1])
+  (F64(heights[k - 1].atoms) * (1.0 - share) + F64(heights[k].atoms) * share) / 10_000.0
+}
+
+// This looks every 32nd of a cell, except under a bead.
+test "a ruler's heights rise and fall with the picture, all along its line" (
+  start: (Place, Place),
+  end: (Place, Place),
+) {
+  set_time_limit(5m)
+  if start == end { return }
+  (face, ruler) = (busy_face(), ruler_from((start.0, start.1), (end.0, end.1)))
+  (samples, heights) = (samples_of(face), ruler.heights_on(face).items())
+  var last: (F64, F64)? = none, count = 32 * ruler.strides()
+  for k in 0..count {
+    at = places.of_site(ruler.start).mix(places.of_site(ruler.end), F32(k) / F32(count))
+    if face.layout.defects.any(defect => (places.of_spot(defect.spot) - at).length() < 0.7) {
+      last = none
+      continue
+    }
+
+    (drawn, measured) =
+      (F64(point_at(samples, at).progress), height_at(heights, F64(k) / F64(count)))
+    expect off_whole(drawn - measured).abs() < 0.002
+    if last is some(before) {
+      expect (off_whole(drawn - before.0) - (measured - before.1)).abs() < 0.002
+    }
+
+    last = (drawn, measured)
+  }
+}
+
+fn off_whole(layers: F64) -> F64 { layers - layers.round() }
 
 // The layers wind gently around a defect, and a seam would add a whole one or more.
 test "no seam shows in the terraces' heights" {
