@@ -1,0 +1,84 @@
+// What the heights along a ruler show: its steps, their spacing and its terraces. Places are in
+// cells from its start.
+import ./atoms { per_layer }
+import ./defects { Tint }
+import ./loops { Tally }
+import ./rulers { Height, Ruler, stations_per_stride }
+
+// A stretch of ground that has one height and one tint. `layer` is above the ruler's start.
+pub data Terrace { from: F32, to: F32, layer: Int, tint: Tint? }
+
+pub data Profile { length: F32, steps: Tally, spacing: F32?, terraces: List<Terrace> }
+
+pub fn Profile.new(ruler: Ruler, heights: [Height]) -> Profile {
+  require heights.size == ruler.strides() * stations_per_stride + 1
+
+  (length, steps) = (ruler.length(), count_steps(heights))
+  piles = List.filled_by(2 * ruler.strides(), k => pile(heights, k, length))
+  spacing = spacing_of(piles.filter(pile => pile.climb != 0), steps.up + steps.down)
+  Profile { length, steps, spacing, terraces: terraces_of(heights, length) }
+}
+
+fn count_steps(heights: [Height]) -> Tally {
+  var tally = Tally {}
+  for i in 1..heights.size {
+    climb = heights[i].layer() - heights[i - 1].layer()
+    if climb > 0 { tally.up += climb } else { tally.down -= climb }
+  }
+
+  tally
+}
+
+// The steps that go the same way within a stride share one mark, and count as being in one place.
+pub data Pile { climb: Int, at: F32 }
+
+// Each stride has two piles, which may be empty: its steps up, and then its steps down.
+pub fn pile(heights: [Height], k: Size, length: F32) -> Pile {
+  var climb = 0, moment: F32 = 0
+  for station in 0..stations_per_stride {
+    i = k / 2 * stations_per_stride + station
+    steps = heights[i + 1].layer() - heights[i].layer()
+    if (steps > 0) == (k % 2 == 0) {
+      climb += steps
+      moment += F32(steps) * border(heights[i], heights[i + 1])
+    }
+  }
+
+  reached = if climb == 0 {
+    along(heights[k / 2 * stations_per_stride])
+  } else {
+    moment / F32(climb)
+  }
+
+  Pile { climb, at: reached * length }
+}
+
+fn spacing_of(piles: [Pile], steps: Int) -> F32? {
+  if steps < 2 { return none }
+  places = piles.map(pile => pile.at)
+  (try places.max() - try places.min()) / F32(steps - 1)
+}
+
+fn terraces_of(heights: [Height], length: F32) -> List<Terrace> {
+  var terraces = List<Terrace>(), from: F32 = 0
+  for i, here in heights {
+    next = heights.get(i + 1)
+    if next?.layer() == here.layer() and heights[i + 1].tint == here.tint { continue }
+    to = if next is some(there) { border(here, there) * length } else { length }
+    terraces.push(Terrace { from, to, layer: here.layer(), tint: here.tint })
+    from = to
+  }
+
+  terraces
+}
+
+// The middle of the steps between two stations, or the halfway point if there are none. It's a
+// fraction of the ruler.
+fn border(here: Height, there: Height) -> F32 {
+  middle = (here.layer() + there.layer() + 1) * per_layer / 2
+  is_level = here.layer() == there.layer()
+  share = if is_level { 0.5 } else { F32(middle - here.atoms) / F32(there.atoms - here.atoms) }
+  along(here) + (along(there) - along(here)) * share
+}
+
+fn along(height: Height) -> F32 { F32(height.reached.part) / F32(height.reached.whole) }
