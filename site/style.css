@@ -19,6 +19,7 @@ canvas { position: fixed; inset: 0; width: 100%; height: 100%; touch-action: non
 .standings { display: flex; height: 8px; margin-top: 8px; overflow: hidden; border-radius: 4px; background: rgb(255 255 255 / 0.1); }
 .standings span { flex: none; transition: width 250ms linear; }
 .readings .loop { padding-top: 8px; border-top: 1px solid rgb(255 255 255 / 0.12); }
+.readings .ruler { margin-top: 8px; border-top: 1px solid rgb(255 255 255 / 0.12); }
 .readings dl { display: grid; grid-template-columns: 1fr auto; gap: 1px 10px; margin: 8px 0 0; font-size: 12.5px; }
 .readings dt { margin: 0; font-size: inherit; font-weight: 400; color: #c3c7e6; }
 .readings dd { margin: 0; text-align: right; font-variant-numeric: tabular-nums; }

@@ -175,3 +175,12 @@ pub fn is_blue(color: TestColor) -> Bool { color.b > color.r + 30 and color.g > 
 pub fn is_rose(color: TestColor) -> Bool { color.r > color.g + 30 and color.b > color.g - 15 }
 
 pub fn is_green(color: TestColor) -> Bool { color.g > color.r + 30 and color.g > color.b + 10 }
+
+pub fn lay_ruler(tab: BrowserTab, start: (F64, F64), end: (F64, F64)) {
+  tab.click("Ruler")
+  drag(tab, [start, end])
+  wait(200ms)
+}
+
+// The length, the steps up and down, and the spacing.
+pub fn ruler_figures(tab: BrowserTab) -> Text { tab.texts(css(".ruler dd"))[..4].join(", ") }

@@ -1,9 +1,14 @@
 // The panel of measurements.
 import ./bench
+import ./gauge
 import ./picture/colors
 import ./rules/census { Census }
 import ./rules/dirt
+import ./rules/profile { Profile }
+import ./rules/rulers { Ruler }
 import ./survey { Reading }
+
+pub const dash = "—"
 
 pub view Readings() {
   <header class="glass readings">
@@ -13,6 +18,7 @@ pub view Readings() {
       <Ledger totals={totals}/>
     }
     if survey.reading is some(reading) { <LoopCount reading={reading}/> }
+    if gauge.ruler is some(ruler) { <RulerReading ruler={ruler} profile={gauge.profile}/> }
   </header>
 }
 
@@ -54,6 +60,21 @@ view LoopCount(reading: Reading) {
     <dt>"Net twist inside"</dt>
     <dd class="equal">{signed(reading.twist_inside)}</dd>
   </dl>
+}
+
+view RulerReading(ruler: Ruler, profile: Profile?) {
+  <section class="ruler" aria-label="Along the ruler">
+    <dl>
+      <dt>"Ruler length"</dt>
+      <dd>"{ruler.length().to_fixed(1)} cells"</dd>
+      <dt><span class="up" aria-hidden="true">"▲ "</span>"Steps up"</dt>
+      <dd>if profile is some(shown) { {shown.steps.up} } else { {dash} }</dd>
+      <dt><span class="down" aria-hidden="true">"▼ "</span>"Steps down"</dt>
+      <dd>if profile is some(shown) { {shown.steps.down} } else { {dash} }</dd>
+      <dt>"Spacing"</dt>
+      <dd>if profile?.spacing is some(spacing) { "{spacing.to_fixed(1)} cells" } else { {dash} }</dd>
+    </dl>
+  </section>
 }
 
 fn signed(number: Int) -> Text {

@@ -4,6 +4,7 @@ import gpu
 import graphics
 import shading { vec2 }
 import ./bench
+import ./gauge
 import ./picture/picture { Viewer }
 import ./survey
 import ./tools
@@ -26,6 +27,7 @@ task find_gpu {
       await gpu.lost()
       @has_gpu = none
       survey.start_over()
+      gauge.start_over()
     }
 
     await sleep(2s)
@@ -37,6 +39,7 @@ task play {
   restart on bench.faces_cut
 
   survey.start_over()
+  gauge.start_over()
   var world = World.new(bench.layout)
   world.set_clouds(bench.has_clouds)
   for _ in 0..bench.head_start { world.step(4) }
@@ -60,6 +63,8 @@ task play {
     if now - last_measured >= measure_ms {
       measure(world)
       last_measured = now
+    } else if gauge.is_behind {
+      measure_ruler(world)
     }
   }
 }
@@ -67,7 +72,7 @@ task play {
 fn draw(edit world: World, canvas: HTMLCanvasElement) {
   graphics.resize_to_display(canvas)
   camera = touch.viewport.camera(vec2(F32(max(canvas.width, 1)), F32(max(canvas.height, 1))))
-  world.draw(canvas, Viewer { camera, reach: tools.reach, walk: survey.walk })
+  world.draw(canvas, Viewer { camera, reach: tools.reach, walk: survey.walk, ruler: gauge.ruler })
 }
 
 fn measure(world: World) {
@@ -75,6 +80,12 @@ fn measure(world: World) {
   if survey.walk is some(walk) {
     survey.count_loop(walk, world.layers_along(walk), bench.layout.defects)
   }
+
+  measure_ruler(world)
+}
+
+fn measure_ruler(world: World) {
+  if gauge.ruler is some(ruler) { gauge.measure(ruler, world.heights_along(ruler)) }
 }
 
 pub view Stage() {

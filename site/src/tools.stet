@@ -2,6 +2,7 @@
 import icons { Drawing }
 import shading { Vec2 }
 import ./bench
+import ./gauge
 import ./picture/cursor { Ring }
 import ./rules/dirt
 import ./rules/layout
@@ -17,6 +18,7 @@ pub table Tool | label: Str     | icon: Drawing    | takes_drags: Bool {
   puff         | "Puff"         | icons.wind       | true
   lasso        | "Loop"         | icons.lasso      | true
   erase        | "Erase"        | icons.eraser     | true
+  ruler        | "Ruler"        | icons.ruler      | true
 }
 
 pub table hint(tool: Tool) -> Str {
@@ -26,6 +28,7 @@ pub table hint(tool: Tool) -> Str {
   :puff  => "Hold to blow extra vapor. Feed a summit, and its hill takes ground from the others."
   :lasso => "Draw a loop, and count the steps up and down around it. Tap to clear it."
   :erase => "Tap or drag to take away defects and specks."
+  :ruler => "Drag across the steps to lay a ruler, and then record its rate. Tap to clear it."
 }
 
 pub var chosen = Tool.right
@@ -37,7 +40,7 @@ var is_held = false
 // The browser has no cursor to show where the keys have moved it.
 var is_keyed = false
 
-// Where the drag that's under way last did something.
+// Where the drag that's under way last did something, or where its ruler starts.
 var last_dab: Vec2? = none
 
 // Where a tap has asked for a puff that the world hasn't had yet.
@@ -48,8 +51,8 @@ pub live reach: Ring? = match @chosen {
   :dirt => @pointer.map(center => Ring { center, radius: dirt.narrowest_gap(bench.layout.supply) })
   :puff => @pointer.map(center => Ring { center, radius: weather.puff_radius })
   :erase => @pointer.map(center => Ring { center, radius: layout.reach })
-  :right | :left | :lasso if @is_keyed => @pointer.map(center => Ring { center, radius: 2 })
-  :right | :left | :lasso => none
+  :right | :left | :lasso | :ruler if @is_keyed => @pointer.map(center => Ring { center, radius: 2 })
+  :right | :left | :lasso | :ruler => none
 }
 
 pub fn choose(tool: Tool) { (@chosen, @last_dab) = (tool, none) }
@@ -63,7 +66,11 @@ pub fn press(at: Vec2) { (@pointer, @last_dab, @is_held) = (at, none, true) }
 pub fn release() { (@last_dab, @is_held) = (none, false) }
 
 pub fn tap(at: Vec2) {
-  if @chosen == :lasso { survey.clear_loop() } else { dab(at) }
+  match @chosen {
+    :lasso => survey.clear_loop()
+    :ruler => gauge.clear()
+    else => dab(at)
+  }
 }
 
 pub fn drag(from: Vec2, to: Vec2) {
@@ -73,7 +80,10 @@ pub fn drag(from: Vec2, to: Vec2) {
   }
 
   last = @last_dab else from
-  if @chosen == :dirt {
+  if @chosen == :ruler {
+    @last_dab = last
+    gauge.lay(last, to)
+  } else if @chosen == :dirt {
     @last_dab = bench.extend_fence(last, to)
   } else {
     dabs = strokes.dabs(last, to)
@@ -90,6 +100,7 @@ fn dab(at: Vec2) {
     :puff => @breath = at
     :lasso => survey.add_corner(at)
     :erase => bench.erase(at)
+    :ruler => {}
   }
 }
 

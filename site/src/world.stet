@@ -9,6 +9,7 @@ import ./rules/census { Census }
 import ./rules/face { Face }
 import ./rules/layout { Layout }
 import ./rules/loops { Loop }
+import ./rules/rulers { Height, Ruler }
 import ./weather { Weather }
 
 // The weather changes slowly, so it's only worked out once in this many steps.
@@ -70,6 +71,8 @@ pub fn World.census_of_rows(self) -> gpu.Buffer<Census> { census.of_each_row(@fa
 
 // The top layer at each of a walk's sites.
 pub fn World.layers_along(self, walk: Loop) -> gpu.Buffer<Size> { @face.layers_along(walk) }
+
+pub fn World.heights_along(self, ruler: Ruler) -> gpu.Buffer<Height> { ruler.heights_on(@face) }
 
 pub fn World.draw(edit self, canvas: HTMLCanvasElement, viewer: Viewer) {
   @picture.draw(canvas, @face, viewer, @ticks)

@@ -8,19 +8,21 @@ import ../rules/face { Face }
 import ../rules/lattice { Extent }
 import ../rules/layout { Layout }
 import ../rules/loops { Loop }
+import ../rules/rulers { Ruler }
 import ./cursor { Ring }
 import ./light
 import ./mist { Mote }
 import ./pins
 import ./relief { Relief }
 import ./specks
+import ./straightedge
 import ./terraces
 import ./trail { Trail }
 
 pub type Picture { relief: Relief, shut_gaps: gpu.Buffer<Gap>, motes: gpu.Buffer<Mote> }
 
 // What the person is looking at and doing.
-pub data Viewer { camera: Camera2d, reach: Ring?, walk: Loop? }
+pub data Viewer { camera: Camera2d, reach: Ring?, walk: Loop?, ruler: Ruler? }
 
 pub fn Picture.new(layout: Layout, extent: Extent) -> Picture {
   var picture = Picture {
@@ -40,8 +42,10 @@ pub fn Picture.rearrange(edit self, layout: Layout) {
 
 pub fn Picture.draw(edit self, canvas: HTMLCanvasElement, face: Face, viewer: Viewer, ticks: Int) {
   @relief.measure(face)
-  trail = viewer.walk.map(walk => {
-    Trail.new(walk, face, digit_height(canvas, viewer.camera), viewer.camera)
+  (digits, unit) = (digit_height(canvas, viewer.camera), viewer.camera.size.y / 140)
+  trail = viewer.walk.map(walk => Trail.new(walk, face, digits, viewer.camera))
+  ruled = viewer.ruler.map(ruler => {
+    Trail.of(straightedge.strides_of(ruler, face), digits, viewer.camera)
   })
 
   var frame = Frame.new(canvas)
@@ -62,10 +66,19 @@ pub fn Picture.draw(edit self, canvas: HTMLCanvasElement, face: Face, viewer: Vi
     mist.draw_motes(edit pass, @motes, lighting, mist_phase)
     specks.draw(edit pass, face.layout.specks, @shut_gaps, pixel_size)
     pins.draw(edit pass, face.layout.defects, F32(ticks % 90) / 90, pixel_size)
+    if viewer.ruler is some(ruler) { straightedge.draw(edit pass, ruler, unit, pixel_size) }
     if trail is some(line) {
-      line.draw(edit pass, F32(ticks % 45) / 45, viewer.camera.size.y / 140, pixel_size)
+      line.draw_dashes(edit pass, F32(ticks % 45) / 45, unit, pixel_size)
+      line.draw_marks(edit pass, unit, pixel_size)
     }
 
+    // The numbers come last, so that no triangle hides one.
+    if ruled is some(line) {
+      line.draw_marks(edit pass, unit, pixel_size)
+      line.draw_numbers(edit pass, pixel_size)
+    }
+
+    if trail is some(line) { line.draw_numbers(edit pass, pixel_size) }
     if viewer.reach is some(ring) { cursor.draw(edit pass, ring, pixel_size) }
   })
 }

@@ -1,5 +1,5 @@
 // Draws the loop as a marching line, with a mark wherever it goes up or down a step. A mark
-// for several steps has a tag that says how many.
+// for several steps has a tag that says how many. The ruler has the same marks.
 import gpu
 import graphics { RenderPass }
 import shading {
@@ -26,7 +26,10 @@ pub data Stride { from: Vec2, to: Vec2, index: F32, climb: i32, crossing: Vec2 }
 pub type Trail { strides: gpu.Buffer<Stride>, tags: gpu.Buffer<Tag>, digit_height: F32 }
 
 pub fn Trail.new(walk: Loop, face: Face, digit_height: F32, camera: Camera2d) -> Trail {
-  strides = strides_of(walk, face)
+  Trail.of(strides_of(walk, face), digit_height, camera)
+}
+
+pub fn Trail.of(take strides: gpu.Buffer<Stride>, digit_height: F32, camera: Camera2d) -> Trail {
   tags = gpu.Buffer.filled_by(strides.size, k => Tag.new(strides.items(), k, digit_height, camera))
   Trail { strides, tags, digit_height }
 }
@@ -56,9 +59,12 @@ fn smoothed(sites: [Site], k: Size) -> Vec2 {
 
 // `unit` is the size of the marks in cells, and the dashes move on by one as `march` goes from 0
 // to 1.
-pub fn Trail.draw(self, edit pass: RenderPass, march: F32, unit: F32, pixel_size: F32) {
+pub fn Trail.draw_dashes(self, edit pass: RenderPass, march: F32, unit: F32, pixel_size: F32) {
   @draw_line(edit pass, unit * 0.4, pixel_size, 0, march)
   @draw_line(edit pass, unit * 0.2, pixel_size, 1, march)
+}
+
+pub fn Trail.draw_marks(self, edit pass: RenderPass, unit: F32, pixel_size: F32) {
   pass.draw_quads(
     @tags,
     :alpha,
@@ -75,8 +81,9 @@ pub fn Trail.draw(self, edit pass: RenderPass, march: F32, unit: F32, pixel_size
       pixel_size / unit,
     ),
   )
+}
 
-  // The numbers come last, so that no triangle hides one.
+pub fn Trail.draw_numbers(self, edit pass: RenderPass, pixel_size: F32) {
   pass.draw_quads(
     @tags,
     :alpha,

@@ -1,0 +1,76 @@
+import test_tabs { BrowserTab, css, wait }
+import ./helpers {
+  brightness, color, colors_along, drag, grow_for, hurry_then_pause, lay_ruler, look, marks_near,
+  open_page, pause, ruler_figures, tap, tap_with,
+}
+import ./picture/eye { Seen }
+
+with test_tabs
+
+fn open_triple_step() -> BrowserTab {
+  tab = open_page("bare")
+  pause(tab)
+  for _ in 0..3 { tap(tab, 192.0, 110.0) }
+  tab
+}
+
+test "a ruler measures the steps that it crosses, and marks them as a loop does" {
+  set_time_limit(40m)
+  tab = open_triple_step()
+  for (x, from, to, figures, marks) in [
+    (224.0, 140.0, 80.0, "60.6 cells, 3, 0, 0.0 cells", Seen { ups: 1, numbers: [3] }),
+    (224.0, 80.0, 140.0, "60.6 cells, 0, 3, 0.0 cells", Seen { downs: 1, numbers: [-3] }),
+    (160.0, 140.0, 80.0, "60.6 cells, 0, 0, —", Seen {}),
+  ] {
+    tab.set_gpu_drawing(false)
+    lay_ruler(tab, (x, from), (x, to))
+    expect ruler_figures(tab) == figures
+    look(tab)
+    expect marks_near(tab, 224.0, 110.0) == marks
+
+    // The start is a hollow ring, and the end is a solid point.
+    (start, end) = if from > to { (140.3, 79.7) } else { (79.7, 140.3) }
+    expect brightness(color(tab, x, start)) < 100 and brightness(color(tab, x, end)) > 200
+    expect brightness(color(tab, x + 1.6, start)) > 200
+      and brightness(color(tab, x + 1.6, end)) < 100
+  }
+}
+
+test "a ring of rulers around a grown hill climbs by its twist" {
+  set_time_limit(40m)
+  tab = open_triple_step()
+  tab.click("Pause")
+  hurry_then_pause(tab, 5s)
+  corners = [(260.0, 140.0), (260.0, 80.0), (130.0, 110.0), (260.0, 140.0)]
+  var (ups, downs) = (0, 0)
+  for k in 0..3 {
+    lay_ruler(tab, corners[k], corners[k + 1])
+    counts = tab.texts(css(".ruler dd"))[1..3].map(count => count.to_int() else panic("a count"))
+    (ups, downs) = (ups + counts[0], downs + counts[1])
+  }
+
+  expect ups - downs == 3 and downs > 10
+}
+
+test "a ruler lies beside a loop, stays through scenes and flattening, and is cleared by a tap" {
+  set_time_limit(40m)
+  tab = open_triple_step()
+  lay_ruler(tab, (260.0, 140.0), (260.0, 80.0))
+  tab.click("Loop")
+  drag(tab, [(160.0, 80.0), (224.0, 80.0), (224.0, 140.0), (160.0, 140.0)])
+  tab.click("Flatten the face")
+  grow_for(tab, 400ms)
+  expect ruler_figures(tab) == "60.6 cells, 3, 0, 0.0 cells"
+  expect [224.0, 260.0].all(x => marks_near(tab, x, 110.0) == Seen { ups: 1, numbers: [3] })
+
+  tab.set_gpu_drawing(false)
+  tab.click("Scenes")
+  tab.click("A bare face")
+  wait(200ms)
+  expect ruler_figures(tab) == "60.6 cells, 0, 0, —"
+
+  tab.press("7")
+  tap(tab, 300.0, 100.0)
+  wait(400ms)
+  expect tab.count(css(".ruler")) == 0 and tab.count(css(".loop")) == 1
+}
