@@ -27,6 +27,19 @@ canvas { position: fixed; inset: 0; width: 100%; height: 100%; touch-action: non
 .readings .up { color: #ffdd59; }
 .readings .down { color: #6ce1ff; }
 .readings h1 { margin: 0; font: 500 18px/1.3 Georgia, "Times New Roman", serif; letter-spacing: 0.01em; }
+
+.side-view { display: grid; grid-template: auto 64px auto / auto minmax(0, 1fr); gap: 0 5px; margin: 6px 0 0; font-size: 11px; line-height: 1.3; font-variant-numeric: tabular-nums; }
+.side-view figcaption { grid-column: 1 / -1; margin: 0; font-size: inherit; color: #c3c7e6; }
+.side-view svg { width: 100%; height: 100%; box-shadow: -1px 1px rgb(255 255 255 / 0.35); }
+.side-view rect { shape-rendering: crispEdges; }
+.side-view .untinted { fill: #33446b; }
+.side-view :is(line, polyline) { fill: none; stroke: #fff; stroke-width: 1.25; vector-effect: non-scaling-stroke; }
+.side-view line { stroke-width: 1; stroke-opacity: 0.4; stroke-dasharray: 2 3; }
+.heights { display: grid; grid-template-rows: 100%; min-width: 1.8em; justify-items: end; align-items: start; }
+.heights span { grid-area: 1 / 1; position: relative; translate: 0 -50%; }
+.distances { grid-column: 2; display: flex; justify-content: space-between; white-space: nowrap; }
+.distances :nth-child(2) { color: #c3c7e6; }
+
 .notice { position: fixed; top: 50%; left: 50%; translate: -50% -50%; padding: 16px 24px; }
 
 /* The space beside the bar still belongs to the crystal. */

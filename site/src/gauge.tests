@@ -1,7 +1,7 @@
 import test_tabs { BrowserTab, css, wait }
 import ./helpers {
   brightness, color, colors_along, drag, grow_for, hurry_then_pause, lay_ruler, look, marks_near,
-  open_page, pause, ruler_figures, tap, tap_with,
+  open_page, pause, ruler_figures, tap, side_view, count_steps, tints,
 }
 import ./picture/eye { Seen }
 
@@ -17,14 +17,17 @@ fn open_triple_step() -> BrowserTab {
 test "a ruler measures the steps that it crosses, and marks them as a loop does" {
   set_time_limit(40m)
   tab = open_triple_step()
-  for (x, from, to, figures, marks) in [
-    (224.0, 140.0, 80.0, "60.6 cells, 3, 0, 0.0 cells", Seen { ups: 1, numbers: [3] }),
-    (224.0, 80.0, 140.0, "60.6 cells, 0, 3, 0.0 cells", Seen { downs: 1, numbers: [-3] }),
-    (160.0, 140.0, 80.0, "60.6 cells, 0, 0, —", Seen {}),
+  for (x, from, to, figures, marks, rise) in [
+    (224.0, 140.0, 80.0, "60.6 cells, 3, 0, 0.0 cells", Seen { ups: 1, numbers: [3] }, 3),
+    (224.0, 80.0, 140.0, "60.6 cells, 0, 3, 0.0 cells", Seen { downs: 1, numbers: [-3] }, -3),
+    (160.0, 140.0, 80.0, "60.6 cells, 0, 0, —", Seen {}, 0),
   ] {
     tab.set_gpu_drawing(false)
     lay_ruler(tab, (x, from), (x, to))
     expect ruler_figures(tab) == figures
+    expect side_view(tab).map(terrace => terrace.1) == if rise == 0 { [0] } else { [0, rise] }
+    expect side_view(tab)[1..].all(terrace => 0.48 < terrace.0 < 0.52)
+    expect tab.texts(css(".distances span")) == ["○ 0", "Cells along", "60.6 →"]
     look(tab)
     expect marks_near(tab, 224.0, 110.0) == marks
 
@@ -47,9 +50,22 @@ test "a ring of rulers around a grown hill climbs by its twist" {
     lay_ruler(tab, corners[k], corners[k + 1])
     counts = tab.texts(css(".ruler dd"))[1..3].map(count => count.to_int() else panic("a count"))
     (ups, downs) = (ups + counts[0], downs + counts[1])
+    expect side_view(tab).last()?.1 == counts[0] - counts[1]
   }
 
   expect ups - downs == 3 and downs > 10
+
+  // The first ruler passes due east of the defect, where its seam would be a cliff of three layers.
+  lay_ruler(tab, corners[0], corners[1])
+  terraces = side_view(tab)
+  expect List
+    .filled_by(terraces.size - 1, k => terraces[k + 1].1 - terraces[k].1)
+    .all(rise => rise.abs() == 1)
+  fills = List.filled_by(
+    terraces.size,
+    k => tab.attribute(css(".side-view rect:nth-of-type({k + 1})"), "fill"),
+  )
+  expect fills.has(Text(tints(tab)[0].trim()))
 }
 
 test "a ruler lies beside a loop, stays through scenes and flattening, and is cleared by a tap" {

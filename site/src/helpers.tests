@@ -184,3 +184,17 @@ pub fn lay_ruler(tab: BrowserTab, start: (F64, F64), end: (F64, F64)) {
 
 // The length, the steps up and down, and the spacing.
 pub fn ruler_figures(tab: BrowserTab) -> Text { tab.texts(css(".ruler dd"))[..4].join(", ") }
+
+// Each terrace of the side view: how far along it starts, as a fraction of the ruler, and its layer
+// by the labels on the scale.
+pub fn side_view(tab: BrowserTab) -> List<(F64, Int)> {
+  labels = tab.texts(css(".heights span")).map(label => number(label.replace("−", "-")))
+  marks = tab.bounding_boxes(css(".heights span")).map(box => box.y + box.height / 2.0)
+  (view, last) = (tab.bounding_box(css(".side-view svg")), labels.size - 1)
+  tab.bounding_boxes(css(".side-view rect")).map(box => {
+    layer = labels[0] + (labels[last] - labels[0]) * (box.y - marks[0]) / (marks[last] - marks[0])
+    (((box.x - view.x) / view.width).round_to(2), layer.round().to_int_clamped())
+  })
+}
+
+pub fn number(text: Str) -> F64 { text.to_float() else panic("{text} isn't a number") }

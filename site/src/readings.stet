@@ -6,6 +6,7 @@ import ./rules/census { Census }
 import ./rules/dirt
 import ./rules/profile { Profile }
 import ./rules/rulers { Ruler }
+import ./side_view { SideView }
 import ./survey { Reading }
 
 pub const dash = "—"
@@ -68,15 +69,22 @@ view RulerReading(ruler: Ruler, profile: Profile?) {
       <dt>"Ruler length"</dt>
       <dd>"{ruler.length().to_fixed(1)} cells"</dd>
       <dt><span class="up" aria-hidden="true">"▲ "</span>"Steps up"</dt>
-      <dd>if profile is some(shown) { {shown.steps.up} } else { {dash} }</dd>
+      <dd>
+        if profile is some(shown) { {shown.steps.up} } else { {dash} }
+      </dd>
       <dt><span class="down" aria-hidden="true">"▼ "</span>"Steps down"</dt>
-      <dd>if profile is some(shown) { {shown.steps.down} } else { {dash} }</dd>
+      <dd>
+        if profile is some(shown) { {shown.steps.down} } else { {dash} }
+      </dd>
       <dt>"Spacing"</dt>
-      <dd>if profile?.spacing is some(spacing) { "{spacing.to_fixed(1)} cells" } else { {dash} }</dd>
+      <dd>
+        if profile?.spacing is some(spacing) { "{spacing.to_fixed(1)} cells" } else { {dash} }
+      </dd>
     </dl>
+    if profile is some(shown) { <SideView profile={shown}/> }
   </section>
 }
 
-fn signed(number: Int) -> Text {
+pub fn signed(number: Int) -> Text {
   if number > 0 { "+{number}" } else if number < 0 { "−{-number}" } else { "0" }
 }

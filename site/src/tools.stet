@@ -51,7 +51,8 @@ pub live reach: Ring? = match @chosen {
   :dirt => @pointer.map(center => Ring { center, radius: dirt.narrowest_gap(bench.layout.supply) })
   :puff => @pointer.map(center => Ring { center, radius: weather.puff_radius })
   :erase => @pointer.map(center => Ring { center, radius: layout.reach })
-  :right | :left | :lasso | :ruler if @is_keyed => @pointer.map(center => Ring { center, radius: 2 })
+  :right | :left | :lasso | :ruler if @is_keyed =>
+    @pointer.map(center => Ring { center, radius: 2 })
   :right | :left | :lasso | :ruler => none
 }
 
