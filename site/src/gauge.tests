@@ -34,8 +34,8 @@ test "a ruler measures the steps that it crosses, and marks them as a loop does"
     // The start is a hollow ring, and the end is a solid point.
     (start, end) = if from > to { (140.3, 79.7) } else { (79.7, 140.3) }
     expect brightness(color(tab, x, start)) < 100 and brightness(color(tab, x, end)) > 200
-    expect brightness(color(tab, x + 1.6, start)) > 200
-      and brightness(color(tab, x + 1.6, end)) < 100
+    expect brightness(color(tab, x + 3.8, start)) > 200
+      and brightness(color(tab, x + 3.8, end)) < 100
   }
 }
 

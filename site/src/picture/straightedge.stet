@@ -12,6 +12,10 @@ import ./trail { Stride }
 
 const notch_spacing: F32 = 5
 
+// These are in sizes of a mark, and are large enough to show around one.
+const ring_radius: F32 = 2.3
+const barb = vec2(-3, 3.2)
+
 // There's one for each pile, so that a stride can have both a mark up and a mark down.
 pub fn strides_of(ruler: Ruler, face: Face) -> gpu.Buffer<Stride> {
   (start, end) = (places.of_site(ruler.start), places.of_site(ruler.end))
@@ -34,7 +38,7 @@ pub fn draw(edit pass: RenderPass, ruler: Ruler, unit: F32, pixel_size: F32) {
   pass.draw_quads(
     gpu.Buffer.of([end]),
     :alpha,
-    tip => Quad.stroke(start, tip, 3 * unit),
+    tip => Quad.stroke(start, tip, 5 * unit),
     (pixel, tip) => paint(pixel.position_2d() - start, tip - start, unit, pixel_size),
   )
 }
@@ -45,10 +49,10 @@ fn paint(away: Vec2, span: Vec2, unit: F32, pixel_size: F32) -> Rgba {
   at = vec2(away.dot(way), abs(away.dot(vec2(-way.y, way.x))))
   (tip, notch) = (vec2(length, 0), vec2(round(at.x / notch_spacing) * notch_spacing, 0))
 
-  var outside = distance_to_line(at, vec2(min(unit, length), 0), tip) - 0.2 * unit
-  outside = min(outside, abs(at.length() - unit) - 0.3 * unit)
-  outside = min(outside, distance_to_line(at, tip, tip + vec2(-2, 1.4) * unit) - 0.3 * unit)
-  if 2 * unit < notch.x < length - 3 * unit {
+  var outside = distance_to_line(at, vec2(min(ring_radius * unit, length), 0), tip) - 0.2 * unit
+  outside = min(outside, abs(at.length() - ring_radius * unit) - 0.3 * unit)
+  outside = min(outside, distance_to_line(at, tip, tip + barb * unit) - 0.3 * unit)
+  if 3 * unit < notch.x < length - 4 * unit {
     outside = min(outside, distance_to_line(at, notch, notch + vec2(0, 0.6 * unit)) - 0.1 * unit)
   }
 
