@@ -1,7 +1,7 @@
 import test_tabs { BrowserTab, css, wait }
 import ./helpers {
   brightness, color, colors_along, drag, grow_for, hurry_then_pause, lay_ruler, look, marks_near,
-  open_page, pause, ruler_figures, tap, side_view, count_steps, tints,
+  open_page, pause, ruler_figures, tap, side_view, rate_shown, number, tints,
 }
 import ./picture/eye { Seen }
 
@@ -29,6 +29,7 @@ test "a ruler measures the steps that it crosses, and marks them as a loop does"
     expect side_view(tab)[1..].all(terrace => 0.48 < terrace.0 < 0.52)
     expect tab.texts(css(".distances span")) == ["○ 0", "Cells along", "60.6 →"]
     look(tab)
+    expect rate_shown(tab) == "—"
     expect marks_near(tab, 224.0, 110.0) == marks
 
     // The start is a hollow ring, and the end is a solid point.
@@ -89,4 +90,33 @@ test "a ruler lies beside a loop, stays through scenes and flattening, and is cl
   tap(tab, 300.0, 100.0)
   wait(400ms)
   expect tab.count(css(".ruler")) == 0 and tab.count(css(".loop")) == 1
+}
+
+test "the rate is a dash until this ruler has had two seconds of crystal time on this face" {
+  set_time_limit(40m)
+  tab = open_page("single")
+  tab.click("Clouds")
+  tab.click("Four times as fast")
+  wait(4s)
+  for start_over in ["ruler", "face"] {
+    if start_over == "face" {
+      tab.click("Flatten the face")
+    } else {
+      lay_ruler(tab, (192.0, 120.0), (192.0, 140.0))
+    }
+
+    expect rate_shown(tab) == "—"
+    wait(200ms)
+    pause(tab)
+    wait(2s)
+    expect rate_shown(tab) == "—"
+
+    tab.click("Pause")
+    wait(600ms)
+    shown = number(rate_shown(tab).strip_suffix(" layers/s") else "a dash")
+    expect if start_over == "face" { shown < 0.2 } else { 0.42 < shown < 0.47 }
+  }
+
+  drag(tab, [(192.0, 120.0), (192.0, 130.0)])
+  expect rate_shown(tab) == "—"
 }

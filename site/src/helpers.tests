@@ -198,3 +198,5 @@ pub fn side_view(tab: BrowserTab) -> List<(F64, Int)> {
 }
 
 pub fn number(text: Str) -> F64 { text.to_float() else panic("{text} isn't a number") }
+
+pub fn rate_shown(tab: BrowserTab) -> Text { tab.texts(css(".ruler dd"))[4] }

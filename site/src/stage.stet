@@ -85,7 +85,8 @@ fn measure(world: World) {
 }
 
 fn measure_ruler(world: World) {
-  if gauge.ruler is some(ruler) { gauge.measure(ruler, world.heights_along(ruler)) }
+  ruler = gauge.ruler else return
+  gauge.measure(ruler, ruler.heights_on(world.face), ruler.atoms_on(world.face), world.ticks)
 }
 
 pub view Stage() {

@@ -9,13 +9,19 @@ import ./rules/census { Census }
 import ./rules/face { Face }
 import ./rules/layout { Layout }
 import ./rules/loops { Loop }
-import ./rules/rulers { Height, Ruler }
 import ./weather { Weather }
 
 // The weather changes slowly, so it's only worked out once in this many steps.
 const steps_per_drift = 6
 
-pub type World { face: Face, weather: Weather, picture: Picture, steps: Int = 0, ticks: Int = 0 }
+// `ticks` is the crystal time since the face was flat.
+pub type World {
+  pub readonly face: Face,
+  pub readonly ticks: Int = 0,
+  weather: Weather,
+  picture: Picture,
+  steps: Int = 0,
+}
 
 // The gaps that are open are those for this layout's specks and supply.
 pub spec fn World.is_ready_for(self, layout: Layout) -> Bool {
@@ -71,8 +77,6 @@ pub fn World.census_of_rows(self) -> gpu.Buffer<Census> { census.of_each_row(@fa
 
 // The top layer at each of a walk's sites.
 pub fn World.layers_along(self, walk: Loop) -> gpu.Buffer<Size> { @face.layers_along(walk) }
-
-pub fn World.heights_along(self, ruler: Ruler) -> gpu.Buffer<Height> { ruler.heights_on(@face) }
 
 pub fn World.draw(edit self, canvas: HTMLCanvasElement, viewer: Viewer) {
   @picture.draw(canvas, @face, viewer, @ticks)

@@ -3,7 +3,7 @@
 // line itself, wherever it cuts the way between two neighbors. The picture blends the same cells in
 // the same proportions, and is a plain slope from each of those stations to the next.
 import gpu
-import ./atoms { per_layer }
+import ./atoms { Count, per_layer }
 import ./defects { Defect, Tint, Twist, total_shear }
 import ./face { Face, cell_at }
 import ./ground { Link }
@@ -26,6 +26,11 @@ pub fn Ruler.strides(self) -> Size { @start.strides_to(@end) }
 // The cell that's nearest to each end of a stride.
 pub fn Ruler.cells(self) -> List<Site> {
   List.filled_by(@strides() + 1, k => @station(k * stations_per_stride).near)
+}
+
+pub fn Ruler.atoms_on(self, face: Face) -> gpu.Buffer<Count> {
+  cells = @cells()
+  gpu.Buffer.filled_by(cells.size, k => cell_at(face.cells, cells[k]).atoms.in_crystal)
 }
 
 // ## Stations
