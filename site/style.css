@@ -28,6 +28,9 @@ canvas { position: fixed; inset: 0; width: 100%; height: 100%; touch-action: non
 .readings .down { color: #6ce1ff; }
 .readings h1 { margin: 0; font: 500 18px/1.3 Georgia, "Times New Roman", serif; letter-spacing: 0.01em; }
 
+.progress { display: flex; align-items: center; gap: 8px; margin: 6px 0 0; font-size: 12.5px; white-space: nowrap; font-variant-numeric: tabular-nums; color: #ffb3c1; }
+.progress progress { flex: 1; min-width: 0; }
+
 .side-view { display: grid; grid-template: auto 64px auto / auto minmax(0, 1fr); gap: 0 5px; margin: 6px 0 0; font-size: 11px; line-height: 1.3; font-variant-numeric: tabular-nums; }
 .side-view figcaption { grid-column: 1 / -1; margin: 0; font-size: inherit; color: #c3c7e6; }
 .side-view svg { width: 100%; height: 100%; box-shadow: -1px 1px rgb(255 255 255 / 0.35); }
@@ -51,6 +54,8 @@ canvas { position: fixed; inset: 0; width: 100%; height: 100%; touch-action: non
 .tools button { display: grid; justify-items: center; gap: 2px; min-width: 52px; padding: 6px 8px 4px; border-radius: 9px; font-size: 11.5px; white-space: nowrap; color: #c3c7e6; }
 .tools button svg { width: 20px; height: 20px; }
 .tools button:hover { background: rgb(255 255 255 / 0.08); }
+.tools button:disabled { opacity: 0.45; background: none; }
+.tools .recording { color: #ffb3c1; }
 .bar button[aria-pressed="true"] { color: #0b0c20; background: #e9ecff; }
 
 .supply { width: 130px; gap: 0; font-size: 12px; color: #c3c7e6; }
@@ -62,6 +67,9 @@ canvas { position: fixed; inset: 0; width: 100%; height: 100%; touch-action: non
 /* Messages go at the top, as far as they can be from the controls, and beside the panel. */
 .toasts { --toasts-inset: 4px 12px auto auto; width: min(27rem, 100vw - 320px); }
 .toast { padding-block: 5px; }
+
+.notebook { width: 40rem; max-width: calc(100vw - 1rem); }
+.notebook h2 small { margin-left: 6px; font-size: 12.5px; font-weight: 400; color: #c3c7e6; }
 
 .help { width: 46rem; max-width: calc(100vw - 2rem); }
 .help p { margin: 0 0 0.7em; color: inherit; }

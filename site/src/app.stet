@@ -4,6 +4,7 @@ import widgets/tooltips
 import ./controls { Controls }
 import ./keys { Help }
 import ./readings { Readings }
+import ./results { Results }
 import ./stage { Stage }
 
 view Page() {
@@ -15,6 +16,7 @@ view Page() {
     } else {
       <Controls/>
     }
+    <Results/>
     <Help/>
     <toasts.ToastList/>
     <tooltips.Tooltips/>

@@ -2,7 +2,10 @@
 import icons { Icon }
 import widgets/menus
 import ./bench
+import ./gauge
 import ./keys
+import ./recorder
+import ./results
 import ./rules/layout { Habit }
 import ./scenes { Scene }
 import ./tools { Tool }
@@ -10,7 +13,7 @@ import ./tools { Tool }
 pub view Controls() {
   <footer class="controls">
     <p class="hint">{tools.hint(tools.chosen)}</p>
-    <div class="glass bar"><Tools/><Settings/><Playback/></div>
+    <div class="glass bar"><Tools/><Settings/><Records/><Playback/></div>
   </footer>
 }
 
@@ -64,6 +67,22 @@ table habit_title(habit: Habit) -> Str {
   :hexagon   => "Hexagon"
   :triangle  => "Triangle"
   :rectangle => "Rectangle"
+}
+
+// Record and Cancel are one button, so that it keeps the focus.
+view Records() {
+  <div class="tools records">
+    <button
+      class="plain"
+      class.recording={recorder.is_recording}
+      disabled={gauge.ruler is none}
+      on.click={if recorder.is_recording { recorder.cancel() } else { recorder.record() }}
+    >
+      <Icon name={if recorder.is_recording { icons.circle_stop } else { icons.circle_dot }}/>
+      if recorder.is_recording { "Cancel" } else { "Record" }
+    </button>
+    <button class="plain" on.click={results.open()}><Icon name={icons.notebook_text}/>"Notebook"</button>
+  </div>
 }
 
 view Playback() {

@@ -200,3 +200,19 @@ pub fn side_view(tab: BrowserTab) -> List<(F64, Int)> {
 pub fn number(text: Str) -> F64 { text.to_float() else panic("{text} isn't a number") }
 
 pub fn rate_shown(tab: BrowserTab) -> Text { tab.texts(css(".ruler dd"))[4] }
+
+pub fn open_scene(tab: BrowserTab, title: Str) {
+  tab.click("Scenes")
+  tab.click(title)
+}
+
+// Each row of the notebook, with spaces between its fields.
+pub fn notebook_rows(tab: BrowserTab) -> List<Text> {
+  tab.click("Notebook")
+  rows = tab.texts(css(".notebook tbody tr:has(button)"))
+  tab.click("Close")
+  rows
+}
+
+// In ticks.
+pub fn progress(tab: BrowserTab) -> F64 { number(tab.value(css("progress"))) }

@@ -2,10 +2,13 @@
 import ./bench
 import ./gauge
 import ./picture/colors
+import ./recorder
 import ./rules/census { Census }
 import ./rules/dirt
 import ./rules/profile { Profile }
+import ./rules/rates { ticks_per_second }
 import ./rules/rulers { Ruler }
+import ./rules/timing { timed_ticks }
 import ./side_view { SideView }
 import ./survey { Reading }
 
@@ -84,7 +87,16 @@ view RulerReading(ruler: Ruler, profile: Profile?) {
       <dd>if gauge.rate is some(rate) { "{rate} layers/s" } else { {dash} }</dd>
     </dl>
     if profile is some(shown) { <SideView profile={shown}/> }
+    if recorder.is_recording { <Progress/> }
   </section>
+}
+
+view Progress() {
+  <p class="progress">
+    "Recording"
+    <progress aria-label="Recording" max={timed_ticks} value={recorder.elapsed}></progress>
+    <span>"{recorder.elapsed / ticks_per_second} of {timed_ticks / ticks_per_second} s"</span>
+  </p>
 }
 
 pub fn signed(number: Int) -> Text {

@@ -6,6 +6,7 @@ import shading { vec2 }
 import ./bench
 import ./gauge
 import ./picture/picture { Viewer }
+import ./recorder
 import ./survey
 import ./tools
 import ./touch
@@ -55,7 +56,9 @@ task play {
     if not bench.is_paused { unspent = min(unspent + now - last_frame, 4.25 * tick_ms) }
     last_frame = now
     while unspent >= tick_ms {
+      recorder.before_step(world)
       world.step(bench.pace)
+      recorder.after_step(world, bench.pace)
       unspent -= tick_ms
     }
 

@@ -57,6 +57,10 @@ pub fn World.set_clouds(edit self, has_clouds: Bool) {
   @weather.follow(@face.layout.supply, has_clouds)
 }
 
+pub fn World.offers_its_supply(self) -> Bool {
+  @weather.supply == @face.layout.supply or @steps % steps_per_drift == 0
+}
+
 pub fn World.puff(edit self, at: Vec2) { @weather.puff(at) }
 
 // The page calls this 60 times a second, and each step counts for `pace` ticks.

@@ -1,0 +1,48 @@
+// The results of the recordings.
+import ./atoms { Supply }
+import ./layout { Habit }
+import ./rates { Rate }
+
+pub const max_rows = 50
+
+// The length and the spacing are in cells.
+pub data Row {
+  vapor: Supply,
+  shape: Habit,
+  has_clouds: Bool,
+  length: F32,
+  rate: Rate,
+  spacing: F32?,
+}
+
+// The oldest row comes first.
+pub type Notebook { pub readonly rows: List<Row> = [] }
+  claim @rows.size <= max_rows
+
+pub fn Notebook.new() -> Notebook { Notebook {} }
+
+pub fn Notebook.is_full(self) -> Bool { @rows.size == max_rows }
+
+pub fn Notebook.add(edit self, row: Row) {
+  require not @is_full()
+
+  @rows.push(row)
+}
+
+pub fn Notebook.remove(edit self, index: Size) {
+  require index < @rows.size
+
+  _ = @rows.remove(index)
+}
+
+// A row's six fields, with the digits that are shown. A spacing that's missing is empty.
+pub fn Row.fields(self) -> List<Text> {
+  [
+    "{@vapor}",
+    @shape.name,
+    if @has_clouds { "on" } else { "off" },
+    @length.to_fixed(1),
+    "{@rate}",
+    @spacing?.to_fixed(1) else "",
+  ]
+}
