@@ -4,6 +4,7 @@ import router
 import shading { Vec2 }
 import widgets/toasts
 import ./places
+import ./recorder
 import ./rules/atoms { Supply }
 import ./rules/cell { Pace }
 import ./rules/defects
@@ -40,6 +41,7 @@ task follow_links {
 }
 
 pub fn open(scene: Scene) {
+  recorder.abandon(:scene)
   router.replace("#{scene.name}")
   @layout = scene.layout()
   flatten()
@@ -47,6 +49,7 @@ pub fn open(scene: Scene) {
 }
 
 pub fn flatten() {
+  recorder.abandon(:flattening)
   @faces_cut += 1
   @head_start = 0
 }
@@ -55,29 +58,57 @@ pub fn toggle_pause() { @is_paused = not @is_paused }
 
 pub fn toggle_hurry() { @is_hurried = not @is_hurried }
 
-pub fn toggle_clouds() { @has_clouds = not @has_clouds }
+pub fn toggle_clouds() {
+  recorder.abandon(:clouds)
+  @has_clouds = not @has_clouds
+}
 
-pub fn set_supply(supply: Supply) { @layout.supply = supply }
+pub fn set_supply(supply: Supply) {
+  if supply != @layout.supply { recorder.abandon(:vapor) }
+  @layout.supply = supply
+}
 
-pub fn set_habit(habit: Habit) { @layout.habit = habit }
+pub fn set_habit(habit: Habit) {
+  if habit != @layout.habit { recorder.abandon(:shape) }
+  @layout.habit = habit
+}
 
 pub fn pin(at: Vec2, hand: Hand) {
-  @layout.pin(places.spot_near(at), hand) catch refusal { explain(refusal) }
+  var touched = @layout
+  touched.pin(places.spot_near(at), hand) catch refusal { explain(refusal) }
+  adopt(touched)
 }
 
 pub fn drop_speck(at: Vec2) {
-  @layout.drop_speck(places.spot_near(at)) catch refusal { explain(refusal) }
+  var touched = @layout
+  touched.drop_speck(places.spot_near(at)) catch refusal { explain(refusal) }
+  adopt(touched)
 }
 
 // Returns where the fence now ends.
 pub fn extend_fence(from: Vec2, to: Vec2) -> Vec2 {
-  strokes.extend_fence(edit @layout, from, to) catch refusal {
+  var touched = @layout
+  end = strokes.extend_fence(edit touched, from, to) catch refusal {
     explain(refusal)
     to
   }
+
+  adopt(touched)
+  end
 }
 
-pub fn erase(at: Vec2) { @layout.erase(places.spot_near(at)) }
+pub fn erase(at: Vec2) {
+  var touched = @layout
+  touched.erase(places.spot_near(at))
+  adopt(touched)
+}
+
+// A recording can go on after a touch that changes nothing.
+fn adopt(take touched: Layout) {
+  if touched.defects != @layout.defects { recorder.abandon(:defects) }
+  if touched.specks != @layout.specks { recorder.abandon(:specks) }
+  @layout = touched
+}
 
 // A drag can be refused many times over, but it only needs to be told once.
 action explain(refusal: Refusal) {

@@ -2,6 +2,7 @@
 import gpu
 import shading { Vec2 }
 import ./places
+import ./recorder
 import ./rules/atoms { Count }
 import ./rules/profile { Profile }
 import ./rules/rates { Rate, Sample, Trend }
@@ -22,10 +23,13 @@ pub fn lay(from: Vec2, to: Vec2) {
   (start, end) = (places.site_near(from), places.site_near(to))
   if start == end { return clear() }
   laid = Ruler { start, end }
-  if @ruler != laid { (@ruler, @trend) = (laid, Trend()) }
+  if @ruler == laid { return }
+  recorder.abandon(:ruler)
+  (@ruler, @trend) = (laid, Trend())
 }
 
 pub fn clear() {
+  recorder.abandon(:ruler)
   @ruler = none
   start_over()
 }

@@ -41,6 +41,26 @@ pub fn cancel() {
   @stage = :idle
 }
 
+pub table Upset | reason: Str {
+  vapor         | "the vapor changed"
+  shape         | "the shape changed"
+  clouds        | "the clouds were switched"
+  defects       | "a defect changed"
+  specks        | "the dirt changed"
+  ruler         | "the ruler changed"
+  puff          | "there was a puff of vapor"
+  flattening    | "the face was flattened"
+  scene         | "a scene was opened"
+  lost_gpu      | "the browser took its GPU away"
+}
+
+// This is called where each change is made, since one may be put back before the next frame.
+pub fn abandon(upset: Upset) {
+  if not @is_recording { return }
+  cancel()
+  toasts.show("The recording was abandoned, because {upset.reason}.", kind: :warning)
+}
+
 pub fn remove_row(index: Size) { @book.remove(index) }
 
 // Under clouds, the source takes a few steps to hear of the slider. Those would be timed under a

@@ -1,7 +1,7 @@
 import test_tabs { BrowserTab, becomes_true, css, wait }
 import ./helpers {
   atoms_added, drag, lay_ruler, notebook_rows, number, open_page, open_scene, pause, progress, tap,
-  tap_with,
+  tap_with, point_at, shares,
 }
 
 with test_tabs
@@ -58,4 +58,97 @@ test "a spiral's rate is the same at either speed, and through pauses, zooms and
     ["100", "hexagon", "off", "29.4", rate, spacing] = row.split(' ').list() else panic("{row}")
     expect (number(rate) / 0.679 - 1.0).abs() < 0.02 and (number(spacing) / 6.0 - 1.0).abs() < 0.1
   }
+}
+
+// The face is bare but for a defect of three twists and a speck.
+fn open_with_ruler() -> BrowserTab {
+  tab = open_page("bare")
+  tab.click("Four times as fast")
+  for _ in 0..3 { tap(tab, 192.0, 110.0) }
+  tap_with(tab, "Dirt", 300.0, 40.0)
+  lay_ruler(tab, (192.0, 120.0), (192.0, 150.0))
+  tab
+}
+
+fn expect_abandoned(tab: BrowserTab, reason: Str, upset: fn()) {
+  tab.click("Record")
+  wait(140ms)
+  expect tab.count(css("progress")) == 1
+  upset()
+  expect tab.count(css("progress")) == 0
+  expect tab.texts(css(".toast")) == ["The recording was abandoned, because {reason}. ×"]
+  tab.click(css(".toast button"))
+}
+
+test "any change abandons a recording, even while paused or if it's put back at once" {
+  set_time_limit(60m)
+  tab = open_with_ruler()
+  for _ in 0..2 {
+    expect_abandoned(tab, "the vapor changed", () => {
+      for key in ["right", "left"] { tab.press_in("Vapor", key) }
+    })
+
+    expect_abandoned(tab, "the shape changed", () => {
+      for shape in ["Triangle", "Hexagon"] { tab.type("Shape", shape) }
+    })
+
+    expect_abandoned(tab, "the clouds were switched", () => {
+      for _ in 0..2 { tab.click("Clouds") }
+    })
+
+    expect_abandoned(tab, "a defect changed", () => {
+      for hand in ["Left-handed", "Right-handed"] { tap_with(tab, hand, 192.0, 110.0) }
+    })
+
+    expect_abandoned(tab, "the dirt changed", () => tap_with(tab, "Dirt", 340.0, 180.0))
+    expect_abandoned(tab, "the dirt changed", () => drag(tab, [(340.0, 180.0), (352.0, 180.0)]))
+    expect_abandoned(tab, "the dirt changed", () => {
+      for x in [340.0, 351.0] { tap_with(tab, "Erase", x, 180.0) }
+    })
+
+    expect_abandoned(tab, "there was a puff of vapor", () => tap_with(tab, "Puff", 340.0, 180.0))
+    expect_abandoned(tab, "there was a puff of vapor", () => {
+      point_at(tab, 340.0, 180.0)
+      tab.pointer_down()
+      wait(140ms)
+      expect tab.count(css("progress")) == 0
+      tab.pointer_up()
+    })
+
+    expect_abandoned(tab, "the ruler changed", () => {
+      tab.click("Ruler")
+      drag(tab, [(192.0, 120.0), (192.0, 140.0), (192.0, 150.0)])
+    })
+
+    expect_abandoned(tab, "the face was flattened", () => tab.click("Flatten the face"))
+    tab.click("Pause")
+  }
+
+  expect_abandoned(tab, "a scene was opened", () => open_scene(tab, "A bare face"))
+  expect_abandoned(tab, "the browser took its GPU away", () => tab.lose_gpu(missing_for: 1s))
+  wait(5s)
+  expect_abandoned(tab, "the ruler changed", () => tap(tab, 100.0, 100.0))
+  expect notebook_rows(tab) == []
+}
+
+test "a touch that changes nothing lets a recording finish, and Cancel adds no row" {
+  set_time_limit(40m)
+  tab = open_with_ruler()
+  tab.click("Record")
+  wait(2s)
+  tab.click("Cancel")
+  wait(1s)
+  expect notebook_rows(tab) == [] and tab.count(css(".toast")) == 0
+
+  // This puff is over before the recording begins, though the world hasn't had it yet.
+  tap_with(tab, "Puff", 340.0, 180.0)
+  tab.click("Record")
+  wait(1s)
+  expect progress(tab) < 260.0
+  tap_with(tab, "Erase", 340.0, 180.0)
+  tap_with(tab, "Dirt", 301.0, 40.0)
+  tap_with(tab, "Right-handed", 192.0, 110.0)
+  expect tab.is_visible("A defect can twist by 3 layers at most.")
+  finish(tab)
+  expect notebook_rows(tab).size == 1
 }

@@ -27,6 +27,7 @@ task find_gpu {
     if @has_gpu == true {
       await gpu.lost()
       @has_gpu = none
+      recorder.abandon(:lost_gpu)
       survey.start_over()
       gauge.start_over()
     }

@@ -4,6 +4,7 @@ import shading { Vec2 }
 import ./bench
 import ./gauge
 import ./picture/cursor { Ring }
+import ./recorder
 import ./rules/dirt
 import ./rules/layout
 import ./strokes
@@ -98,7 +99,10 @@ fn dab(at: Vec2) {
     :right => bench.pin(at, :right)
     :left => bench.pin(at, :left)
     :dirt => bench.drop_speck(at)
-    :puff => @breath = at
+    :puff => {
+      recorder.abandon(:puff)
+      @breath = at
+    }
     :lasso => survey.add_corner(at)
     :erase => bench.erase(at)
     :ruler => {}
@@ -107,5 +111,7 @@ fn dab(at: Vec2) {
 
 // Where to puff in this frame, if anywhere.
 pub fn take_breath() -> Vec2? {
-  if @is_held and @chosen == :puff { @pointer } else { @breath.take() }
+  if not (@is_held and @chosen == :puff) { return @breath.take() }
+  if @pointer is not none { recorder.abandon(:puff) }
+  @pointer
 }
