@@ -68,8 +68,22 @@ canvas { position: fixed; inset: 0; width: 100%; height: 100%; touch-action: non
 .toasts { --toasts-inset: 4px 12px auto auto; width: min(27rem, 100vw - 320px); }
 .toast { padding-block: 5px; }
 
-.notebook { width: 40rem; max-width: calc(100vw - 1rem); }
+.notebook { width: 56rem; max-width: calc(100vw - 1rem); }
 .notebook h2 small { margin-left: 6px; font-size: 12.5px; font-weight: 400; color: #c3c7e6; }
+.pages { display: grid; grid-template-columns: minmax(0, 4fr) minmax(0, 5fr); gap: 8px 20px; align-items: start; }
+.plot { margin: 0; }
+.plot > svg { display: block; width: 100%; }
+.plot line { stroke: rgb(255 255 255 / 0.1); }
+.plot polyline { fill: none; stroke: #c3c7e6; }
+.plot text { font-size: 11.5px; fill: #c3c7e6; text-anchor: middle; dominant-baseline: central; }
+.plot .rate { text-anchor: end; }
+.plot figcaption { display: flex; flex-wrap: wrap; justify-content: center; gap: 0 10px; font-size: 11.5px; color: #c3c7e6; }
+.plot figcaption span { display: flex; align-items: center; gap: 3px; }
+.plot figcaption svg { width: 14px; height: 14px; }
+.point { fill: currentColor; stroke: currentColor; stroke-width: 1.5; color: #6fc3ff; }
+.point.triangle { color: #ffb86b; }
+.point.rectangle { color: #b8ffd9; }
+.point.cloudy { fill: none; }
 
 .help { width: 46rem; max-width: calc(100vw - 2rem); }
 .help p { margin: 0 0 0.7em; color: inherit; }

@@ -81,7 +81,9 @@ view Records() {
       <Icon name={if recorder.is_recording { icons.circle_stop } else { icons.circle_dot }}/>
       if recorder.is_recording { "Cancel" } else { "Record" }
     </button>
-    <button class="plain" on.click={results.open()}><Icon name={icons.notebook_text}/>"Notebook"</button>
+    <button class="plain" on.click={results.open()}>
+      <Icon name={icons.notebook_text}/>"Notebook"
+    </button>
   </div>
 }
 

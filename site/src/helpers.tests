@@ -1,5 +1,5 @@
 // Ways to open the page and look at it. Places are in cells, as in places.stet.
-import test_tabs { BrowserTab, TestColor, css, open_blank_tab, wait }
+import test_tabs { BoundingBox, BrowserTab, TestColor, becomes_true, css, open_blank_tab, wait }
 import ./picture/eye { Seen, Shade }
 
 // The window is just the shape of the face, with this many pixels to a cell.
@@ -216,3 +216,23 @@ pub fn notebook_rows(tab: BrowserTab) -> List<Text> {
 
 // In ticks.
 pub fn progress(tab: BrowserTab) -> F64 { number(tab.value(css("progress"))) }
+
+// The vapor and the rate of each of the plot's points, going by the labels on its axes.
+pub fn plotted(tab: BrowserTab) -> List<(F64, F64)> {
+  (across, up) = (tab.bounding_boxes(css(".vapor")), tab.bounding_boxes(css(".rate")))
+  (vapors, rates) = (tab.texts(css(".vapor")).map(number), tab.texts(css(".rate")).map(number))
+  expect vapors[0] == 0.0 and rates[0] == 0.0
+  (xs, ys) = (across.map(box => middle(box).0), up.map(box => middle(box).1))
+  tab.bounding_boxes(css(".plot > svg .point")).map(
+    box => (
+      vapors[1] * (middle(box).0 - xs[0]) / (xs[1] - xs[0]),
+      rates[1] * (middle(box).1 - ys[0]) / (ys[1] - ys[0]),
+    )
+  )
+}
+
+fn middle(box: BoundingBox) -> (F64, F64) { (box.x + box.width / 2.0, box.y + box.height / 2.0) }
+
+pub fn finish_recording(tab: BrowserTab) {
+  expect becomes_true(11s, () => tab.count(css("progress")) == 0)
+}

@@ -84,7 +84,9 @@ view RulerReading(ruler: Ruler, profile: Profile?) {
         if profile?.spacing is some(spacing) { "{spacing.to_fixed(1)} cells" } else { {dash} }
       </dd>
       <dt>"Rate"</dt>
-      <dd>if gauge.rate is some(rate) { "{rate} layers/s" } else { {dash} }</dd>
+      <dd>
+        if gauge.rate is some(rate) { "{rate} layers/s" } else { {dash} }
+      </dd>
     </dl>
     if profile is some(shown) { <SideView profile={shown}/> }
     if recorder.is_recording { <Progress/> }

@@ -1,14 +1,10 @@
-import test_tabs { BrowserTab, becomes_true, css, wait }
+import test_tabs { BrowserTab, css, wait }
 import ./helpers {
-  atoms_added, drag, lay_ruler, notebook_rows, number, open_page, open_scene, pause, progress, tap,
-  tap_with, point_at, shares,
+  drag, lay_ruler, notebook_rows, number, open_page, open_scene, pause, progress, tap, tap_with,
+  point_at, finish_recording,
 }
 
 with test_tabs
-
-fn finish(tab: BrowserTab) {
-  expect becomes_true(11s, () => tab.count(css("progress")) == 0)
-}
 
 test "a spiral's rate is the same at either speed, and through pauses, zooms and loops" {
   set_time_limit(60m)
@@ -23,7 +19,7 @@ test "a spiral's rate is the same at either speed, and through pauses, zooms and
     tab.click("Record")
     wait(time - 140ms)
     expect 550.0 <= progress(tab) < 600.0
-    finish(tab)
+    finish_recording(tab)
     tab.click("Four times as fast")
   }
 
@@ -50,7 +46,7 @@ test "a spiral's rate is the same at either speed, and through pauses, zooms and
   wait(1s)
   expect progress(tab) == held and held % 4.0 != 0.0
   tab.click("Pause")
-  finish(tab)
+  finish_recording(tab)
 
   rows = notebook_rows(tab)
   expect rows.size == 3
@@ -149,6 +145,6 @@ test "a touch that changes nothing lets a recording finish, and Cancel adds no r
   tap_with(tab, "Dirt", 301.0, 40.0)
   tap_with(tab, "Right-handed", 192.0, 110.0)
   expect tab.is_visible("A defect can twist by 3 layers at most.")
-  finish(tab)
+  finish_recording(tab)
   expect notebook_rows(tab).size == 1
 }

@@ -1,8 +1,9 @@
 // The notebook's dialog.
 import fields
 import icons { Icon }
-import widgets/dialog
 import extra/data_table { Query }
+import widgets/dialog
+import ./plot { Plot }
 import ./readings { dash }
 import ./recorder
 import ./rules/notebook { Row, max_rows }
@@ -15,8 +16,10 @@ pub view Results() {
   if @is_open {
     <dialog.Dialog class="notebook" aria-label="Notebook" on.close={@is_open = false}>
       <h2>"Notebook " <small>"{recorder.book.rows.size} of {max_rows} rows"</small></h2>
-      <Rows rows={recorder.book.rows}/>
-      <footer><button class="primary" autofocus on.click={@is_open = false}>"Close"</button></footer>
+      <div class="pages"><Plot rows={recorder.book.rows}/><Rows rows={recorder.book.rows}/></div>
+      <footer>
+        <button class="primary" autofocus on.click={@is_open = false}>"Close"</button>
+      </footer>
     </dialog.Dialog>
   }
 }
@@ -35,14 +38,17 @@ data Line { index: Size, texts: List<Text> }
 Line is fields.Fields
 
 view Rows(rows: List<Row>) {
-  live columns = Heading.all.map(heading => data_table.column(
-    heading.name,
-    heading.title,
-    numeric: heading is not :shape | :clouds,
-    has_data: false,
-  )) + [data_table.actions_column("Remove", width: 48)]
+  live columns = Heading.all.map(
+    heading => data_table.column(
+      heading.name,
+      heading.title,
+      numeric: heading is not :shape | :clouds,
+      has_data: false,
+    )
+  ) + [data_table.actions_column("Remove", width: 48)]
   live lines = List.filled_by(rows.size, index => Line { index, texts: rows[index].fields() })
-  live table = data_table.table(@lines, line => "{line.index}", @columns, Query { page_size: max_rows })
+  live table =
+    data_table.table(@lines, line => "{line.index}", @columns, Query { page_size: max_rows })
 
   <data_table.Table
     table={@table}

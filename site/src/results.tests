@@ -1,0 +1,45 @@
+import test_tabs { BrowserTab, css, wait }
+import ./helpers {
+  finish_recording, lay_ruler, notebook_rows, number, open_page, open_scene, plotted,
+}
+
+with test_tabs
+
+// This is for a page that's running at four times the speed.
+fn record(tab: BrowserTab) {
+  tab.click("Record")
+  wait(2500ms)
+  finish_recording(tab)
+}
+
+test "one spiral's rate curves upward with the vapor" {
+  set_time_limit(60m)
+  tab = open_page("single")
+  tab.click("Clouds")
+  tab.click("Four times as fast")
+  lay_ruler(tab, (192.0, 120.0), (192.0, 150.0))
+  expected = [(80.0, 0.445, 7.4), (50.0, 0.183, 11.5), (100.0, 0.679, 6.0), (200.0, 2.414, 3.2)]
+  for (vapor, _, _) in expected {
+    tab.type("Vapor", "{vapor}")
+    wait(10s)
+    record(tab)
+    expect tab.texts(css(".ruler dd"))[1] == "0"
+  }
+
+  rows = notebook_rows(tab)
+  tab.click("Notebook")
+  points = plotted(tab)
+  expect rows.size == 4 and points.size == 4
+  for k, (vapor, rate, spacing) in expected {
+    [set, "hexagon", "off", "29.4", timed, spaced] =
+      rows[k].split(' ').list() else panic("{rows[k]}")
+    expect number(set) == vapor and (number(timed) / rate - 1.0).abs() < 0.02
+    expect (number(spaced) / spacing - 1.0).abs() < 0.1
+    expect (points[k].0 - vapor).abs() < 1.0 and (points[k].1 - number(timed)).abs() < 0.02
+  }
+
+  tab.click("Remove row 2")
+  expect plotted(tab).map(point => point.0.round()) == [80.0, 100.0, 200.0]
+  tab.click("Close")
+  expect notebook_rows(tab) == rows[..1] + rows[2..]
+}
