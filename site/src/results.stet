@@ -1,4 +1,5 @@
 // The notebook's dialog.
+import browser
 import fields
 import icons { Icon }
 import extra/data_table { Query }
@@ -18,6 +19,10 @@ pub view Results() {
       <h2>"Notebook " <small>"{recorder.book.rows.size} of {max_rows} rows"</small></h2>
       <div class="pages"><Plot rows={recorder.book.rows}/><Rows rows={recorder.book.rows}/></div>
       <footer>
+        <button on.click={Files.download(File([recorder.book.to_csv()], "crystal-notebook.csv"))}>
+          <Icon name={icons.download}/>
+          "Download"
+        </button>
         <button class="primary" autofocus on.click={@is_open = false}>"Close"</button>
       </footer>
     </dialog.Dialog>

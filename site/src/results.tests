@@ -43,3 +43,21 @@ test "one spiral's rate curves upward with the vapor" {
   tab.click("Close")
   expect notebook_rows(tab) == rows[..1] + rows[2..]
 }
+
+test "a row outlasts its scene and the GPU, and can be downloaded" {
+  set_time_limit(60m)
+  tab = open_page("fence")
+  tab.click("Four times as fast")
+  wait(10s)
+  lay_ruler(tab, (250.0, 112.0), (286.0, 112.0))
+  record(tab)
+  open_scene(tab, "A bare face")
+  tab.lose_gpu()
+  expect notebook_rows(tab) == ["100 hexagon on 36.0 0.000 —"]
+
+  tab.click("Notebook")
+  expect tab.count(css(".plot > svg .point.hexagon.cloudy")) == 1
+  tab.click("Download")
+  heading = "vapor_percent,shape,clouds,length_cells,rate_layers_per_s,spacing_cells"
+  expect tab.downloads().map(file => file.text()) == ["{heading}\n100,hexagon,on,36.0,0.000,\n"]
+}

@@ -1,4 +1,5 @@
 // The results of the recordings.
+import csv
 import ./atoms { Supply }
 import ./layout { Habit }
 import ./rates { Rate }
@@ -33,6 +34,17 @@ pub fn Notebook.remove(edit self, index: Size) {
   require index < @rows.size
 
   _ = @rows.remove(index)
+}
+
+pub fn Notebook.to_csv(self) -> Text {
+  var out = csv.Writer.for_programs(',', line_ending: :lf)
+  out.write_row([
+    "vapor_percent", "shape", "clouds", "length_cells", "rate_layers_per_s", "spacing_cells",
+  ])
+
+  for row in @rows { out.write_row(row.fields()) }
+
+  out.take_text()
 }
 
 // A row's six fields, with the digits that are shown. A spacing that's missing is empty.
