@@ -48,10 +48,11 @@ canvas { position: fixed; inset: 0; width: 100%; height: 100%; touch-action: non
 /* The space beside the bar still belongs to the crystal. */
 .controls { position: fixed; inset: auto 12px 12px; display: grid; justify-items: center; gap: 6px; pointer-events: none; }
 .hint { margin: 0; padding: 3px 12px; border-radius: 12px; text-align: center; color: #f2f3ff; background: rgb(11 12 32 / 0.78); }
-.bar { display: flex; flex-wrap: wrap; align-items: center; justify-content: center; gap: 6px 16px; padding: 6px 10px; pointer-events: auto; }
-.tools, .choices, .playback { display: flex; align-items: center; gap: 4px; }
+.bar { display: flex; flex-wrap: wrap; align-items: center; justify-content: center; gap: 6px 11px; padding: 6px 8px; pointer-events: auto; }
+.tools, .choices, .playback { display: flex; align-items: center; }
+.choices, .playback { gap: 4px; }
 
-.tools button { display: grid; justify-items: center; gap: 2px; min-width: 52px; padding: 6px 8px 4px; border-radius: 9px; font-size: 11.5px; white-space: nowrap; color: #c3c7e6; }
+.tools button { display: grid; justify-items: center; gap: 2px; min-width: 50px; padding: 6px 7px 4px; border-radius: 9px; font-size: 11.5px; white-space: nowrap; color: #c3c7e6; }
 .tools button svg { width: 20px; height: 20px; }
 .tools button:hover { background: rgb(255 255 255 / 0.08); }
 .tools button:disabled { opacity: 0.45; background: none; }
@@ -60,8 +61,8 @@ canvas { position: fixed; inset: 0; width: 100%; height: 100%; touch-action: non
 
 .supply { width: 130px; gap: 0; font-size: 12px; color: #c3c7e6; }
 .supply b { float: right; color: #f2f3ff; }
-.clouds { display: grid; justify-items: center; gap: 3px; padding: 6px 0 4px; font-size: 11.5px; font-weight: 400; color: #c3c7e6; }
-.clouds input { margin: 0; }
+.clouds { display: flex; flex-direction: column; align-items: center; gap: 4px; padding: 6px 0 4px; font-size: 11.5px; font-weight: 400; color: #c3c7e6; }
+.clouds input { margin: 2px 0 0; }
 .choices > select, .choices > button { width: auto; background-color: rgb(255 255 255 / 0.06); }
 
 /* Messages go at the top, as far as they can be from the controls, and beside the panel. */
@@ -71,6 +72,10 @@ canvas { position: fixed; inset: 0; width: 100%; height: 100%; touch-action: non
 .notebook { width: 56rem; max-width: calc(100vw - 1rem); }
 .notebook h2 small { margin-left: 6px; font-size: 12.5px; font-weight: 400; color: #c3c7e6; }
 .pages { display: grid; grid-template-columns: minmax(0, 4fr) minmax(0, 5fr); gap: 8px 20px; align-items: start; }
+.rows { max-height: max(8rem, 100dvh - 15rem); }
+.rows table { font-size: 13px; }
+.rows tr > :is(th, td) { height: auto; padding: 2px 5px; }
+.rows th, .rows th * { white-space: normal; }
 .plot { margin: 0; }
 .plot > svg { display: block; width: 100%; }
 .plot line { stroke: rgb(255 255 255 / 0.1); }
@@ -96,12 +101,35 @@ canvas { position: fixed; inset: 0; width: 100%; height: 100%; touch-action: non
   .standings { height: 5px; margin-top: 4px; }
   .controls { inset: auto 6px 6px; }
   .hint { font-size: 12px; }
-  .bar { gap: 2px 12px; padding: 4px; }
-  .tools { gap: 0; }
-  .tools button { min-width: 44px; padding-inline: 5px; font-size: 10.5px; }
-  .choices { order: 1; }
+  .bar { gap: 2px min(12px, 8vw - 22px); padding: 4px; }
+  .tools button { min-width: min(44px, 11vw); padding-inline: min(5px, 4vw - 11px); font-size: 10.5px; }
+  .supply { width: min(130px, 33vw); }
+  .clouds { font-size: 10.5px; }
+  .choices, .records { order: 1; }
+  .notebook { padding: 12px; }
+  .pages { grid-template-columns: minmax(0, 1fr); }
+  .plot { width: min(100%, 24rem); margin-inline: auto; }
+  .rows { max-height: max(8rem, 100dvh - 29rem); }
+  .rows table { font-size: 12px; }
+  .rows tr > :is(th, td) { padding-inline: 3px; }
   .toasts { --toasts-inset: 0 6px auto; width: auto; }
   .toast { font-size: 13px; }
+}
+
+/* Where height is scarce, the side view goes beside the ruler's figures. */
+@media (max-width: 640px), (max-height: 620px) {
+  .readings .ruler { display: grid; grid-template-columns: minmax(7.75rem, max-content) minmax(0, 1fr); gap: 0 10px; margin-top: 4px; }
+  .readings .ruler dl { gap: 1px 4px; font-size: 11px; white-space: nowrap; }
+  .side-view { margin-top: 4px; }
+  .progress { grid-column: 1 / -1; margin-top: 2px; font-size: 11px; }
+}
+
+/* On its side, a phone only has room for all that beside the rest of the panel. */
+@media (max-height: 620px) and (min-width: 560px) {
+  .readings:has(.ruler) { display: grid; grid-template: auto auto auto 1fr / 12.25rem minmax(0, 1fr); gap: 0 14px; width: min(100vw - 24px, 42rem); }
+  .readings:has(.ruler) h1 { font-size: 15px; }
+  .readings:has(.ruler) dl { font-size: 11px; line-height: 1.3; }
+  .readings .ruler { grid-area: 1 / 2 / -1; align-content: start; margin: 0; border: 0; }
 }
 
 /* A phone has no room beside the panel, but it has some below unless it's on its side. */

@@ -395,6 +395,7 @@ test "keys choose the tools and pause, and the help lists them" {
   tab.click("Help")
   expect tab.has_text(css("dialog"), "Left-handed")
   expect tab.has_text(css("dialog"), "even inside a fence: the crystal slips beneath the dirt")
+  expect tab.has_text(css("dialog"), "turn off the clouds, and lay the ruler square across")
   tab.click("Close")
   expect tab.count(css("dialog")) == 0
 

@@ -27,7 +27,7 @@ test "a ruler measures the steps that it crosses, and marks them as a loop does"
     expect ruler_figures(tab) == figures
     expect side_view(tab).map(terrace => terrace.1) == if rise == 0 { [0] } else { [0, rise] }
     expect side_view(tab)[1..].all(terrace => 0.48 < terrace.0 < 0.52)
-    expect tab.texts(css(".distances span")) == ["○ 0", "Cells along", "60.6 →"]
+    expect tab.texts(css(".distances span")) == ["○ 0", "Cells", "60.6 →"]
     look(tab)
     expect rate_shown(tab) == "—"
     expect marks_near(tab, 224.0, 110.0) == marks

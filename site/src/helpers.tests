@@ -236,3 +236,19 @@ fn middle(box: BoundingBox) -> (F64, F64) { (box.x + box.width / 2.0, box.y + bo
 pub fn finish_recording(tab: BrowserTab) {
   expect becomes_true(11s, () => tab.count(css("progress")) == 0)
 }
+
+pub fn expect_inside_window(tab: BrowserTab, parts: Str) {
+  window = tab.bounding_box(css("canvas"))
+  for box in tab.bounding_boxes(css(parts)) {
+    expect 0.0 <= box.x and box.x + box.width <= window.width
+    expect 0.0 <= box.y and box.y + box.height <= window.height
+  }
+}
+
+// The side view has room, and none of its labels is cut off or runs into another.
+pub fn expect_readable_side_view(tab: BrowserTab) {
+  (view, labels) = (tab.bounding_box(css(".side-view svg")), tab.bounding_boxes(css(".side-view span")))
+  expect view.width >= 100.0 and view.height >= 60.0
+  expect not tab.overflows_horizontally(css(".readings"))
+  for k, label in labels { expect not labels[..k].any(other => other.overlaps(label)) }
+}

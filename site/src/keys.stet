@@ -69,6 +69,9 @@ pub view Help() {
         "Pinning, changing or erasing a defect makes its step at once, even inside a fence: the crystal slips beneath the dirt, and no step passes between specks."
       </p>
       <p>
+        "To find how growth depends on the vapor, turn off the clouds, and lay the ruler square across the steps near a summit. After each change, wait some 40 seconds of crystal time, or 10 at four times the speed, and press Record. The notebook plots each rate against its vapor."
+      </p>
+      <p>
         "Scroll or pinch to zoom. To move around, drag with two fingers or with a defect tool. When the face has the focus, the arrow keys move around, and +, − and 0 zoom."
       </p>
       <shortcuts.Sheet commands={commands}/>

@@ -31,7 +31,7 @@ pub view Results() {
 
 // These are in the order of a row's fields.
 table Heading | title: Str {
-  vapor       | "Vapor %"
+  vapor       | "Vapor, %"
   shape       | "Shape"
   clouds      | "Clouds"
   length      | "Length, cells"
@@ -57,6 +57,7 @@ view Rows(rows: List<Row>) {
 
   <data_table.Table
     table={@table}
+    class="rows"
     label="Recordings"
     empty="Lay a ruler and press Record to add a row."
     cards={false}

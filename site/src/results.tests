@@ -1,6 +1,7 @@
 import test_tabs { BrowserTab, css, wait }
 import ./helpers {
-  finish_recording, lay_ruler, notebook_rows, number, open_page, open_scene, plotted,
+  drag, expect_inside_window, expect_readable_side_view, pause, tap, finish_recording, lay_ruler,
+  notebook_rows, number, open_page, open_scene, plotted,
 }
 
 with test_tabs
@@ -60,4 +61,62 @@ test "a row outlasts its scene and the GPU, and can be downloaded" {
   tab.click("Download")
   heading = "vapor_percent,shape,clouds,length_cells,rate_layers_per_s,spacing_cells"
   expect tab.downloads().map(file => file.text()) == ["{heading}\n100,hexagon,on,36.0,0.000,\n"]
+}
+
+test "a loop, a ruler from corner to corner and a recording all fit, and so does the notebook" {
+  set_time_limit(60m)
+  tab = open_page("range")
+  tab.click("Four times as fast")
+  tab.click("Loop")
+  drag(tab, [(160.0, 80.0), (224.0, 80.0), (224.0, 140.0)])
+  lay_ruler(tab, (1.0, 1.0), (381.5, 232.5))
+  record(tab)
+  pause(tab)
+  tab.click("Record")
+  for (width, height) in [(1143, 696), (390, 800), (320, 568), (844, 390), (568, 320)] {
+    tab.resize(width, height)
+    expect_inside_window(tab, ".readings, .controls, .bar button, .bar select, .bar input")
+    expect_readable_side_view(tab)
+    (panel, bar) = (tab.bounding_box(css(".readings")), tab.bounding_box(css(".controls")))
+    expect not panel.overlaps(bar)
+    if width == 1143 { expect panel.width < 300.0 and bar.y > 580.0 }
+    if width == 390 { expect bar.y - (panel.y + panel.height) >= 800.0 / 3.0 }
+
+    tab.click("Notebook")
+    expect_inside_window(tab, if height > 600 { "dialog, dialog button, .plot" } else { "dialog" })
+    if height > 600 { expect not tab.overflows_horizontally(css("dialog, .rows")) }
+    tab.click("Close")
+  }
+}
+
+fn tab_to(tab: BrowserTab, control: Str, key: Str = "tab") {
+  for _ in 0..20 {
+    if not tab.is_focused(control) { tab.press(key) }
+  }
+
+  expect tab.is_focused(control)
+}
+
+// The pointer starts in the middle, and a key moves it by four cells.
+test "the experiment can be run with only a keyboard" {
+  set_time_limit(40m)
+  tab = open_page("bare")
+  for key in ["f", "7", "shift+d", "d", "shift+d", "shift+d", "shift+d"] { tab.press(key) }
+  tab_to(tab, "Clouds")
+  tab.press("space")
+  tab_to(tab, "Record")
+  for _ in 0..3 { tab.press("enter") }
+  finish_recording(tab)
+
+  tab_to(tab, "Notebook")
+  tab.press("enter")
+  tab_to(tab, "Download", key: "shift+tab")
+  tab.press("enter")
+  expect tab.downloads()[0].text().ends_with("\n100,hexagon,off,12.0,0.000,\n")
+
+  tab_to(tab, "Remove row 1", key: "shift+tab")
+  tab.press("enter")
+  expect tab.is_visible("Lay a ruler and press Record to add a row.")
+  for key in ["escape", "e"] { tab.press(key) }
+  expect tab.count(css("dialog, .ruler")) == 0
 }

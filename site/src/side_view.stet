@@ -74,7 +74,7 @@ pub view SideView(profile: Profile) {
     </svg>
     <div class="distances">
       <span>"○ 0"</span>
-      <span>"Cells along"</span>
+      <span>"Cells"</span>
       <span>"{profile.length.to_fixed(1)} →"</span>
     </div>
   </figure>
