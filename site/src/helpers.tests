@@ -247,7 +247,8 @@ pub fn expect_inside_window(tab: BrowserTab, parts: Str) {
 
 // The side view has room, and none of its labels is cut off or runs into another.
 pub fn expect_readable_side_view(tab: BrowserTab) {
-  (view, labels) = (tab.bounding_box(css(".side-view svg")), tab.bounding_boxes(css(".side-view span")))
+  (view, labels) =
+    (tab.bounding_box(css(".side-view svg")), tab.bounding_boxes(css(".side-view span")))
   expect view.width >= 100.0 and view.height >= 60.0
   expect not tab.overflows_horizontally(css(".readings"))
   for k, label in labels { expect not labels[..k].any(other => other.overlaps(label)) }

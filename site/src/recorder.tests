@@ -1,7 +1,7 @@
 import test_tabs { BrowserTab, css, wait }
 import ./helpers {
-  drag, lay_ruler, notebook_rows, number, open_page, open_scene, pause, progress, tap, tap_with,
-  point_at, finish_recording,
+  drag, lay_ruler, atoms_added, notebook_rows, number, open_page, open_scene, pause, progress, tap,
+  tap_with, point_at, finish_recording,
 }
 
 with test_tabs
@@ -147,4 +147,30 @@ test "a touch that changes nothing lets a recording finish, and Cancel adds no r
   expect tab.is_visible("A defect can twist by 3 layers at most.")
   finish_recording(tab)
   expect notebook_rows(tab).size == 1
+}
+
+// The tabs run side by side, so that their frames fall at the same moments. The time runs out
+// partway through a quick step.
+test "measuring changes nothing" {
+  set_time_limit(40m)
+  (measured, plain) = (open_page("pair"), open_page("pair"))
+  for tab in [measured, plain] {
+    tab.set_frame_rate(60)
+    tab.click("Flatten the face")
+  }
+
+  wait(200ms)
+  for tab in [measured, plain] { tab.type("Vapor", "150") }
+
+  measured.click("Ruler")
+  drag(measured, [(150.0, 90.0), (240.0, 140.0)])
+  measured.click("Record")
+  wait(220ms)
+  expect progress(measured) % 4.0 != 0.0
+  for tab in [measured, plain] { tab.click("Four times as fast") }
+
+  wait(2700ms)
+  plain.click("Pause")
+  pause(measured)
+  expect notebook_rows(measured).size == 1 and atoms_added(measured) == atoms_added(plain)
 }

@@ -1,7 +1,8 @@
-import test_tabs { BrowserTab, css, wait }
+import math
+import test_tabs { BrowserTab, browser_only, css, wait }
 import ./helpers {
-  drag, expect_inside_window, expect_readable_side_view, pause, tap, finish_recording, lay_ruler,
-  notebook_rows, number, open_page, open_scene, plotted,
+  drag, expect_inside_window, expect_readable_side_view, pause, tap, finish_recording, look,
+  lay_ruler, notebook_rows, number, open_page, open_scene, plotted,
 }
 
 with test_tabs
@@ -119,4 +120,57 @@ test "the experiment can be run with only a keyboard" {
   expect tab.is_visible("Lay a ruler and press Record to add a row.")
   for key in ["escape", "e"] { tab.press(key) }
   expect tab.count(css("dialog, .ruler")) == 0
+}
+
+// This takes ten minutes, so it only runs with `stet test --browser --only fifty`. That's long
+// enough for the wall of a pit to pass 1,000 layers.
+test "with fifty rows, Record is refused until one is removed" {
+  browser_only()
+  set_time_limit(120m)
+  tab = open_page("bare")
+  tab.click("Four times as fast")
+  for _ in 0..3 { tap(tab, 192.0, 110.0) }
+  tab.click("Dirt")
+  for k in 0..7 {
+    angle = F64(k) * math.tau / 7.0
+    tap(tab, 192.0 + 7.0 * angle.cos(), 140.0 + 7.0 * angle.sin())
+  }
+
+  lay_ruler(tab, (192.0, 140.0), (230.0, 140.0))
+  for k in 0..50 {
+    tab.type("Vapor", "{200 - 5 * (k % 10)}")
+    record(tab)
+  }
+
+  tab.click("Record")
+  expect tab.is_visible("The notebook holds 50 rows. Remove one to make room.")
+  expect tab.count(css("progress")) == 0
+  rows = notebook_rows(tab)
+  expect rows.size == 50 and number(tab.texts(css(".heights span"))[0]) > 1000.0
+
+  pause(tab)
+  wait(6s)
+  for (width, height) in [(390, 800), (1143, 696)] {
+    tab.resize(width, height)
+    expect_readable_side_view(tab)
+    look(tab)
+    tab.screenshot("wall-{width}")
+    tab.set_gpu_drawing(false)
+    tab.click("Notebook")
+    tab.screenshot("fifty-{width}")
+    expect_inside_window(tab, "dialog, dialog footer button, .plot")
+    tab.click("Close")
+  }
+
+  tab.click("Notebook")
+  points = plotted(tab)
+  tab.click("Remove row 2")
+  expect plotted(tab).map(point => point.0.round())
+    == (points[..1] + points[2..]).map(point => point.0.round())
+  tab.click("Close")
+  expect notebook_rows(tab) == rows[..1] + rows[2..]
+
+  tab.click("Pause")
+  record(tab)
+  expect notebook_rows(tab).size == 50
 }

@@ -76,6 +76,19 @@ test "the switch takes effect in the very next step, and so does the slider with
   expect offered_at(world, at) == cloudy
 }
 
+test "a world knows when its next step will have the slider's vapor" {
+  var layout = Layout(), world = World.new(Layout())
+  world.step(1)
+  layout.supply = 200
+  world.follow(layout)
+  for _ in 0..8 {
+    expect world.offers_its_supply() == (offered_at(world, vec2(100, 100)) >= 160_000)
+    world.step(1)
+  }
+
+  expect world.offers_its_supply()
+}
+
 test "hurrying speeds up the crystal and its weather alike" {
   set_time_limit(5m)
   var layout = Layout()
