@@ -18,7 +18,7 @@ pub data Row {
 
 // The oldest row comes first.
 pub type Notebook { pub readonly rows: List<Row> = [] }
-  claim @rows.size <= max_rows
+  claim @rows.size <= 50
 
 pub fn Notebook.new() -> Notebook { Notebook {} }
 
@@ -26,12 +26,14 @@ pub fn Notebook.is_full(self) -> Bool { @rows.size == max_rows }
 
 pub fn Notebook.add(edit self, row: Row) {
   require not @is_full()
+  claim identical(@rows, old @rows + [row])
 
   @rows.push(row)
 }
 
 pub fn Notebook.remove(edit self, index: Size) {
   require index < @rows.size
+  claim identical(@rows, (old @rows).without(index))
 
   _ = @rows.remove(index)
 }

@@ -12,6 +12,7 @@ pub data Profile { length: F32, steps: Tally, spacing: F32?, terraces: List<Terr
 
 pub fn Profile.new(ruler: Ruler, heights: [Height]) -> Profile {
   require heights.size == ruler.strides() * stations_per_stride + 1
+  claim result.steps == count_steps(heights)
 
   (length, steps) = (ruler.length(), count_steps(heights))
   piles = List.filled_by(2 * ruler.strides(), k => pile(heights, k, length))
@@ -20,13 +21,26 @@ pub fn Profile.new(ruler: Ruler, heights: [Height]) -> Profile {
 }
 
 fn count_steps(heights: [Height]) -> Tally {
+  require heights.size > 0
+  claim result.up - result.down == heights[heights.size - 1].layer() - heights[0].layer()
+
+  // Every step is counted, and not just the ones that are left over.
+  claim result.up == range_list(1, heights.size).sum(i => max(climb_to(i, heights), 0))
+  claim result.down == range_list(1, heights.size).sum(i => max(-climb_to(i, heights), 0))
+
   var tally = Tally {}
   for i in 1..heights.size {
+    invariant tally.up - tally.down == heights[i - 1].layer() - heights[0].layer()
+
     climb = heights[i].layer() - heights[i - 1].layer()
     if climb > 0 { tally.up += climb } else { tally.down -= climb }
   }
 
   tally
+}
+
+spec fn climb_to(i: Int, heights: [Height]) -> Int {
+  if 1 <= i < heights.size { heights[i].layer() - heights[i - 1].layer() } else { 0 }
 }
 
 // The steps that go the same way within a stride share one mark, and count as being in one place.

@@ -10,6 +10,10 @@ pub type Rate = Decimal(3)
 pub fn rate_of(atoms: Int, cells: Size, ticks: Int) -> Rate {
   require cells > 0 and ticks > 0
 
+  // It's the nearest thousandth, where a layer is 10,000 atoms and a second is 60 ticks.
+  claim (2 * (result.units * 10_000 * cells * ticks - 1000 * atoms * 60)).abs()
+    <= 10_000 * cells * ticks
+
   Rate.from_ratio(atoms * ticks_per_second, per_layer * cells * ticks, :half_up)
     else panic("no cell gains more than its vapor in a tick")
 }

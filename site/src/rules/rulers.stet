@@ -25,6 +25,8 @@ pub fn Ruler.strides(self) -> Size { @start.strides_to(@end) }
 
 // The cell that's nearest to each end of a stride.
 pub fn Ruler.cells(self) -> List<Site> {
+  claim result.size == @strides() + 1 and result[0] == @start and result[result.size - 1] == @end
+
   List.filled_by(@strides() + 1, k => @station(k * stations_per_stride).near)
 }
 
@@ -47,16 +49,24 @@ pub data Fraction { part: Lines, whole: Lines } where part <= whole and whole > 
 data Station { reached: Fraction, near: Site, far: Site, share: Fraction }
 
 fn Ruler.station(self, k: Size) -> Station {
-  reached = @reached_at(k)
-  Fraction { part, whole } = reached
-  x = @start.x * whole + (@end.x - @start.x) * part
-  y = @start.y * whole + (@end.y - @start.y) * part
+  claim @is_on_line(result)
+  claim result.share.part == 0 or result.near.is_next_to(result.far)
+  claim 2 * result.share.part <= result.share.whole
+  claim if k == 0 { result.near == @start and result.share.part == 0 }
+  claim if k == @strides() * stations_per_stride { result.near == @end and result.share.part == 0 }
 
-  // Counted along the two slanting lines, the cells on either side are a floor and a ceiling.
-  (u, v) = ((x + y) / 2, (x - y) / 2)
-  low = site_of(u.floor_div(whole), v.floor_div(whole))
-  high = site_of(u.ceil_div(whole), v.ceil_div(whole))
-  past = max(u.floor_mod(whole), v.floor_mod(whole))
+  reached = @reached_at(k)
+  (across, down, whole) = (@end.x - @start.x, @end.y - @start.y, reached.whole)
+
+  // The way from the start is split into moves to the southeast and to the northeast.
+  (southeast, northeast) = ((across + down) / 2, (across - down) / 2)
+  (u, u_rest) = portion(southeast, reached)
+  (v, v_rest) = portion(northeast, reached)
+  proof one_rest_is_all(southeast, northeast, reached)
+
+  low = @start_moved(u, v)
+  high = @start_moved(u + min(u_rest, 1), v + min(v_rest, 1))
+  past = max(u_rest, v_rest)
   if 2 * past <= whole {
     Station { reached, near: low, far: high, share: Fraction { part: past, whole } }
   } else {
@@ -64,9 +74,30 @@ fn Ruler.station(self, k: Size) -> Station {
   }
 }
 
-fn site_of(u: Int, v: Int) -> Site { Site { x: u + v, y: u - v } }
+// A fraction of some moves: the whole ones, and the parts that are left over.
+fn portion(moves: Int, fraction: Fraction) -> (Int, Int) {
+  claim result.0 * fraction.whole + result.1 == moves * fraction.part
+  claim 0 <= result.1 < fraction.whole
+  claim if fraction.part == 0 { result == (0, 0) }
+  claim if fraction.part == fraction.whole { result == (moves, 0) }
+
+  parts = moves * fraction.part
+  (parts.floor_div(fraction.whole), parts.floor_mod(fraction.whole))
+}
+
+fn Ruler.start_moved(self, southeast: Int, northeast: Int) -> Site {
+  Site { x: @start.x + southeast + northeast, y: @start.y + southeast - northeast }
+}
 
 fn Ruler.reached_at(self, k: Size) -> Fraction {
+  spec dx = @end.x - @start.x
+  spec dy = @end.y - @start.y
+  claim 2 * result.whole == (dx + dy).abs()
+    or 2 * result.whole == (dx - dy).abs()
+    or result.whole == dy.abs()
+  claim if k == 0 { result.part == 0 }
+  claim if k == @strides() * stations_per_stride { result.part == result.whole }
+
   outset = Fraction { part: k / stations_per_stride, whole: @strides() }
   if k % stations_per_stride == 0 { return outset }
 
@@ -94,10 +125,21 @@ pub data Height { reached: Fraction, atoms: Int, tint: Tint? }
 pub fn Height.layer(self) -> Int { @atoms.floor_div(per_layer) }
 
 pub fn Ruler.heights_on(self, face: Face) -> gpu.Buffer<Height> {
+  spec heights = result.items()
+  claim heights.size == 3 * @strides() + 1
+  claim heights[0].layer() == 0 and heights[heights.size - 1].layer() == @climb_on(face)
+
   gpu.Buffer.filled_by(@strides() * stations_per_stride + 1, k => @height_at(@station(k), face))
 }
 
 fn Ruler.height_at(self, station: Station, face: Face) -> Height {
+  claim if station.share.part == 0 {
+    result.layer()
+      == cell_at(face.cells, station.near).atoms.layer()
+        - cell_at(face.cells, @start).atoms.layer()
+        + face.layout.defects.sum(defect => @shear_to(station.near.y, defect))
+  }
+
   Station { reached, near, far, share } = station
   (here, there) = (cell_at(face.cells, near), cell_at(face.cells, far))
   rise = here.rise_to(there, Link { shear: total_shear(face.layout.defects, near, far) })
@@ -112,7 +154,7 @@ fn Ruler.height_at(self, station: Station, face: Face) -> Height {
 }
 
 // The layers that the ruler gains from a defect's seam, between its start and a row.
-fn Ruler.shear_to(self, row: Int, defect: Defect) -> Twist {
+pub fn Ruler.shear_to(self, row: Int, defect: Defect) -> Twist {
   if not @passes_east_of(defect.spot) { return 0 }
   if row <= defect.spot.y < @start.y { return defect.twist }
   if @start.y <= defect.spot.y < row { return -defect.twist }
@@ -124,4 +166,34 @@ fn Ruler.passes_east_of(self, spot: Spot) -> Bool {
   (across, down) = (@end.x - @start.x, @end.y - @start.y)
   side = across * (2 * (spot.y - @start.y) + 1) - 2 * down * (spot.x - @start.x)
   if down > 0 { side > 0 } else { side < 0 }
+}
+
+// ## What's proved
+
+// The station's two cells, blended by its share, make the very point that the ruler has reached.
+spec fn Ruler.is_on_line(self, station: Station) -> Bool {
+  Station { reached, near, far, share } = station
+  share.whole == reached.whole
+    and blend(near.x, far.x, share) == blend(@start.x, @end.x, reached)
+    and blend(near.y, far.y, share) == blend(@start.y, @end.y, reached)
+}
+
+// A station is on a line of neighbors, and so between just two cells.
+proof fn one_rest_is_all(southeast: Int, northeast: Int, reached: Fraction) {
+  require [southeast, northeast, southeast - northeast].any(lines => lines.abs() == reached.whole)
+
+  spec u_rest = (southeast * reached.part).floor_mod(reached.whole)
+  spec v_rest = (northeast * reached.part).floor_mod(reached.whole)
+  claim u_rest == 0 or v_rest == 0 or u_rest == v_rest
+}
+
+spec fn blend(from: Int, to: Int, share: Fraction) -> Int {
+  from * share.whole + (to - from) * share.part
+}
+
+// The layers that the ruler's end is above its start.
+pub spec fn Ruler.climb_on(self, face: Face) -> Int {
+  cell_at(face.cells, @end).atoms.layer()
+    - cell_at(face.cells, @start).atoms.layer()
+    + face.layout.defects.sum(defect => @shear_to(@end.y, defect))
 }

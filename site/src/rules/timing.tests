@@ -66,6 +66,6 @@ test "just 600 ticks are counted, however the speed changes" (runs: List<u8>) {
 
   // Each cell's part of a step that's cut is rounded down to a whole atom.
   probes = timing.probes.items()
-  missed = by_tick[..600].sum() - 4 * probes.sum(probe => probe.gained)
+  missed = by_tick[..600].sum() - 4 * probes.sum(probe => probe.last - probe.first)
   expect by_tick[599] > 100 and 0 <= missed < 4 * probes.size
 }
