@@ -103,7 +103,7 @@ canvas { position: fixed; inset: 0; width: 100%; height: 100%; touch-action: non
   .hint { font-size: 12px; }
   .bar { gap: 2px min(12px, 8vw - 22px); padding: 4px; }
   .tools button { min-width: min(44px, 11vw); padding-inline: min(5px, 4vw - 11px); font-size: 10.5px; }
-  .supply { width: min(130px, 33vw); }
+  .supply { width: min(130px, 28vw); }
   .clouds { font-size: 10.5px; }
   .choices, .records { order: 1; }
   .notebook { padding: 12px; }

@@ -6,9 +6,10 @@ import ./picture/eye { Seen, Shade }
 const scale = 3.0
 
 // A test's GPU is slow, so it draws only when there's something to look at.
-pub fn open_page(scene: Str) -> BrowserTab {
+pub fn open_page(scene: Str, has_touch: Bool = false) -> BrowserTab {
   tab = open_blank_tab()
   tab.add_gpu()
+  if has_touch { tab.add_touch_screen() }
   tab.resize(1143, 696)
   tab.set_frame_rate(15)
   tab.set_gpu_drawing(false)

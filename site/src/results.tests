@@ -90,6 +90,31 @@ test "a loop, a ruler from corner to corner and a recording all fit, and so does
   }
 }
 
+// A touch screen has larger buttons.
+test "fingers can lay a ruler, record and pinch, and a third of the phone is left to the crystal" {
+  set_time_limit(10m)
+  tab = open_page("bare", has_touch: true)
+  tab.resize(390, 800)
+  for tool in ["Loop", "Ruler"] {
+    tab.tap(tool)
+    tab.finger_down(css("canvas"), 200.0, 400.0)
+    tab.finger_move(css("canvas"), 230.0, 540.0)
+    tab.finger_up()
+  }
+
+  tab.tap("Record")
+  tab.finger_down(css("canvas"), 150.0, 400.0)
+  tab.finger_down(css("canvas"), 250.0, 400.0, finger: 2)
+  tab.finger_move(css("canvas"), 270.0, 400.0, finger: 2)
+  tab.finger_up(finger: 2)
+  tab.finger_up()
+  wait(400ms)
+  expect tab.count(css(".loop, .side-view, progress")) == 3
+  expect_inside_window(tab, ".readings, .controls, .bar button, .bar select, .bar input")
+  (panel, bar) = (tab.bounding_box(css(".readings")), tab.bounding_box(css(".controls")))
+  expect bar.y - (panel.y + panel.height) >= 800.0 / 3.0
+}
+
 fn tab_to(tab: BrowserTab, control: Str, key: Str = "tab") {
   for _ in 0..20 {
     if not tab.is_focused(control) { tab.press(key) }

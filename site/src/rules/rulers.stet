@@ -12,7 +12,7 @@ import ./lattice { Site, Spot, max_cells }
 // Its ends keep off the lattice's ragged edge, which is never shown.
 pub data Ruler { start: Site, end: Site } where start != end and is_inland(start) and is_inland(end)
 
-pub fn is_inland(site: Site) -> Bool { 0 < site.x < 2 * max_cells - 1 }
+fn is_inland(site: Site) -> Bool { 0 < site.x < 2 * max_cells - 1 }
 
 // This is in cells.
 pub fn Ruler.length(self) -> F32 {
