@@ -19,11 +19,11 @@ fn spot_of(place: Place) -> Spot { Spot { x: 8 + place % 5 * 16, y: 4 + place / 
 
 // The face only hears of changes when it's about to grow, so several may reach it at once.
 type Ticks = Int where 0 <= it <= 30
-type Step = pin(Place, Hand) | erase(Place) | move(from: Place, to: Place) | grow(Ticks)
+type Step = pin(Place, Hand) | erase(Place) | move(from: Place, to: Place) | undo | grow(Ticks)
 type Steps = List<Step> where it.size <= 24
 
-// `age` is the number of ticks for which it has been on the face.
-data Pinned { place: Place, spot: Spot, twist: Int, tint: Tint, age: Int = 0 }
+// `age` is the number of ticks for which it has been on the face, and `born` is its first number.
+data Pinned { place: Place, spot: Spot, twist: Int, tint: Tint, born: Int, age: Int = 0 }
 
 // The way from a defect to a site, in half cells.
 fn Pinned.way_to(self, site: Site) -> (F64, F64) {
@@ -52,8 +52,13 @@ fn Pinned.laps_between(self, from: Site, to: Site) -> Int {
 data Model { pinned: List<Pinned> = [], gone: List<Int> = [] }
 
 fn Model.present(self) -> List<Int> {
-  List.filled_by(@pinned.size, number => number).filter(number => not @gone.has(number))
+  List
+    .filled_by(@pinned.size, number => number)
+    .filter(number => not @gone.has(number))
+    .sorted_by(number => @pinned[number].born)
 }
+
+fn Model.on_face(self) -> List<Pinned> { @present().map(number => @pinned[number]) }
 
 fn Model.defect_at(self, place: Place) -> Int? {
   @present().first_where(number => @pinned[number].place == place)
@@ -87,7 +92,25 @@ fn Model.pin(edit self, place: Place, hand: Hand) {
     // The places are on upright triangles in every other row, which is where a right hand sits.
     Spot { x, y } = spot_of(place)
     spot = Spot { x: if (y % 2 == 0) == (hand == :right) { x } else { x + 1 }, y }
-    @pinned.push(Pinned { place, spot, twist: hand.twist, tint: @next_tint() })
+    @pinned.push(Pinned { place, spot, twist: hand.twist, tint: @next_tint(), born: @pinned.size })
+  }
+}
+
+// Nothing is left of the hill of a defect whose tint went to another, so it comes back under a new
+// number.
+fn Model.restore(edit self, earlier: [Pinned]) {
+  for number in @present() {
+    if not earlier.any(defect => defect.born == @pinned[number].born) { @gone.push(number) }
+  }
+
+  for defect in earlier {
+    last = @last_given(defect.tint) else panic("its tint was given out")
+    if @pinned[last].born == defect.born {
+      @gone.retain(number => number != last)
+      @pinned[last].twist = defect.twist
+    } else {
+      @pinned.push(Pinned { ..defect, age: 0 })
+    }
   }
 }
 
@@ -97,7 +120,14 @@ data Mark { builder: Int? = none, laps: List<Int> = [] }
 
 fn Mark.laps_of(self, number: Int) -> Int { @laps.count(lapped => lapped == number) }
 
-data Trial { layout: Layout, face: Face, model: Model = Model {}, marks: List<Mark> }
+// `past` has the layout and the model's defects from before each change.
+data Trial {
+  layout: Layout,
+  face: Face,
+  model: Model = Model {},
+  marks: List<Mark>,
+  past: List<(Layout, List<Pinned>)> = [],
+}
 
 fn Trial.new(habit: Habit) -> Trial {
   var layout = Layout()
@@ -106,6 +136,7 @@ fn Trial.new(habit: Habit) -> Trial {
 }
 
 fn Trial.perform(edit self, step: Step) {
+  if step is :pin(_, _) | :erase(_) { @past.push((@layout, @model.on_face())) }
   match step {
     :pin(place, hand) => {
       @layout.pin(spot_of(place), hand) catch _ {}
@@ -118,6 +149,11 @@ fn Trial.perform(edit self, step: Step) {
     :move(from, to) => {
       @perform(:erase(from))
       @perform(:pin(to, :right))
+    }
+    :undo => {
+      (earlier, defects) = @past.pop() else return
+      @layout.restore(earlier)
+      @model.restore(defects)
     }
     :grow(ticks) => {
       @rearrange()
@@ -216,6 +252,29 @@ test "ground only ever has the tint of the defect that built it" (habit: Habit, 
 
   for step in steps { trial.perform(step) }
   trial.perform(:grow(10))
+}
+
+// The face is full, so the stranger takes the tint of the defect that was erased.
+test "a defect that comes back has its own hill, and none of a stranger's that had its tint" {
+  set_time_limit(5m)
+  var trial = Trial.new(:hexagon)
+  for place in 0..16 { trial.perform(:pin(place, :right)) }
+  for step in [Step.pin(7, :right), :grow(30), :grow(30), :erase(7), :grow(2), :undo, :grow(0)] {
+    trial.perform(step)
+  }
+
+  expect trial.marks.any(mark => mark.builder == 7)
+  trial.perform(:move(7, 19))
+  for _ in 0..2 { trial.perform(:pin(19, :right)) }
+  for _ in 0..2 { trial.perform(:grow(30)) }
+  expect trial.marks.any(mark => mark.builder == 16)
+
+  for _ in 0..4 { trial.perform(:undo) }
+  for _ in 0..4 { trial.perform(:grow(30)) }
+  expect trial.marks.any(mark => mark.builder == 17)
+
+  // This only takes back its second twist, so it keeps what it has built since it came back.
+  for step in [Step.undo, :grow(0)] { trial.perform(step) }
 }
 
 test "an overrun defect's hill changes hands as the model says, in every habit" {

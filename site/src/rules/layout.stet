@@ -15,7 +15,8 @@ pub table feeds(habit: Habit, from: Direction) -> Bool {
 }
 
 // `retired` has the tints whose defects are gone, starting with the one that's been gone longest.
-// `times_given` has the number of defects that have had each tint.
+// `times_given` has the number of times that each tint has gone to a defect that didn't have it
+// last.
 pub type Layout {
   pub readonly defects: Defects = [],
   pub readonly specks: Specks = [],
@@ -38,8 +39,8 @@ pub type Layout {
 
 pub fn Layout.new() -> Layout { Layout {} }
 
-// Whether a tint has gone to a new defect between an earlier layout and this one. If so, whatever
-// had that tint then is another defect's work.
+// Whether a tint has changed hands between an earlier layout and this one. If so, whatever had that
+// tint then is another defect's work.
 pub fn Layout.has_given_since(self, earlier: Layout, tint: Tint) -> Bool {
   @times_given[tint] != earlier.times_given[tint]
 }
@@ -192,6 +193,32 @@ pub fn Layout.erase(edit self, spot: Spot) {
 
   @defects.retain(defect => not is_within_reach(defect.spot, spot))
   @specks.retain(speck => not is_within_reach(speck, spot))
+}
+
+// Goes back to the defects and specks from before the last change. One change never both takes a
+// defect away and pins one, so a tint that's in both layouts is on the same defect.
+pub fn Layout.restore(edit self, earlier: Layout) {
+  claim @defects == earlier.defects and @specks == earlier.specks
+  claim @supply == old @supply and @habit == old @habit
+
+  // The defects that go count as gone last.
+  claim @retired == (old @retired + (old @defects).map(defect => defect.tint)).filter(
+    tint => not earlier.uses(tint)
+  )
+
+  // A defect that comes back takes its tint afresh just if another has had it meanwhile.
+  claim every tint: Tint {
+    @has_given_since(old self, tint)
+      == (earlier.uses(tint) and not old @uses(tint) and old @has_given_since(earlier, tint))
+  }
+
+  for tint in 0..max_defects {
+    is_back = earlier.uses(tint) and not @defects.any(defect => defect.tint == tint)
+    if is_back and @times_given[tint] != earlier.times_given[tint] { @times_given[tint] += 1 }
+  }
+
+  @retired = (@retired + @defects.map(defect => defect.tint)).filter(tint => not earlier.uses(tint))
+  (@defects, @specks) = (earlier.defects, earlier.specks)
 }
 
 // ## What's proved

@@ -84,3 +84,23 @@ test "a tap changes the nearest defect, though an older one is within reach too"
     expect layout.defects.map(defect => defect.twist) == [1, -2]
   }
 }
+
+test "a defect that's restored has its twist, its tint and its place in the order" {
+  var layout = Layout { specks: [here] }
+  for x in [20, 40, 40, 60] { layout.pin(Spot { x, y: 20 }, :left) }
+  before = copy layout
+  layout.erase(here)
+  layout.restore(before)
+  expect layout == before
+}
+
+test "restoring leaves the vapor and the shape, and retires the tint of a defect that goes" {
+  var layout = Layout {}
+  layout.pin(here, :left)
+  (layout.supply, layout.habit) = (150, :triangle)
+  layout.restore(Layout {})
+  expect layout.defects == [] and layout.supply == 150 and layout.habit == :triangle
+
+  layout.pin(here, :left)
+  expect layout.defects[0].tint == 1 and layout.retired == [0]
+}
