@@ -40,12 +40,14 @@ pub fn World.new(layout: Layout) -> World {
 
 // Brings the face up to date with what the person has done. A new defect comes with a puff of
 // vapor, or else the steps of an older hill would sweep over it before it had one of its own.
+// So does one that's back, even if it went since the last frame.
 pub fn World.follow(edit self, layout: Layout) {
   claim if (old @face).is_laid() { @is_ready_for(layout) }
 
   if layout == @face.layout { return }
   for defect in layout.defects {
     is_new = layout.has_given_since(@face.layout, defect.tint)
+      or layout.has_returned_since(@face.layout, defect.tint)
     if is_new or not @face.layout.defects.has(defect) { @puff(places.of_spot(defect.spot)) }
   }
 

@@ -51,6 +51,23 @@ test "a defect gets a puff when it's new or its twist changes, and at no other t
   }
 }
 
+test "a defect that comes back gets a puff, whether or not the world saw it go" {
+  set_time_limit(5m)
+  (at, beside) = (vec2(100, 100), vec2(300, 200))
+  var layout = Layout()
+  for place in [at, beside] { layout.pin(places.spot_near(place), :right) }
+  calm = World.new(layout)
+  for saw_it_go in [true, false] {
+    var world = World.new(layout), changed = copy layout
+    changed.erase(places.spot_near(at))
+    if saw_it_go { world.follow(changed) }
+    changed.restore(layout)
+    world.follow(changed)
+    expect offered_at(world, at) - offered_at(calm, at) > 80_000
+    expect offered_at(world, beside) == offered_at(calm, beside)
+  }
+}
+
 test "the slider sets the vapor that's offered" {
   var layout = Layout(), world = World.new(Layout())
   usual = offered_at(world, vec2(100, 100))

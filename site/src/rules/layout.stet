@@ -16,7 +16,7 @@ pub table feeds(habit: Habit, from: Direction) -> Bool {
 
 // `retired` has the tints whose defects are gone, starting with the one that's been gone longest.
 // `times_given` has the number of times that each tint has gone to a defect that didn't have it
-// last.
+// last, and `returns` the number of times that a defect has come back with it.
 pub type Layout {
   pub readonly defects: Defects = [],
   pub readonly specks: Specks = [],
@@ -24,6 +24,7 @@ pub type Layout {
   pub habit: Habit = :hexagon,
   retired: List<Tint> = [],
   times_given: [Int; max_defects] = [0; max_defects],
+  returns: [Int; max_defects] = [0; max_defects],
 }
   // No two defects on the face share a tint.
   claim every later in 0..@defects.size {
@@ -43,6 +44,12 @@ pub fn Layout.new() -> Layout { Layout {} }
 // tint then is another defect's work.
 pub fn Layout.has_given_since(self, earlier: Layout, tint: Tint) -> Bool {
   @times_given[tint] != earlier.times_given[tint]
+}
+
+// Whether the defect with this tint has come back since an earlier layout, which may have had it
+// too.
+pub fn Layout.has_returned_since(self, earlier: Layout, tint: Tint) -> Bool {
+  @returns[tint] != earlier.returns[tint]
 }
 
 // ## Changing it
@@ -208,13 +215,15 @@ pub fn Layout.restore(edit self, earlier: Layout) {
 
   // A defect that comes back takes its tint afresh just if another has had it meanwhile.
   claim every tint: Tint {
-    @has_given_since(old self, tint)
-      == (earlier.uses(tint) and not old @uses(tint) and old @has_given_since(earlier, tint))
+    is_back = earlier.uses(tint) and not old @uses(tint)
+    @has_returned_since(old self, tint) == is_back
+      and @has_given_since(old self, tint) == (is_back and old @has_given_since(earlier, tint))
   }
 
   for tint in 0..max_defects {
-    is_back = earlier.uses(tint) and not @defects.any(defect => defect.tint == tint)
-    if is_back and @times_given[tint] != earlier.times_given[tint] { @times_given[tint] += 1 }
+    if not earlier.uses(tint) or @defects.any(defect => defect.tint == tint) { continue }
+    @returns[tint] += 1
+    if @times_given[tint] != earlier.times_given[tint] { @times_given[tint] += 1 }
   }
 
   @retired = (@retired + @defects.map(defect => defect.tint)).filter(tint => not earlier.uses(tint))

@@ -91,7 +91,7 @@ test "a defect that's restored has its twist, its tint and its place in the orde
   before = copy layout
   layout.erase(here)
   layout.restore(before)
-  expect layout == before
+  expect layout == Layout { ..before, returns: layout.returns }
 }
 
 test "restoring leaves the vapor and the shape, and retires the tint of a defect that goes" {
