@@ -48,9 +48,10 @@ canvas { position: fixed; inset: 0; width: 100%; height: 100%; touch-action: non
 /* The space beside the bar still belongs to the crystal. */
 .controls { position: fixed; inset: auto 12px 12px; display: grid; justify-items: center; gap: 6px; pointer-events: none; }
 .hint { margin: 0; padding: 3px 12px; border-radius: 12px; text-align: center; color: #f2f3ff; background: rgb(11 12 32 / 0.78); }
-.bar { display: flex; flex-wrap: wrap; align-items: center; justify-content: center; gap: 6px 11px; padding: 6px 8px; pointer-events: auto; }
+.bar { display: flex; flex-wrap: wrap; align-items: center; justify-content: center; gap: 6px 9px; padding: 6px 8px; pointer-events: auto; }
 .tools, .choices, .playback { display: flex; align-items: center; }
-.choices, .playback { gap: 4px; }
+.choices { gap: 4px; }
+.playback { gap: 1px; }
 
 .tools button { display: grid; justify-items: center; gap: 2px; min-width: 50px; padding: 6px 7px 4px; border-radius: 9px; font-size: 11.5px; white-space: nowrap; color: #c3c7e6; }
 .tools button svg { width: 20px; height: 20px; }
@@ -101,9 +102,11 @@ canvas { position: fixed; inset: 0; width: 100%; height: 100%; touch-action: non
   .standings { height: 5px; margin-top: 4px; }
   .controls { inset: auto 6px 6px; }
   .hint { font-size: 12px; }
-  .bar { gap: 2px min(12px, 8vw - 22px); padding: 4px; }
+  .bar { gap: 2px min(10px, 8vw - 22px); padding: 4px; }
   .tools button { min-width: min(44px, 11vw); padding-inline: min(5px, 4vw - 11px); font-size: 10.5px; }
-  .supply { width: min(130px, 28vw); }
+  .supply { width: min(130px, 24vw); }
+  .playback { gap: 0; }
+  .playback button { min-width: 0; max-width: 40px; }
   .clouds { font-size: 10.5px; }
   .choices, .records { order: 1; }
   .notebook { padding: 12px; }

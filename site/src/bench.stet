@@ -9,11 +9,15 @@ import ./rules/atoms { Supply }
 import ./rules/cell { Pace }
 import ./rules/defects
 import ./rules/dirt
+import ./rules/history { History }
 import ./rules/layout { Habit, Hand, Layout, Refusal }
 import ./scenes { Scene }
 import ./strokes
 
 pub var layout: Layout = first_scene().layout()
+
+var past = History()
+pub live can_undo = @past.can_undo()
 
 // The world starts again from a flat face whenever this changes, and grows for `head_start` steps
 // before it's shown.
@@ -43,7 +47,7 @@ task follow_links {
 pub fn open(scene: Scene) {
   recorder.abandon(:scene)
   router.replace("#{scene.name}")
-  @layout = scene.layout()
+  (@layout, @past) = (scene.layout(), History())
   flatten()
   (@head_start, @is_paused) = (scene.head_start, false)
 }
@@ -72,6 +76,9 @@ pub fn set_habit(habit: Habit) {
   if habit != @layout.habit { recorder.abandon(:shape) }
   @layout.habit = habit
 }
+
+// All that changes from now until the next tap or drag is taken back by one Undo.
+pub fn begin_touch() { @past.begin_touch() }
 
 pub fn pin(at: Vec2, hand: Hand) {
   var touched = @layout
@@ -103,8 +110,19 @@ pub fn erase(at: Vec2) {
   adopt(touched)
 }
 
-// A recording can go on after a touch that changes nothing.
+pub fn undo() {
+  var restored = @layout
+  @past.undo(edit restored)
+  rearrange(restored)
+}
+
 fn adopt(take touched: Layout) {
+  @past.note(@layout, touched)
+  rearrange(touched)
+}
+
+// A recording can go on after a touch that changes nothing.
+fn rearrange(take touched: Layout) {
   if touched.defects != @layout.defects { recorder.abandon(:defects) }
   if touched.specks != @layout.specks { recorder.abandon(:specks) }
   @layout = touched

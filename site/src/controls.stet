@@ -9,6 +9,7 @@ import ./results
 import ./rules/layout { Habit }
 import ./scenes { Scene }
 import ./tools { Tool }
+import ./touch
 
 pub view Controls() {
   <footer class="controls">
@@ -89,6 +90,12 @@ view Records() {
 
 view Playback() {
   <div class="playback">
+    <IconButton
+      label="Undo"
+      icon={icons.undo_2}
+      disabled={not bench.can_undo}
+      on.click={touch.undo()}
+    />
     <IconButton
       label="Pause"
       icon={icons.pause}

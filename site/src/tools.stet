@@ -68,6 +68,7 @@ pub fn press(at: Vec2) { (@pointer, @last_dab, @is_held) = (at, none, true) }
 pub fn release() { (@last_dab, @is_held) = (none, false) }
 
 pub fn tap(at: Vec2) {
+  bench.begin_touch()
   match @chosen {
     :lasso => survey.clear_loop()
     :ruler => gauge.clear()
@@ -77,6 +78,7 @@ pub fn tap(at: Vec2) {
 
 pub fn drag(from: Vec2, to: Vec2) {
   if @last_dab is none {
+    bench.begin_touch()
     if @chosen == :lasso { survey.clear_loop() }
     dab(from)
   }

@@ -1,6 +1,7 @@
 // Turns the canvas's events and the pointer's keys into moves of the view and uses of the tools.
 import shading { Vec2, vec2 }
 import extra/gestures { Motion, Pointers }
+import ./bench
 import ./tools
 import ./viewport { Viewport }
 
@@ -64,6 +65,14 @@ pub fn tap_by_key() {
   tools.release()
   tools.aim(at)
   tools.tap(at)
+}
+
+// Any drag ends first, and a pointer that's still down does nothing until it's pressed again.
+pub fn undo() {
+  if not bench.can_undo { return }
+  @pointers = Pointers.new()
+  tools.release()
+  bench.undo()
 }
 
 // The keys take the pointer from where it is, or from the middle, and keep it in view.

@@ -1,0 +1,144 @@
+// Undo, on the page.
+import test_tabs { BrowserTab, css, wait }
+import ./helpers {
+  atoms_added, color, colors_along, drag, hurry_then_pause, is_dirt, lay_ruler, look, open_page,
+  open_scene, pause, point_at, rate_shown, ruler_figures, shares, tap, tap_with, tints, is_ember,
+}
+
+with test_tabs
+
+fn twist_inside(tab: BrowserTab) -> Text {
+  wait(400ms)
+  counts = tab.texts(css(".loop dd"))
+  expect counts[2] == counts[3]
+  counts[3]
+}
+
+// Whether the picture has a speck at each of some places. The tool's ring is moved out of the way.
+fn specks_at(tab: BrowserTab, places: [(F64, F64)]) -> List<Bool> {
+  point_at(tab, 360.0, 20.0)
+  look(tab)
+  seen = places.map(((x, y)) => is_dirt(color(tab, x, y)))
+  tab.set_gpu_drawing(false)
+  seen
+}
+
+fn row_of(count: Size, x: F64, y: F64, spacing: F64) -> List<(F64, F64)> {
+  List.filled_by(count, k => (x + spacing * F64(k), y))
+}
+
+test "Undo takes back one twist at a time, and a refused tap doesn't count" {
+  set_time_limit(10m)
+  tab = open_page("bare")
+  pause(tab)
+  expect tab.is_disabled("Undo")
+  for _ in 0..4 { tap(tab, 192.0, 110.0) }
+  tab.click("Loop")
+  drag(tab, [(160.0, 80.0), (224.0, 80.0), (224.0, 140.0), (160.0, 140.0)])
+  expect twist_inside(tab) == "+3"
+  for twist in ["+2", "+1", "0"] {
+    tab.click("Undo")
+    expect twist_inside(tab) == twist
+  }
+
+  expect tab.is_disabled("Undo")
+}
+
+test "a defect that was erased or cancelled comes back with its place, its tint and its share" {
+  set_time_limit(40m)
+  tab = open_page("pair")
+  hurry_then_pause(tab, 5s)
+  tab.click("Loop")
+  drag(tab, [(150.0, 80.0), (240.0, 80.0), (240.0, 140.0), (150.0, 140.0)])
+  (held, colors, atoms) = (shares(tab), tints(tab), atoms_added(tab))
+  expect twist_inside(tab) == "0" and held.all(share => share > 10.0) and held[0] != held[1]
+  for tool in ["Erase", "Left-handed"] {
+    tap_with(tab, tool, 212.0, 110.0)
+    expect twist_inside(tab) == "−1" and shares(tab) == held[1..] and atoms_added(tab) == atoms
+    tab.click("Undo")
+    expect twist_inside(tab) == "0" and atoms_added(tab) == atoms
+    expect shares(tab) == held and tints(tab) == colors
+  }
+}
+
+test "one Undo closes a pit that the eraser opened" {
+  set_time_limit(60m)
+  for is_undone in [true, false] {
+    tab = open_page("fence")
+    pause(tab)
+    tab.click("Erase")
+    point_at(tab, 360.0, 20.0)
+    look(tab)
+    wall = west_wall(tab)
+    drag(tab, [(238.0, 95.0), (238.0, 129.0)])
+    point_at(tab, 360.0, 20.0)
+    look(tab)
+    expect west_wall(tab).count(is_it => is_it) < wall.count(is_it => is_it) / 2
+    if is_undone {
+      tab.click("Undo")
+      look(tab)
+      expect west_wall(tab) == wall and tab.is_disabled("Undo")
+    }
+
+    tab.set_gpu_drawing(false)
+    tab.click("Pause")
+    tab.click("Four times as fast")
+    wait(10s)
+    lay_ruler(tab, (250.0, 112.0), (286.0, 112.0))
+    wait(1s)
+    expect (tab.texts(css(".ruler dd"))[1..3] == ["0", "0"]) == is_undone
+    expect (rate_shown(tab) == "0.000 layers/s") == is_undone
+    tab.close()
+  }
+}
+
+// Where the picture has a thread, in a grid over the pit's west wall.
+fn west_wall(tab: BrowserTab) -> List<Bool> {
+  List
+    .filled_by(12, k => 90.0 + 4.0 * F64(k))
+    .flat_map(y => colors_along(tab, (236.0, y), (0.334, 0.0), 36).map(is_ember))
+}
+
+test "Undo leaves the settings and the ruler, and passes over what changed no defect or speck" {
+  set_time_limit(10m)
+  tab = open_page("bare")
+  tab.click("Dirt")
+  drag(tab, [(100.0, 60.0), (300.0, 60.0)])
+  tap(tab, 200.0, 150.0)
+  tap_with(tab, "Erase", 50.0, 200.0)
+  tap_with(tab, "Puff", 50.0, 200.0)
+  tab.type("Vapor", "150")
+  tab.type("Shape", "Triangle")
+  tab.click("Clouds")
+  lay_ruler(tab, (192.0, 120.0), (192.0, 150.0))
+  tab.click("Flatten the face")
+
+  places = row_of(19, 100.0, 60.2, 11.0) + [(200.0, 150.2)]
+  expect specks_at(tab, places) == List.filled(20, true)
+  tab.click("Undo")
+  expect specks_at(tab, places) == List.filled(19, true) + [false]
+  tab.click("Undo")
+  expect specks_at(tab, places) == List.filled(20, false) and tab.is_disabled("Undo")
+  expect tab.value("Vapor") == "150" and tab.value("Shape") == "triangle"
+  expect not tab.is_checked("Clouds") and ruler_figures(tab).starts_with("29.4 cells")
+}
+
+test "Undo goes back 20 changes, and a scene leaves it nothing" {
+  set_time_limit(20m)
+  tab = open_page("bare")
+  tab.click("Dirt")
+  places = row_of(21, 100.0, 150.2, 10.0)
+  for (x, _) in places { tap(tab, x, 150.0) }
+  for left in reverse 1..=20 {
+    tab.click("Undo")
+    if left is 20 | 11 | 1 {
+      expect specks_at(tab, places) == List.filled_by(21, k => k < left)
+    }
+  }
+
+  expect tab.is_disabled("Undo")
+  tap(tab, 200.0, 100.0)
+  expect not tab.is_disabled("Undo")
+  open_scene(tab, "One spiral")
+  expect tab.is_disabled("Undo") and shares(tab).size == 1
+}
