@@ -140,5 +140,95 @@ test "Undo goes back 20 changes, and a scene leaves it nothing" {
   tap(tab, 200.0, 100.0)
   expect not tab.is_disabled("Undo")
   open_scene(tab, "One spiral")
+  tab.press("ctrl+z")
   expect tab.is_disabled("Undo") and shares(tab).size == 1
+}
+
+// The pointer starts in the middle, at (191.5, 117), and a key moves it by four cells.
+test "a drag by keys is one change, which Ctrl+Z takes back unless a dialog is open" {
+  set_time_limit(10m)
+  tab = open_page("bare")
+  tab.press("3")
+  for _ in 0..10 { tab.press("shift+d") }
+  tab.press("?")
+  expect tab.has_text(css(".shortcuts"), "Undo") and tab.has_text(css("dialog"), "Ctrl+Z or Cmd+Z")
+  for key in ["ctrl+z", "meta+z", "escape"] { tab.press(key) }
+  tab.click("Notebook")
+  tab.click(css("dialog h2"))
+  for key in ["ctrl+z", "escape", "ctrl+shift+z", "z"] { tab.press(key) }
+
+  places = row_of(4, 191.5, 117.3, 11.0)
+  expect specks_at(tab, places) == List.filled(4, true)
+  tab.press("ctrl+z")
+  expect specks_at(tab, places) == List.filled(4, false) and tab.is_disabled("Undo")
+}
+
+test "Ctrl+Z and Cmd+Z work from any control, and keys still work once Undo is dimmed" {
+  set_time_limit(10m)
+  tab = open_page("bare")
+  pause(tab)
+  for control in ["Vapor", "Shape", "Clouds", "Undo"] {
+    for key in ["ctrl+z", "meta+z"] {
+      tab.press("e")
+      expect shares(tab).size == 1
+      tab.press_in(control, key)
+      expect shares(tab) == []
+      if control != "Undo" { tab.focus(css("canvas")) }
+    }
+  }
+}
+
+test "Undo ends the drag that's under way, unless there's nothing to take back" {
+  set_time_limit(10m)
+  tab = open_page("bare")
+  pause(tab)
+  tab.click("Dirt")
+  tap(tab, 200.0, 150.0)
+  point_at(tab, 100.0, 60.0)
+  tab.pointer_down()
+  point_at(tab, 140.0, 60.0)
+  wait(1s)
+  point_at(tab, 180.0, 60.0)
+  tab.press("ctrl+z")
+  for x in [220.0, 260.0] { point_at(tab, x, 60.0) }
+  tab.pointer_up()
+  expect specks_at(tab, [(200.0, 150.2)] + row_of(41, 100.0, 60.2, 4.0))
+    == [true] + List.filled(41, false)
+
+  // A press that has gone nowhere yet doesn't become a tap.
+  tab.pointer_down()
+  tab.press("ctrl+z")
+  tab.pointer_up()
+  expect tab.is_disabled("Undo")
+
+  tab.click("Ruler")
+  point_at(tab, 200.0, 100.0)
+  tab.pointer_down()
+  point_at(tab, 210.0, 100.0)
+  tab.press("ctrl+z")
+  point_at(tab, 230.0, 100.0)
+  tab.pointer_up()
+  expect ruler_figures(tab).starts_with("30.0 cells")
+}
+
+// Each drag of the eraser takes one of two defects, which are 16 cells apart.
+test "a drag by keys ends with a plain move, a tap, the choice of a tool or Undo" {
+  set_time_limit(10m)
+  tab = open_page("bare")
+  pause(tab)
+  for key in ["e", "d", "d", "d", "d", "e", "6"] { tab.press(key) }
+  for ending in [["d", "a"], ["e", "e"], ["3", "6"]] {
+    for key in ["shift+a", "shift+a", ending[0], ending[1], "shift+a", "shift+a"] { tab.press(key) }
+    for left in 0..2 {
+      expect shares(tab).size == left
+      tab.press("ctrl+z")
+    }
+
+    for _ in 0..4 { tab.press("d") }
+  }
+
+  for key in ["shift+a", "shift+a", "ctrl+z", "shift+a", "shift+a"] { tab.press(key) }
+  expect shares(tab).size == 1
+  tab.press("ctrl+z")
+  expect shares(tab).size == 2
 }

@@ -13,7 +13,7 @@ table Way | letter: Str | dx: F32 | dy: F32 {
   right   | "d"         | 1       | 0
 }
 
-type Shortcut = choose(Tool) | tap | move(Way) | drag(Way) | pause | hurry | help
+type Shortcut = choose(Tool) | tap | move(Way) | drag(Way) | undo | pause | hurry | help
 
 const commands: List<Command<Shortcut>> = Tool.all.map(tool => Command {
   id: Shortcut.choose(tool),
@@ -32,6 +32,7 @@ const commands: List<Command<Shortcut>> = Tool.all.map(tool => Command {
   })
   + [
     Command { id: Shortcut.tap, label: "Use the tool", keys: "e" },
+    Command { id: Shortcut.undo, label: "Undo", keys: "mod+z" },
     Command { id: Shortcut.pause, label: "Pause", keys: "p" },
     Command { id: Shortcut.hurry, label: "Four times as fast", keys: "f" },
     Command { id: Shortcut.help, label: "Help", keys: "?" },
@@ -49,6 +50,7 @@ pub fn press(event: KeyEvent) {
     :tap => touch.tap_by_key()
     :move(way) => touch.steer(vec2(way.dx, way.dy), false)
     :drag(way) => touch.steer(vec2(way.dx, way.dy), true)
+    :undo => touch.undo()
     :pause => bench.toggle_pause()
     :hurry => bench.toggle_hurry()
     :help => show_help()
@@ -67,6 +69,9 @@ pub view Help() {
       </p>
       <p>
         "Pinning, changing or erasing a defect makes its step at once, even inside a fence: the crystal slips beneath the dirt, and no step passes between specks."
+      </p>
+      <p>
+        "Undo, or Ctrl+Z or Cmd+Z, takes back the last tap or drag that changed the defects or the specks, up to 20 times. The layers that grew in between stay."
       </p>
       <p>
         "To find how growth depends on the vapor, turn off the clouds, and lay the ruler square across the steps near a summit. After each change, wait some 40 seconds of crystal time, or 10 at four times the speed, and press Record. The notebook plots each rate against its vapor."
