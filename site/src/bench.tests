@@ -3,6 +3,7 @@ import test_tabs { BrowserTab, css, wait }
 import ./helpers {
   atoms_added, color, colors_along, drag, hurry_then_pause, is_dirt, lay_ruler, look, open_page,
   open_scene, pause, point_at, rate_shown, ruler_figures, shares, tap, tap_with, tints, is_ember,
+  expect_inside_window,
 }
 
 with test_tabs
@@ -153,9 +154,15 @@ test "a drag by keys is one change, which Ctrl+Z takes back unless a dialog is o
   tab.press("?")
   expect tab.has_text(css(".shortcuts"), "Undo") and tab.has_text(css("dialog"), "Ctrl+Z or Cmd+Z")
   for key in ["ctrl+z", "meta+z", "escape"] { tab.press(key) }
+
+  // Tab goes past the dialog's last control, where nothing has the focus.
   tab.click("Notebook")
-  tab.click(css("dialog h2"))
-  for key in ["ctrl+z", "escape", "ctrl+shift+z", "z"] { tab.press(key) }
+  for _ in 0..5 {
+    for key in ["ctrl+z", "tab"] { tab.press(key) }
+  }
+
+  tab.click("Close")
+  for key in ["ctrl+shift+z", "z"] { tab.press(key) }
 
   places = row_of(4, 191.5, 117.3, 11.0)
   expect specks_at(tab, places) == List.filled(4, true)
@@ -231,4 +238,55 @@ test "a drag by keys ends with a plain move, a tap, the choice of a tool or Undo
   expect shares(tab).size == 1
   tab.press("ctrl+z")
   expect shares(tab).size == 2
+}
+
+test "flattening and losing the GPU forget nothing, even if Undo is pressed while it's away" {
+  set_time_limit(10m)
+  tab = open_page("pair")
+  pause(tab)
+  tab.click("Loop")
+  drag(tab, [(150.0, 80.0), (240.0, 80.0), (240.0, 140.0), (150.0, 140.0)])
+  colors = tints(tab)
+  for x in [212.0, 172.0] { tap_with(tab, "Erase", x, 110.0) }
+  tab.click("Flatten the face")
+  tab.lose_gpu(missing_for: 3s)
+  wait(2500ms)
+  expect tab.is_visible("This page needs WebGPU.")
+  tab.press("ctrl+z")
+  wait(2s)
+  expect twist_inside(tab) == "−1"
+  tab.click("Undo")
+  expect twist_inside(tab) == "0" and tints(tab) == colors and tab.is_disabled("Undo")
+}
+
+test "with a loop and a ruler, every control can be reached, and a third is left to the crystal" {
+  set_time_limit(10m)
+  controls = ".bar button, .bar select, .bar input"
+  for has_touch in [false, true] {
+    tab = open_page("bare", has_touch: has_touch)
+    pause(tab)
+    for x in [180.0, 200.0] { tap(tab, x, 100.0) }
+    tab.click("Loop")
+    drag(tab, [(160.0, 80.0), (224.0, 80.0), (224.0, 140.0)])
+    lay_ruler(tab, (192.0, 120.0), (192.0, 150.0))
+    wait(400ms)
+    expect tab.count(css(".loop, .side-view")) == 2
+    for (width, height) in [(1143, 696), (390, 800)] {
+      tab.resize(width, height)
+      expect_inside_window(tab, controls)
+      (panel, bar) = (tab.bounding_box(css(".readings")), tab.bounding_box(css(".controls")))
+      boxes = tab.bounding_boxes(css(controls))
+      for k, box in boxes {
+        expect not (boxes[..k] + [panel]).any(other => other.overlaps(box))
+      }
+
+      // In the wide window, the panel is beside the crystal.
+      top = if panel.width < F64(width) / 3.0 { 0.0 } else { panel.y + panel.height }
+      expect bar.y - top >= F64(height) / 3.0
+      tab.click("Undo")
+    }
+
+    expect shares(tab) == []
+    tab.close()
+  }
 }

@@ -96,6 +96,12 @@ test "any change abandons a recording, even while paused or if it's put back at 
       for hand in ["Left-handed", "Right-handed"] { tap_with(tab, hand, 192.0, 110.0) }
     })
 
+    for _ in 0..2 {
+      expect_abandoned(tab, "a defect changed", () => tab.click("Undo"))
+    }
+
+    expect_abandoned(tab, "the dirt changed", () => tap_with(tab, "Dirt", 340.0, 40.0))
+    expect_abandoned(tab, "the dirt changed", () => tab.press("ctrl+z"))
     expect_abandoned(tab, "the dirt changed", () => tap_with(tab, "Dirt", 340.0, 180.0))
     expect_abandoned(tab, "the dirt changed", () => drag(tab, [(340.0, 180.0), (352.0, 180.0)]))
     expect_abandoned(tab, "the dirt changed", () => {
