@@ -6,7 +6,8 @@ import ./picture/picture { Picture, Viewer }
 import ./places { extent }
 import ./rules/cell { Pace }
 import ./rules/census { Census }
-import ./rules/face { Face }
+import ./rules/face { Face, cell_at }
+import ./rules/lattice { Site }
 import ./rules/layout { Layout }
 import ./rules/loops { Loop }
 import ./weather { Weather }
@@ -43,6 +44,11 @@ pub fn World.new(layout: Layout) -> World {
 // So does one that's back, even if it went since the last frame.
 pub fn World.follow(edit self, layout: Layout) {
   claim if (old @face).is_laid() { @is_ready_for(layout) }
+
+  // Whatever the person has done or undone, no atom is added or taken away.
+  claim every site: Site {
+    cell_at(@face.cells, site).atoms == cell_at(old @face.cells, site).atoms
+  }
 
   if layout == @face.layout { return }
   for defect in layout.defects {

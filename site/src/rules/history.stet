@@ -58,22 +58,28 @@ pub fn History.undo(edit self, edit layout: Layout) {
 // ## What's proved
 
 // The harm would be an Undo that took back part of a drag, or more than it. `dabs` has the layouts
-// that a touch goes through, and `last` is any that the face has when Undo is pressed.
-pub proof fn takes_back_a_whole_touch(past: History, first: Layout, dabs: [Layout], last: Layout) {
-  spec undone = undone_after(past, first, dabs, last)
-  claim if dabs.any(dab => dab.defects != first.defects or dab.specks != first.specks) {
-    undone.defects == first.defects and undone.specks == first.specks
-  }
-}
+// that a touch goes through, and `last` is any that the face has when Undo is pressed. This
+// function is only for its proof.
+pub fn undone_after(past: History, first: Layout, dabs: [Layout], last: Layout) -> Layout {
+  claim if dabs.any(dab => not is_laid_like(dab, first)) { is_laid_like(result, first) }
 
-fn undone_after(past: History, first: Layout, dabs: [Layout], last: Layout) -> Layout {
   var history = copy past, before = copy first, undone = copy last
   history.begin_touch()
-  for dab in dabs {
+  for at, dab in dabs {
+    invariant history.is_open == dabs[..at].any(seen => not is_laid_like(seen, first))
+    invariant if not history.is_open { is_laid_like(before, first) }
+    invariant if history.is_open {
+      history.befores.last() is some(kept) and is_laid_like(kept, first)
+    }
+
     history.note(before, dab)
     before = dab
   }
 
   history.undo(edit undone)
   undone
+}
+
+spec fn is_laid_like(a: Layout, b: Layout) -> Bool {
+  a.defects == b.defects and a.specks == b.specks
 }
