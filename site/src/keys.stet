@@ -68,10 +68,7 @@ pub view Help() {
         "Richer vapor winds it tighter and faster. Steps cancel where they meet, so the hill that turns fastest takes ground from the rest. Clouds in the vapor keep changing which one that is."
       </p>
       <p>
-        "Pinning, changing or erasing a defect makes its step at once, even inside a fence: the crystal slips beneath the dirt, and no step passes between specks."
-      </p>
-      <p>
-        "Undo, or Ctrl+Z or Cmd+Z, takes back the last tap or drag that changed the defects or the specks, up to 20 times. The layers that grew in between stay."
+        "Pinning, changing or erasing a defect makes its step at once, even inside a fence: the crystal slips beneath the dirt, and no step passes between specks. Undo (Ctrl+Z or Cmd+Z) takes back a change to defects or dirt."
       </p>
       <p>
         "To find how growth depends on the vapor, turn off the clouds, and lay the ruler square across the steps near a summit. After each change, wait some 40 seconds of crystal time, or 10 at four times the speed, and press Record. The notebook plots each rate against its vapor."
