@@ -28,6 +28,6 @@ It was all seen in Chromium on a software GPU, in a window of 1143 by 696, unles
 
 ### What else was tried, and held
 - A full face: 16 defects of three twists, 150 specks and a vapor of 200. A loop's count matched its twist, and the atoms balanced. One Undo of a sweep that erased every defect brought back the same shares and counts, and no Undo changed the atoms. A ring of three rulers added up to the twist inside.
-- Opening the help in the middle of an erase or a puff. Ctrl+Z in the notebook after removing rows, and with the Scenes menu open. Losing the GPU while paused.
+- Opening the help in the middle of an erase or a puff. Ctrl+Z in the notebook after removing rows. Losing the GPU while paused.
 - In a phone's window: a second finger during a drag, a tap with two fingers, and a touch that's interrupted, with Undo after each drag.
 - On the CPU: rates at both speeds agreed within about 2%, for each shape, one and three twists, and vapors of 50, 100 and 200. Defects of either hand at the edges and corners built and tinted a whole small face, in each shape. Rings dragged on clean ground, and boxes made of four drags, were closed.
