@@ -28,6 +28,31 @@ fn leaks(layout: Layout, distance: F32) -> Bool {
   false
 }
 
+// Does what the dirt tool does with a drag.
+fn drag_through(edit layout: Layout, path: [Vec2]) {
+  layout.drop_speck(places.spot_near(path[0]))
+  var end = path[0]
+  for at in path { end = extend_fence(edit layout, end, at) }
+}
+
+test "a circle that's drawn as two halves is closed, if they meet or go a little too far" {
+  set_time_limit(5m)
+  var open = List<(Int, Int)>()
+  for radius in 15..=64 {
+    for degrees in [180, 183] {
+      var layout = Layout()
+      for way in [1, -1] {
+        angles = List.filled_by(degrees / 3 + 1, k => F32(way * 3 * k - 90) * tau / 360)
+        drag_through(edit layout, angles.map(angle => middle + direction(angle) * F32(radius)))
+      }
+
+      if leaks(layout, F32(radius) + 7) { open.push((radius, degrees)) }
+    }
+  }
+
+  expect open == []
+}
+
 type Bearing = Int where 0 <= it < 60
 type Tenths = Int where 150 <= it <= 300
 type Aside = Int where -6 <= it <= 6
