@@ -86,6 +86,72 @@ test "half a ring doesn't" {
   expect layout.specks.size == 5 and leaks(layout, 27)
 }
 
+type Far = Int where 15 <= it <= 45
+type Moves = Int where 1 <= it <= 12
+type Overlap = Int where 0 <= it <= 15
+
+// A drag may end at any corner of an outline, or go on some cells past it.
+data Corner { far: Far, ends_drag: Bool, overlap: Overlap, is_backward: Bool, is_early: Bool }
+
+// The pointer's places as it goes from one to another in a number of moves.
+fn leg(from: Vec2, to: Vec2, moves: Moves) -> List<Vec2> {
+  List.filled_by(moves, k => from.mix(to, F32(k + 1) / F32(moves)))
+}
+
+// Its corners are at any distance from the middle, so it may have spikes.
+test "any outline is closed, however it's split into drags and whatever dirt was there" (
+  corners: [Corner; 10],
+  start: Bearing,
+  moves: Moves,
+  litter: List<(Bearing, Aside, Aside)>,
+) {
+  set_time_limit(5m)
+  outline = List.filled_by(12, k => circle(middle, F32(corners[k % 10].far), start + 6 * k, 1)[0])
+  var layout = Layout()
+  for (along, across, down) in litter[..min(litter.size, 30)] {
+    near = outline[along / 6].mix(outline[along / 6 + 1], F32(along % 6) / 6)
+    layout.drop_speck(places.spot_near(near + vec2(F32(across), F32(down))))
+  }
+
+  var drags = Deque<List<Vec2>>(), path: List<Vec2> = [outline[0]]
+  for k, corner in corners {
+    path += leg(outline[k], outline[k + 1], moves)
+    if not corner.ends_drag and k < 9 { continue }
+    onward = (outline[k + 2] - outline[k + 1]).normalize_or_zero()
+    path.push(outline[k + 1] + onward * F32(corner.overlap))
+    if corner.is_backward { path.reverse() }
+    if corner.is_early { drags.push_front(path) } else { drags.push_back(path) }
+    path = [outline[k + 1]]
+  }
+
+  while drags.pop_front() is some(next) { drag_through(edit layout, next) }
+
+  expect not leaks(layout, 60)
+}
+
+// Each end of a drag may be moved by half a cell, to the nearest spot.
+test "a gap of over 15 cells that's left between two drags stays open" (
+  start: Bearing,
+  gap: Tenths,
+  lengths: [Far; 2],
+  are_backward: [Bool; 2],
+  moves: Moves,
+) {
+  var layout = Layout(), counts = List<Size>()
+  for side in 0..2 {
+    outward = direction(F32(start + 30 * side) * tau / 60)
+    near = middle + outward * (F32(gap + 1) / 20)
+    path = [near] + leg(near, near + outward * F32(lengths[side]), moves)
+    drag_through(edit layout, if are_backward[side] { path.reversed() } else { path })
+    counts.push(layout.specks.size)
+  }
+
+  first = layout.specks[..counts[0]]
+  expect 2 <= counts[0] <= counts[1] - 2
+  expect dirt.narrow_gaps(layout.specks, 100)
+    .all(thread => first.has(thread.from) == first.has(thread.to))
+}
+
 test "a fence is refused once the face is full, and keeps the specks that fitted" {
   var layout = Layout()
   for row in 0..4 {
