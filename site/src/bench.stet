@@ -9,6 +9,7 @@ import ./rules/atoms { Supply }
 import ./rules/cell { Pace }
 import ./rules/defects
 import ./rules/dirt
+import ./rules/fencing { Fence }
 import ./rules/history { History }
 import ./rules/layout { Habit, Hand, Layout, Refusal }
 import ./scenes { Scene }
@@ -18,6 +19,8 @@ pub var layout: Layout = first_scene().layout()
 
 var past = History()
 pub live can_undo = @past.can_undo()
+
+var fence = Fence()
 
 // The world starts again from a flat face whenever this changes, and grows for `head_start` steps
 // before it's shown.
@@ -78,7 +81,10 @@ pub fn set_habit(habit: Habit) {
 }
 
 // All that changes from now until the next tap or drag is taken back by one Undo.
-pub fn begin_touch() { @past.begin_touch() }
+pub fn begin_touch() {
+  @past.begin_touch()
+  @fence = Fence()
+}
 
 pub fn pin(at: Vec2, hand: Hand) {
   var touched = @layout
@@ -92,16 +98,13 @@ pub fn drop_speck(at: Vec2) {
   adopt(touched)
 }
 
-// Returns where the fence now ends.
-pub fn extend_fence(from: Vec2, to: Vec2) -> Vec2 {
+pub fn extend_fence(from: Vec2, to: Vec2) {
   var touched = @layout
-  end = strokes.extend_fence(edit touched, from, to) catch refusal {
-    explain(refusal)
-    to
+  for spot in strokes.spots(from, to) {
+    @fence.extend(edit touched, spot) catch refusal { explain(refusal) }
   }
 
   adopt(touched)
-  end
 }
 
 pub fn erase(at: Vec2) {

@@ -1,7 +1,9 @@
 import math { tau }
 import shading { direction, vec2 }
 import ./rules/dirt
+import ./rules/fencing { Fence }
 import ./rules/lattice { Direction, Site }
+import ./rules/layout { Layout }
 import ./rules/loops { Loop }
 
 const middle = vec2(100, 100)
@@ -31,8 +33,10 @@ fn leaks(layout: Layout, distance: F32) -> Bool {
 // Does what the dirt tool does with a drag.
 fn drag_through(edit layout: Layout, path: [Vec2]) {
   layout.drop_speck(places.spot_near(path[0]))
-  var end = path[0]
-  for at in path { end = extend_fence(edit layout, end, at) }
+  var fence = Fence()
+  for k in 1..path.size {
+    for spot in spots(path[k - 1], path[k]) { fence.extend(edit layout, spot) }
+  }
 }
 
 test "a circle that's drawn as two halves is closed, if they meet or go a little too far" {
@@ -70,20 +74,14 @@ test "a dragged ring holds in the usual vapor, whatever dirt it runs into" (
     layout.drop_speck(places.spot_near(circle(middle, radius + F32(aside), bearing, 1)[0]))
   }
 
-  path = circle(middle, radius, start, 68)
-  layout.drop_speck(places.spot_near(path[0]))
-  var end = path[0]
-  for at in path { end = extend_fence(edit layout, end, at) }
-
+  drag_through(edit layout, circle(middle, radius, start, 68))
   expect not leaks(layout, radius + 7)
 }
 
 test "half a ring doesn't" {
-  path = circle(middle, 20, 0, 30)
-  var layout = Layout(), end = path[0]
-  for at in path { end = extend_fence(edit layout, end, at) }
-
-  expect layout.specks.size == 5 and leaks(layout, 27)
+  var layout = Layout()
+  drag_through(edit layout, circle(middle, 20, 0, 30))
+  expect layout.specks.size == 6 and leaks(layout, 27)
 }
 
 type Far = Int where 15 <= it <= 45
@@ -152,14 +150,47 @@ test "a gap of over 15 cells that's left between two drags stays open" (
     .all(thread => first.has(thread.from) == first.has(thread.to))
 }
 
+test "a straight fence has a speck about every 11 cells, however slowly it's dragged" (
+  way: Bearing,
+  moves: Moves,
+) {
+  var layout = Layout()
+  end = circle(middle, 90, way, 1)[0]
+  drag_through(
+    edit layout,
+    List.filled_by(20 * moves + 1, k => middle.mix(end, F32(k) / F32(20 * moves))),
+  )
+  posts = layout.specks.map(places.of_spot)
+  for k in 1..posts.size - 1 { expect 10 < (posts[k] - posts[k - 1]).length() < 12.5 }
+  expect (posts[0] - middle).length() < 0.51 and (posts[posts.size - 1] - end).length() < 6.5
+}
+
+test "going over a fence again, within two cells of it, adds no speck" {
+  var layout = Layout()
+  drag_through(edit layout, [vec2(100, 100), vec2(150, 100)])
+  before = copy layout
+  drag_through(edit layout, [vec2(150, 101.7), vec2(100, 101.7)])
+  expect layout == before
+}
+
+test "a fence goes over a spot that's within 0.7 cells of each place on the pointer's way" (
+  across: i8,
+  down: i8,
+  part: u8,
+) {
+  (from, to) = (vec2(190, 117), vec2(190, 117) + vec2(F32(across), F32(down)) * 0.9)
+  at = from.mix(to, F32(part) / 255)
+  expect spots(from, to).any(spot => (places.of_spot(spot) - at).length() < 0.71)
+}
+
 test "a fence is refused once the face is full, and keeps the specks that fitted" {
   var layout = Layout()
   for row in 0..4 {
     y = 20 + 20 * F32(row)
-    _ = extend_fence(edit layout, vec2(1, y), vec2(382, y))
+    drag_through(edit layout, [vec2(1, y), vec2(382, y)])
   }
 
-  expect extend_fence(edit layout, vec2(1, 200), vec2(382, 200)) fails _
+  expect drag_through(edit layout, [vec2(1, 200), vec2(382, 200)]) fails _
   expect layout.specks.size == 150
 }
 

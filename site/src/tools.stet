@@ -88,7 +88,8 @@ pub fn drag(from: Vec2, to: Vec2) {
     @last_dab = last
     gauge.lay(last, to)
   } else if @chosen == :dirt {
-    @last_dab = bench.extend_fence(last, to)
+    @last_dab = to
+    bench.extend_fence(last, to)
   } else {
     dabs = strokes.dabs(last, to)
     for at in dabs { dab(at) }

@@ -1,6 +1,9 @@
 // Drags, on the page.
 import test_tabs { BrowserTab, css, wait }
-import ./helpers { drag, lay_ruler, open_page, pause, rate_shown, tap, tap_with }
+import ./helpers {
+  colors_along, drag, is_dirt, is_ember, lay_ruler, look, open_page, pause, point_at, rate_shown,
+  tap, tap_with,
+}
 
 with test_tabs
 
@@ -45,4 +48,49 @@ test "a ring that starts beside a speck stays flat" {
   ])
   lay_ruler(tab, (200.0, 90.0), (200.0, 130.0))
   expect after_growing(tab) == flat
+}
+
+// Whether the picture has a speck or a thread across the row at y, at each x.
+fn fenced_at(tab: BrowserTab, xs: [F64], y: F64) -> List<Bool> {
+  look(tab)
+  seen = xs.map(
+    x => colors_along(tab, (x, y - 1.5), (0.0, 0.334), 10)
+      .any(shade => is_ember(shade) or is_dirt(shade))
+  )
+  tab.set_gpu_drawing(false)
+  seen
+}
+
+fn every_fifth(from: F64, count: Size) -> List<F64> {
+  List.filled_by(count, k => from + 5.0 * F64(k))
+}
+
+test "two fences reach their ends and leave the gap between them, and each is one change" {
+  set_time_limit(10m)
+  tab = open_page("bare")
+  tab.click("Dirt")
+  drag(tab, [(100.0, 150.0), (150.0, 150.0)])
+  drag(tab, [(220.0, 150.0), (170.0, 150.0)])
+  tab.click("Right-handed")
+  xs = every_fifth(100.0, 25)
+  expect fenced_at(tab, xs, 150.0) == xs.map(x => x <= 150.0 or x >= 170.0)
+  tab.click("Undo")
+  expect fenced_at(tab, xs, 150.0) == xs.map(x => x <= 150.0)
+  tab.click("Undo")
+  expect fenced_at(tab, xs, 150.0) == xs.map(_ => false) and tab.is_disabled("Undo")
+}
+
+// Each drag is 32 cells long, which is ten past its third speck.
+test "a fence reaches a finger that's interrupted, and keys whose drag hasn't ended" {
+  set_time_limit(10m)
+  tab = open_page("bare", has_touch: true)
+  tab.tap("Dirt")
+  tab.finger_down(css("canvas"), 597.0, 447.0)
+  tab.finger_move(css("canvas"), 693.0, 447.0)
+  tab.cancel_touch()
+  point_at(tab, 200.0, 60.0)
+  for _ in 0..8 { tab.press("shift+d") }
+
+  xs = every_fifth(202.0, 8)
+  for y in [60.0, 150.0] { expect fenced_at(tab, xs, y) == xs.map(x => x <= 232.0) }
 }

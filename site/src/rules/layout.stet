@@ -64,10 +64,10 @@ pub type Refusal = too_many_defects | too_twisted | too_many_specks
 // Things of a kind that are within this many cells are taken to be in the same place.
 pub const reach = 5
 
-fn is_within_reach(a: Spot, b: Spot) -> Bool { squared_distance(a, b) < 4 * reach * reach }
+pub fn is_within_reach(a: Spot, b: Spot) -> Bool { squared_distance(a, b) < 4 * reach * reach }
 
 // The distance is in half cells.
-fn squared_distance(a: Spot, b: Spot) -> Int {
+pub fn squared_distance(a: Spot, b: Spot) -> Int {
   (across, down) = (a.x - b.x, a.y - b.y)
   across * across + 3 * down * down
 }
@@ -168,11 +168,6 @@ fn Layout.free_tint(self) -> Tint {
   @retired.first() else panic("a face that has room for a defect has a tint to spare")
 }
 
-// A speck that's within reach, and so takes the place of one that's dropped here.
-pub fn Layout.speck_at(self, spot: Spot) -> Spot? {
-  @specks.first_where(speck => is_within_reach(speck, spot))
-}
-
 // Drops a speck, unless there's one there already.
 pub fn Layout.drop_speck(edit self, spot: Spot) {
   spec is_taken = any speck in old @specks { is_close(speck, spot) }
@@ -180,9 +175,17 @@ pub fn Layout.drop_speck(edit self, spot: Spot) {
   claim @specks == if fails or is_taken { old @specks } else { old @specks + [spot] }
   claim identical(self, Layout { ..old self, specks: @specks })
 
-  if @speck_at(spot) is not none { return }
+  if @specks.any(speck => is_within_reach(speck, spot)) { return }
   if @specks.size == max_specks { fail Refusal.too_many_specks }
   @specks.push(spot)
+}
+
+pub fn Layout.move_last_speck(edit self, spot: Spot) {
+  proved require not @specks.is_empty()
+  claim @specks == (old @specks)[..(old @specks).size - 1] + [spot]
+  claim identical(self, Layout { ..old self, specks: @specks })
+
+  @specks[@specks.size - 1] = spot
 }
 
 // Takes away every defect and speck that's within reach, and nothing else.
