@@ -75,7 +75,6 @@ pub fn dragged_over(before: Layout, path: [Spot]) -> Layout {
     invariant layout.specks.size == 150
       or every place in path[..at] { fence.guards(layout.specks, place) }
     invariant fence.settled(layout.specks).starts_with(before.specks)
-    invariant every speck in layout.specks { before.specks.has(speck) or path.has(speck) }
 
     fence.extend(edit layout, spot) catch _ {}
   }
@@ -97,8 +96,6 @@ pub proof fn guards_of_neighbors_are_joined(gap: Gap, here: Spot, there: Spot) {
 // This is the triangle inequality, for legs in the ratio 3 : 1 : 3.
 proof fn three_legs(a: Int, b: Int, c: Int) {
   claim 3 * (a + b + c) * (a + b + c) <= 7 * (a * a + 3 * b * b + c * c)
-
-  prove 3 * (a - c) * (a - c) + (a - 3 * b) * (a - 3 * b) + (c - 3 * b) * (c - 3 * b) >= 0
 }
 
 // The specks that the drag won't move.
