@@ -2,7 +2,7 @@
 import test_tabs { BrowserTab, css, wait }
 import ./helpers {
   colors_along, drag, is_dirt, is_ember, lay_ruler, look, open_page, pause, point_at, rate_shown,
-  tap, tap_with,
+  ruler_figures, shares, tap, tap_with,
 }
 
 with test_tabs
@@ -89,8 +89,60 @@ test "a fence reaches a finger that's interrupted, and keys whose drag hasn't en
   tab.finger_move(css("canvas"), 693.0, 447.0)
   tab.cancel_touch()
   point_at(tab, 200.0, 60.0)
-  for _ in 0..8 { tab.press("shift+d") }
+  drag_east(tab, 8)
 
   xs = every_fifth(202.0, 8)
   for y in [60.0, 150.0] { expect fenced_at(tab, xs, y) == xs.map(x => x <= 232.0) }
+}
+
+// ## Where a drag by keys ends
+
+// A key moves the pointer by four cells.
+fn drag_east(tab: BrowserTab, presses: Size) {
+  for _ in 0..presses { tab.press("shift+d") }
+}
+
+test "the eraser takes nothing between two drags by keys" {
+  set_time_limit(10m)
+  tab = open_page("pair")
+  pause(tab)
+  tab.press("6")
+  point_at(tab, 130.0, 110.0)
+  for key in ["shift+w", "shift+s"] { tab.press(key) }
+  for (x, y) in [(130.0, 170.0), (260.0, 170.0), (260.0, 110.0)] { point_at(tab, x, y) }
+  tab.press("shift+d")
+  expect shares(tab).size == 2
+
+  point_at(tab, 130.0, 110.0)
+  tab.press("shift+d")
+  tab.click("Flatten the face")
+  tab.press("shift+w")
+  expect shares(tab).size == 2 and tab.is_disabled("Undo")
+}
+
+test "dirt and the ruler don't join up two drags by keys" {
+  set_time_limit(10m)
+  tab = open_page("bare")
+  tab.click("Ruler")
+  for (x, y) in [(100.0, 60.0), (300.0, 160.0)] {
+    point_at(tab, x, y)
+    drag_east(tab, 5)
+  }
+
+  expect ruler_figures(tab).starts_with("20.0 cells")
+
+  tab.press("e")
+  tab.click("Dirt")
+  for (x, y) in [(120.0, 60.0), (300.0, 160.0)] {
+    point_at(tab, x, y)
+    drag_east(tab, 6)
+  }
+
+  tab.click("Right-handed")
+  (first, between, second) = (every_fifth(120.0, 5), every_fifth(150.0, 29), every_fifth(300.0, 5))
+  expect fenced_at(tab, second, 160.0) == List.filled(5, true)
+  expect fenced_at(tab, between, 110.0) == List.filled(29, false)
+  tab.click("Undo")
+  expect fenced_at(tab, second, 160.0) == List.filled(5, false)
+  expect fenced_at(tab, first, 60.0) == List.filled(5, true)
 }
