@@ -1,9 +1,10 @@
 // Drags, on the page.
 import test_tabs { BrowserTab, css, wait }
 import ./helpers {
-  colors_along, drag, is_dirt, is_ember, lay_ruler, look, open_page, pause, point_at, rate_shown,
-  ruler_figures, shares, tap, tap_with,
+  colors_along, drag, is_dirt, is_ember, lay_ruler, look, number, open_page, pause, point_at,
+  rate_shown, ruler_figures, shares, tap, tap_with,
 }
+import ./tools { Tool }
 
 with test_tabs
 
@@ -145,4 +146,90 @@ test "dirt and the ruler don't join up two drags by keys" {
   tab.click("Undo")
   expect fenced_at(tab, second, 160.0) == List.filled(5, false)
   expect fenced_at(tab, first, 60.0) == List.filled(5, true)
+}
+
+// Lays a ruler with two keys and then three, and says whether it's still the same drag after what's
+// done in between. A new one is 12 cells long at most.
+fn goes_on_after(tab: BrowserTab, between: fn()) -> Bool {
+  tab.press_in(css("canvas"), "7")
+  point_at(tab, 100.0, 60.0)
+  drag_east(tab, 2)
+  between()
+  tab.focus(css("canvas"))
+  drag_east(tab, 3)
+  number(ruler_figures(tab).cut(' ').0) > 12.6
+}
+
+test "a drag by keys ends whenever anything else moves the pointer" {
+  set_time_limit(20m)
+  tab = open_page("bare")
+  pause(tab)
+  expect goes_on_after(tab, () => wait(1s))
+  expect goes_on_after(tab, () => tab.press("p"))
+  expect goes_on_after(tab, () => tab.press("+"))
+  tab.press("0")
+
+  var joined = List<Text>()
+  if goes_on_after(tab, () => point_at(tab, 108.0, 60.4)) { joined.push("a nudge of the mouse") }
+  if goes_on_after(tab, () => tab.hover("Help")) { joined.push("the mouse's leaving") }
+  if goes_on_after(tab, () => {
+    tab.finger_down(css("canvas"), 700.0, 300.0)
+    tab.cancel_touch()
+  }) {
+    joined.push("a finger")
+  }
+
+  if goes_on_after(tab, () => tab.scroll_by(css("canvas"), 0.0, 100.0)) { joined.push("the wheel") }
+
+  // The window's edge pushes the pointer along.
+  if goes_on_after(tab, () => {
+    for _ in 0..8 { tab.press("+") }
+  }) {
+    joined.push("zooming")
+  }
+
+  tab.press("0")
+  if goes_on_after(tab, () => tab.resize(390, 800)) { joined.push("turning the phone") }
+  expect joined == []
+}
+
+// The controls are worked by keys, so the mouse never leaves the face.
+test "a drag by keys ends when any control in the bar is used" {
+  set_time_limit(20m)
+  tab = open_page("bare")
+  pause(tab)
+  tap(tab, 300.0, 100.0)
+  tool_uses = Tool.all.map(tool => (tool.label, if tool == :ruler { "space" } else { "space 7" }))
+  uses = tool_uses + [
+    ("Undo", "enter"), ("Vapor", "right"), ("Clouds", "space"), ("Shape", "down"),
+    ("Scenes", "enter escape"), ("Record", "enter"), ("Notebook", "enter escape"),
+    ("Four times as fast", "space"), ("Pause", "enter"), ("Flatten the face", "enter"),
+    ("Help", "enter escape"),
+  ]
+  expect uses.size == tab.count(css(".bar button, .bar select, .bar input"))
+
+  var joined = List<Text>()
+  for (control, keys) in uses + [("Scenes", "up enter"), ("Scenes", "down escape")] {
+    if goes_on_after(tab, () => {
+      tab.focus(control)
+      for key in keys.split(' ') { tab.press(key) }
+    }) {
+      joined.push("{control}: {keys}")
+    }
+  }
+
+  expect joined == []
+}
+
+test "a control that's used by keys doesn't end a drag by the mouse" {
+  set_time_limit(10m)
+  tab = open_page("bare")
+  tab.click("Ruler")
+  point_at(tab, 100.0, 60.0)
+  tab.pointer_down()
+  point_at(tab, 110.0, 60.0)
+  tab.press_in("Pause", "enter")
+  point_at(tab, 130.0, 60.0)
+  tab.pointer_up()
+  expect ruler_figures(tab).starts_with("30.0 cells")
 }
