@@ -14,7 +14,9 @@ import ./touch
 pub view Controls() {
   <footer class="controls">
     <p class="hint">{tools.hint(tools.chosen)}</p>
-    <div class="glass bar"><Tools/><Settings/><Records/><Playback/></div>
+    <div class="glass bar" on.click={tools.end_keyed_drag()} on.input={tools.end_keyed_drag()}>
+      <Tools/><Settings/><Records/><Playback/>
+    </div>
   </footer>
 }
 

@@ -59,13 +59,21 @@ pub live reach: Ring? = match @chosen {
 
 pub fn choose(tool: Tool) { (@chosen, @last_dab) = (tool, none) }
 
-pub fn hover(at: Vec2?) { (@pointer, @is_keyed) = (at, false) }
+pub fn hover(at: Vec2?) {
+  end_keyed_drag()
+  (@pointer, @is_keyed) = (at, false)
+}
 
 pub fn aim(at: Vec2) { (@pointer, @is_keyed) = (at, true) }
 
 pub fn press(at: Vec2) { (@pointer, @last_dab, @is_held) = (at, none, true) }
 
 pub fn release() { (@last_dab, @is_held) = (none, false) }
+
+// Keys are never lifted as a mouse's button is, so other things have to end their drag.
+pub fn end_keyed_drag() {
+  if @is_keyed { @last_dab = none }
+}
 
 pub fn tap(at: Vec2) {
   bench.begin_touch()

@@ -52,10 +52,11 @@ pub fn press_key(event: KeyEvent) {
   move_view(motion, window)
 }
 
-// Moves the pointer for a key. A drag lasts until it's moved without one.
+// Moves the pointer for a key. A drag can't go on if the window's edge has pushed the pointer away.
 pub fn steer(way: Vec2, is_dragging: Bool) {
   from = keyed_place()
   to = @viewport.shifted(from, way * key_stride, whole_window())
+  if tools.pointer is some(at) and (at - from).length() > 0.5 { tools.end_keyed_drag() }
   if is_dragging and tools.chosen.takes_drags { tools.drag(from, to) } else { tools.release() }
   tools.aim(to)
 }
