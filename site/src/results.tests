@@ -147,6 +147,28 @@ test "the experiment can be run with only a keyboard" {
   expect tab.count(css("dialog, .ruler")) == 0
 }
 
+test "when the GPU has gone for good, the notebook opens by mouse or keys, with the same table" {
+  set_time_limit(40m)
+  tab = open_page("single")
+  tab.click("Four times as fast")
+  lay_ruler(tab, (192.0, 120.0), (192.0, 150.0))
+  record(tab)
+  rows = notebook_rows(tab)
+  for control in ["Notebook", "Download", "Close"] { tab.click(control) }
+  tab.lose_gpu(missing_for: 24h)
+  wait(1m)
+  expect tab.is_visible("This page needs WebGPU.")
+  expect rows.size == 1 and notebook_rows(tab) == rows
+
+  tab.focus(css("canvas"))
+  tab_to(tab, "Notebook")
+  tab.press("enter")
+  tab_to(tab, "Download", key: "shift+tab")
+  tab.press("enter")
+  [before, after] = tab.downloads() else panic("the notebook was downloaded twice")
+  expect after == before and after.text().lines().size == 2
+}
+
 // This takes ten minutes, so it only runs with `stet test --browser --only fifty`. That's long
 // enough for the wall of a pit to pass 1,000 layers.
 test "with fifty rows, Record is refused until one is removed" {
