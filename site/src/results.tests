@@ -169,6 +169,59 @@ test "when the GPU has gone for good, the notebook opens by mouse or keys, with 
   expect after == before and after.text().lines().size == 2
 }
 
+// The notebook has to be open. Each row is given by its vapor.
+fn expect_rows_and_close(tab: BrowserTab, vapors: [Int]) {
+  expect tab.texts(css(".notebook tbody tr:has(button)"))
+    == vapors.map(vapor => "{vapor} hexagon on 29.4 0.000 —")
+  tab.click("Download")
+  file = tab.downloads().last() else panic("the notebook was downloaded")
+  expect file.text().lines()[1..].join(" ")
+    == vapors.map(vapor => "{vapor},hexagon,on,29.4,0.000,").join(" ")
+  tab.click("Close")
+}
+
+type Mishap = scene_link | hiding | keys | small_window
+
+test "whatever happens short of a reload, with a GPU or without, every row can be read and downloaded" {
+  set_time_limit(40m)
+  tab = open_page("bare")
+  tab.click("Four times as fast")
+  lay_ruler(tab, (192.0, 120.0), (192.0, 150.0))
+  var vapors: List<Int> = [60, 80, 120]
+  for vapor in vapors {
+    tab.type("Vapor", "{vapor}")
+    record(tab)
+  }
+
+  // The GPU goes in the middle of a recording, with the notebook open. It comes back the first
+  // time.
+  tab.set_frame_rate(2)
+  for missing_for in [1s, 24h] {
+    for control in ["Record", "Notebook"] { tab.click(control) }
+    tab.lose_gpu(missing_for: missing_for)
+    wait(6s)
+    tab.click("Remove row 1")
+    _ = vapors.remove(0)
+    expect_rows_and_close(tab, vapors)
+    expect tab.is_visible("This page needs WebGPU.") == (missing_for == 24h)
+    for mishap in Mishap.all {
+      match mishap {
+        :scene_link => tab.visit(if missing_for == 24h { "/#pair" } else { "/#single" })
+        :hiding => {
+          tab.hide()
+          wait(1m)
+          tab.show()
+        }
+        :keys => for key in ["1", "e", "ctrl+z", "?", "escape"] { tab.press(key) }
+        :small_window => tab.resize(320, 568)
+      }
+
+      tab.click("Notebook")
+      expect_rows_and_close(tab, vapors)
+    }
+  }
+}
+
 // This takes ten minutes, so it only runs with `stet test --browser --only fifty`. That's long
 // enough for the wall of a pit to pass 1,000 layers.
 test "with fifty rows, Record is refused until one is removed" {
