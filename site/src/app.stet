@@ -1,7 +1,7 @@
 // The page: the crystal fills the window, and the rest floats over it.
 import widgets/toasts
 import widgets/tooltips
-import ./controls { Controls }
+import ./controls { Controls, ControlsWithoutGpu }
 import ./keys { Help }
 import ./readings { Readings }
 import ./results { Results }
@@ -13,6 +13,7 @@ view Page() {
     <Readings/>
     if stage.has_gpu == false {
       <p class="glass notice" role="alert">"This page needs WebGPU."</p>
+      <ControlsWithoutGpu/>
     } else {
       <Controls/>
     }

@@ -470,7 +470,7 @@ test "after the GPU is lost, the same defects grow again" {
 test "without a GPU, the page says what it needs" {
   tab = open_tab("/")
   wait(1s)
-  expect tab.is_visible("This page needs WebGPU.")
+  expect tab.is_visible("This page needs WebGPU.") and tab.count(css("button")) == 0
 }
 
 test "two refusals can be read, and leave the controls, the hint and the panel clear" {

@@ -20,6 +20,13 @@ pub view Controls() {
   </footer>
 }
 
+// With no GPU, all that's left to do is to get at the rows.
+pub view ControlsWithoutGpu() {
+  if not recorder.book.rows.is_empty() {
+    <footer class="controls"><div class="glass bar tools"><NotebookButton/></div></footer>
+  }
+}
+
 view Tools() {
   <div class="tools" role="group" aria-label="Tools">
     for tool in Tool.all {
@@ -84,10 +91,14 @@ view Records() {
       <Icon name={if recorder.is_recording { icons.circle_stop } else { icons.circle_dot }}/>
       if recorder.is_recording { "Cancel" } else { "Record" }
     </button>
-    <button class="plain" on.click={results.open()}>
-      <Icon name={icons.notebook_text}/>"Notebook"
-    </button>
+    <NotebookButton/>
   </div>
+}
+
+view NotebookButton() {
+  <button class="plain" on.click={results.open()}>
+    <Icon name={icons.notebook_text}/>"Notebook"
+  </button>
 }
 
 view Playback() {
