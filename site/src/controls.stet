@@ -11,10 +11,16 @@ import ./scenes { Scene }
 import ./tools { Tool }
 import ./touch
 
+// The bar hears the events of all its controls, and any of them ends a drag by keys.
 pub view Controls() {
   <footer class="controls">
     <p class="hint">{tools.hint(tools.chosen)}</p>
-    <div class="glass bar" on.click={tools.end_keyed_drag()} on.input={tools.end_keyed_drag()}>
+    <div
+      class="glass bar"
+      role="presentation"
+      on.click={tools.end_keyed_drag()}
+      on.input={tools.end_keyed_drag()}
+    >
       <Tools/><Settings/><Records/><Playback/>
     </div>
   </footer>
