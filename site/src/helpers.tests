@@ -254,3 +254,12 @@ pub fn expect_readable_side_view(tab: BrowserTab) {
   expect not tab.overflows_horizontally(css(".readings"))
   for k, label in labels { expect not labels[..k].any(other => other.overlaps(label)) }
 }
+
+// None of these parts has been scrolled out of the dialog that's open.
+pub fn expect_in_view_in_dialog(tab: BrowserTab, parts: Str) {
+  expect_inside_window(tab, "dialog")
+  frame = tab.bounding_box(css("dialog"))
+  for box in tab.bounding_boxes(css(parts)) {
+    expect frame.y <= box.y and box.y + box.height <= frame.y + frame.height
+  }
+}

@@ -1,0 +1,29 @@
+// The help, on the page.
+import test_tabs { BrowserTab, css }
+import ./helpers { expect_in_view_in_dialog, open_page, pause }
+
+with test_tabs
+
+fn expect_start_of_help(tab: BrowserTab) {
+  expect tab.texts(css(".help h2")) == ["How it works"]
+  expect_in_view_in_dialog(tab, ".help h2, .help p:first-of-type")
+}
+
+test "the help opens at its start on a phone and a short laptop, even after it's been scrolled" {
+  set_time_limit(10m)
+  for (has_touch, width, height) in [(true, 390, 800), (false, 1366, 625)] {
+    tab = open_page("bare", has_touch: has_touch)
+    pause(tab)
+    tab.resize(width, height)
+    for is_escaped in [false, true, false] {
+      if has_touch { tab.tap("Help") } else { tab.press("?") }
+      expect_start_of_help(tab)
+      tab.scroll_by(css("dialog"), 0.0, 3000.0)
+      expect_in_view_in_dialog(tab, ".help footer button")
+      if is_escaped { tab.press("escape") } else { tab.click("Close") }
+      expect tab.count(css("dialog")) == 0
+    }
+
+    tab.close()
+  }
+}
