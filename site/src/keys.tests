@@ -1,4 +1,4 @@
-// The help, on the page.
+// The help, and how every dialog opens.
 import test_tabs { BrowserTab, css }
 import ./helpers { expect_in_view_in_dialog, open_page, pause }
 
@@ -22,6 +22,26 @@ test "the help opens at its start on a phone and a short laptop, even after it's
       expect_in_view_in_dialog(tab, ".help footer button")
       if is_escaped { tab.press("escape") } else { tab.click("Close") }
       expect tab.count(css("dialog")) == 0
+    }
+
+    tab.close()
+  }
+}
+
+test "every dialog opens at its heading, in any window" {
+  set_time_limit(20m)
+  upright = [(320, 568), (390, 800), (768, 1024)]
+  sideways = [(568, 320), (667, 331), (844, 340), (1143, 696), (1366, 625)]
+  for has_touch in [false, true] {
+    tab = open_page("bare", has_touch: has_touch)
+    pause(tab)
+    for control in ["Notebook", "Help"] {
+      for (width, height) in upright[..] + sideways {
+        tab.resize(width, height)
+        tab.click(control)
+        expect_in_view_in_dialog(tab, "dialog h2, dialog h2 + p")
+        tab.click("Close")
+      }
     }
 
     tab.close()
