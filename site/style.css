@@ -92,6 +92,7 @@ canvas { position: fixed; inset: 0; width: 100%; height: 100%; touch-action: non
 .point.cloudy { fill: none; }
 
 .help { width: 46rem; max-width: calc(100vw - 2rem); }
+.help h2 { outline: none; }
 .help p { margin: 0 0 0.7em; color: inherit; }
 .help .shortcuts { display: block; columns: 3 9rem; column-gap: 2rem; }
 

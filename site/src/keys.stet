@@ -60,7 +60,8 @@ pub fn press(event: KeyEvent) {
 pub view Help() {
   if @shows_help {
     <dialog.Dialog class="help" aria-label="How it works" on.close={@shows_help = false}>
-      <h2>"How it works"</h2>
+      // Otherwise the focus would start at Close, and the browser would scroll to that.
+      <h2 tabindex="-1" autofocus>"How it works"</h2>
       <p>
         "Atoms from the vapor stick only at the edge of a layer, so a flat face can't grow. A screw defect leaves a step that's pinned at one end. It winds into a spiral, and never runs out."
       </p>

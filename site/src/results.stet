@@ -11,11 +11,18 @@ import ./rules/notebook { Row, max_rows }
 
 var is_open = false
 
-pub fn open() { @is_open = true }
+// Close has the focus at first, and in a short window the browser scrolls past the rows to it.
+pub action open() {
+  skip if running
+
+  @is_open = true
+  await next_draw()
+  Window.scroll("notebook", 0, 0)
+}
 
 pub view Results() {
   if @is_open {
-    <dialog.Dialog class="notebook" aria-label="Notebook" on.close={@is_open = false}>
+    <dialog.Dialog id="notebook" class="notebook" aria-label="Notebook" on.close={@is_open = false}>
       <h2>"Notebook " <small>"{recorder.book.rows.size} of {max_rows} rows"</small></h2>
       <div class="pages"><Plot rows={recorder.book.rows}/><Rows rows={recorder.book.rows}/></div>
       <footer>
