@@ -1,6 +1,6 @@
 // The panel shares the window with the hint and the bar.
 import test_tabs { BrowserTab, css, wait }
-import ./helpers { drag, expect_inside_window, lay_ruler, open_page, pause }
+import ./helpers { drag, expect_inside_window, lay_ruler, open_page, pause, tap_with }
 
 with test_tabs
 
@@ -48,5 +48,53 @@ test "on a small phone, or one on its side, a loop's answer and a ruler's are un
     boxes = tab.bounding_boxes(css(controls))
     for k, box in boxes { expect not boxes[..k].any(other => other.overlaps(box)) }
     for control in ["Cancel", "Record", "Dirt", "Help", "Close"] { tab.tap(control) }
+  }
+}
+
+// These are on both sides of each size at which the style sheet changes the layout.
+fn all_windows() -> List<(Int, Int)> {
+  sideways = [568, 640, 641, 740, 844, 1143].flat_map(
+    width => [320, 360, 400, 401, 470, 620, 621].map(height => (width, height))
+  )
+  sideways + [320, 360, 390, 559].flat_map(width => [568, 621, 800].map(height => (width, height)))
+}
+
+// Puff has the longest hint.
+test "the hint and the bar cover nothing in the panel, in any window" {
+  set_time_limit(60m)
+  tab = open_page("pair", has_touch: each(false, true))
+  pause(tab)
+  var covered = List<(Text, List<Text>)>()
+  for shown in ["nothing", "a loop", "a loop and a recording", "a recording"] {
+    match shown {
+      "a loop" => draw_loop(tab)
+      "a loop and a recording" => {
+        lay_ruler(tab, (192.0, 120.0), (192.0, 150.0))
+        tab.click("Record")
+      }
+      "a recording" => tap_with(tab, "Loop", 300.0, 100.0)
+      else => {}
+    }
+
+    tab.click("Puff")
+    covered.push((shown, covered_in(tab, all_windows())))
+  }
+
+  expect covered.filter(((_, windows)) => not windows.is_empty()) == []
+}
+
+test "the hint shows wherever it has room" {
+  set_time_limit(10m)
+  tab = open_page("pair", has_touch: true)
+  pause(tab)
+  for windows in [[(844, 340), (667, 331), (320, 568)], [(1143, 696), (390, 800), (1366, 625)]] {
+    for (width, height) in windows {
+      tab.resize(width, height)
+      expect tab.is_visible(css(".hint"))
+    }
+
+    tab.resize(1143, 696)
+    draw_loop(tab)
+    lay_ruler(tab, (192.0, 120.0), (192.0, 150.0))
   }
 }
