@@ -4,6 +4,9 @@
 
 :root { --font-size: 14px; --radius: 8px; }
 html, body { height: 100%; overflow: hidden; background: #0d0e24; }
+
+/* The controls have the height that the panel leaves. */
+main { position: fixed; inset: 12px; display: grid; grid-template: minmax(0, auto) minmax(0, 1fr) / 100%; gap: 2px; }
 canvas { position: fixed; inset: 0; width: 100%; height: 100%; touch-action: none; cursor: crosshair; }
 
 .glass {
@@ -15,7 +18,7 @@ canvas { position: fixed; inset: 0; width: 100%; height: 100%; touch-action: non
   box-shadow: 0 6px 24px rgb(0 0 20 / 0.35);
 }
 
-.readings { position: fixed; top: 12px; left: 12px; width: 284px; padding: 10px 14px; pointer-events: none; }
+.readings { position: relative; align-self: start; width: 284px; padding: 10px 14px; pointer-events: none; }
 .standings { display: flex; height: 8px; margin-top: 8px; overflow: hidden; border-radius: 4px; background: rgb(255 255 255 / 0.1); }
 .standings span { flex: none; transition: width 250ms linear; }
 .readings .loop { padding-top: 8px; border-top: 1px solid rgb(255 255 255 / 0.12); }
@@ -46,12 +49,16 @@ canvas { position: fixed; inset: 0; width: 100%; height: 100%; touch-action: non
 .notice { position: fixed; top: 50%; left: 50%; translate: -50% -50%; padding: 16px 24px; }
 
 /* The space beside the bar still belongs to the crystal. */
-.controls { position: fixed; inset: auto 12px 12px; display: grid; justify-items: center; gap: 6px; pointer-events: none; }
-.hint { margin: 0; padding: 3px 12px; border-radius: 12px; text-align: center; color: #f2f3ff; background: rgb(11 12 32 / 0.78); }
-.bar { display: flex; flex-wrap: wrap; align-items: center; justify-content: center; gap: 6px 9px; padding: 6px 8px; pointer-events: auto; }
+.controls { position: relative; align-self: end; max-height: 100%; display: flex; flex-direction: column; align-items: center; justify-content: flex-end; gap: 6px; pointer-events: none; }
+.hint { margin: 0; padding: 3px 12px; border-radius: 12px; font-size: min(1em, 2.2vw); text-align: center; color: #f2f3ff; background: rgb(11 12 32 / 0.78); }
+.bar { flex: none; display: flex; flex-wrap: wrap; align-items: center; justify-content: center; gap: 6px 9px; padding: 6px 8px; pointer-events: auto; }
 .tools, .choices, .playback { display: flex; align-items: center; }
 .choices { gap: 4px; }
 .playback { gap: 1px; }
+
+/* The hint's room is the first thing to shrink, and the hint is then left out. */
+.hint-room { container: hint-room / size; width: 100%; height: 29px; display: flex; align-items: flex-end; justify-content: center; }
+@container hint-room (height < 29px) { .hint { display: none; } }
 
 .tools button { display: grid; justify-items: center; gap: 2px; min-width: 50px; padding: 6px 7px 4px; border-radius: 9px; font-size: 11.5px; white-space: nowrap; color: #c3c7e6; }
 .tools button svg { width: 20px; height: 20px; }
@@ -96,13 +103,20 @@ canvas { position: fixed; inset: 0; width: 100%; height: 100%; touch-action: non
 .help p { margin: 0 0 0.7em; color: inherit; }
 .help .shortcuts { display: block; columns: 3 9rem; column-gap: 2rem; }
 
-@media (max-width: 640px) {
-  .readings { inset: 6px 6px auto; width: auto; padding: 6px 12px; }
+/* A phone has a small panel, whichever way up it is. */
+@media (max-width: 640px), (max-height: 400px) {
+  main { inset: 6px; }
+  .readings { padding: 6px 12px; }
   .readings h1 { font-size: 15px; }
   .readings dl { margin-top: 4px; font-size: 11px; line-height: 1.3; }
   .standings { height: 5px; margin-top: 4px; }
-  .controls { inset: auto 6px 6px; }
+}
+
+@media (max-width: 640px) {
+  .readings { width: auto; }
   .hint { font-size: 12px; }
+  .hint-room { height: 42px; }
+  @container hint-room (height < 42px) { .hint { display: none; } }
   .bar { gap: 2px min(10px, 8vw - 22px); padding: 4px; }
   .tools button { min-width: min(44px, 11vw); padding-inline: min(5px, 4vw - 11px); font-size: 10.5px; }
   .supply { width: min(130px, 24vw); }

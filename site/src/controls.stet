@@ -14,7 +14,7 @@ import ./touch
 // The bar hears the events of all its controls, and any of them ends a drag by keys.
 pub view Controls() {
   <footer class="controls">
-    <p class="hint">{tools.hint(tools.chosen)}</p>
+    <div class="hint-room"><p class="hint">{tools.hint(tools.chosen)}</p></div>
     <div
       class="glass bar"
       role="presentation"

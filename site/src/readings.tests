@@ -42,12 +42,15 @@ test "on a small phone, or one on its side, a loop's answer and a ruler's are un
   tab.click("Record")
   expect tab.count(css("progress")) == 1 and covered_in(tab, phones) == []
 
-  // A tap fails if something else is in its way.
+  // A tap fails if something else is in its way. Two quick ones in one place would count as one.
   for (width, height) in phones {
     tab.resize(width, height)
     boxes = tab.bounding_boxes(css(controls))
     for k, box in boxes { expect not boxes[..k].any(other => other.overlaps(box)) }
-    for control in ["Cancel", "Record", "Dirt", "Help", "Close"] { tab.tap(control) }
+    for control in ["Cancel", "Record", "Dirt", "Help", "Close"] {
+      tab.tap(control)
+      wait(1s)
+    }
   }
 }
 
