@@ -1,4 +1,5 @@
 # Reviews
+The six bugs below have since been fixed, and the owner has settled the questions. README.md has the rules.
 
 ## 2027-01-09, after Undo (7cd627e)
 It was all seen in Chromium on a software GPU, in a window of 1143 by 696, unless it says otherwise. Places are in cells, from the face's top left.
