@@ -1,10 +1,14 @@
 import math
 import test_tabs { BrowserTab, css, open_tab, wait }
-import ./helpers {
-  atoms_added, brightness, color, colors_along, count_steps, grow_for, hurry_then_pause, is_bare,
-  is_blue, is_dirt, is_ember, is_gold, is_green, point_at, is_rose, look, open_page, drag, pause,
-  pin_sixteen, drop_all_specks, expect_messages_clear_of, tap_middle, shares, tap, tap_with, tints,
-  marks_near, marks_near_pixel,
+import ./page_tests/helpers/doing {
+  drag, drop_all_specks, hurry_then_pause, open_page, pause, pin_sixteen, point_at, tap, tap_middle,
+  tap_with,
+}
+import ./page_tests/helpers/expecting { expect_messages_clear_of }
+import ./page_tests/helpers/reading { atoms_added, shares, tints }
+import ./page_tests/helpers/seeing {
+  brightness, color, colors_along, count_steps, grow_for, is_bare, is_blue, is_dirt, is_ember,
+  is_gold, is_green, is_rose, look, marks_near, marks_near_pixel,
 }
 import ./picture/eye { Seen }
 

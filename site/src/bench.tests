@@ -1,10 +1,11 @@
 // Undo, on the page.
 import test_tabs { BrowserTab, css, wait }
-import ./helpers {
-  atoms_added, color, colors_along, drag, hurry_then_pause, is_dirt, lay_ruler, look, open_page,
-  open_scene, pause, point_at, rate_shown, ruler_figures, shares, tap, tap_with, tints, is_ember,
-  expect_inside_window,
+import ./page_tests/helpers/doing {
+  drag, hurry_then_pause, lay_ruler, open_page, open_scene, pause, point_at, tap, tap_with,
 }
+import ./page_tests/helpers/expecting { expect_inside_window }
+import ./page_tests/helpers/reading { atoms_added, rate_shown, ruler_figures, shares, tints }
+import ./page_tests/helpers/seeing { color, colors_along, is_dirt, is_ember, look }
 
 with test_tabs
 

@@ -1,8 +1,7 @@
 import test_tabs { BrowserTab, css, wait }
-import ./helpers {
-  brightness, color, colors_along, drag, grow_for, hurry_then_pause, lay_ruler, look, marks_near,
-  open_page, pause, ruler_figures, tap, side_view, rate_shown, number, tints,
-}
+import ./page_tests/helpers/doing { drag, hurry_then_pause, lay_ruler, open_page, pause, tap }
+import ./page_tests/helpers/reading { number, rate_shown, ruler_figures, side_view, tints }
+import ./page_tests/helpers/seeing { brightness, color, grow_for, look, marks_near }
 import ./picture/eye { Seen }
 
 with test_tabs

@@ -1,6 +1,7 @@
 // The help, and how every dialog opens.
 import test_tabs { BrowserTab, css }
-import ./helpers { expect_in_view_in_dialog, open_page, pause }
+import ./page_tests/helpers/doing { open_page, pause }
+import ./page_tests/helpers/expecting { expect_in_view_in_dialog }
 
 with test_tabs
 

@@ -1,6 +1,7 @@
 // The panel shares the window with the hint and the bar.
 import test_tabs { BrowserTab, css, wait }
-import ./helpers { drag, expect_inside_window, lay_ruler, open_page, pause, tap_with }
+import ./page_tests/helpers/doing { drag, lay_ruler, open_page, pause, tap_with }
+import ./page_tests/helpers/expecting { expect_inside_window }
 
 with test_tabs
 

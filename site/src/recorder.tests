@@ -1,8 +1,8 @@
 import test_tabs { BrowserTab, css, wait }
-import ./helpers {
-  drag, lay_ruler, atoms_added, notebook_rows, number, open_page, open_scene, pause, progress, tap,
-  tap_with, point_at, finish_recording,
+import ./page_tests/helpers/doing {
+  drag, finish_recording, lay_ruler, open_page, open_scene, pause, point_at, tap, tap_with,
 }
+import ./page_tests/helpers/reading { atoms_added, notebook_rows, number, progress }
 
 with test_tabs
 

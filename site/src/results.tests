@@ -1,9 +1,11 @@
 import math
 import test_tabs { BrowserTab, browser_only, css, wait }
-import ./helpers {
-  drag, expect_inside_window, expect_readable_side_view, pause, tap, finish_recording, look,
-  lay_ruler, notebook_rows, number, open_page, open_scene, plotted,
+import ./page_tests/helpers/doing {
+  drag, finish_recording, lay_ruler, open_page, open_scene, pause, tap,
 }
+import ./page_tests/helpers/expecting { expect_inside_window, expect_readable_side_view }
+import ./page_tests/helpers/reading { notebook_rows, number, plotted }
+import ./page_tests/helpers/seeing { look }
 
 with test_tabs
 

@@ -1,9 +1,8 @@
 // Drags, on the page.
 import test_tabs { BrowserTab, css, wait }
-import ./helpers {
-  colors_along, drag, is_dirt, is_ember, lay_ruler, look, number, open_page, pause, point_at,
-  rate_shown, ruler_figures, shares, tap, tap_with,
-}
+import ./page_tests/helpers/doing { drag, lay_ruler, open_page, pause, point_at, tap, tap_with }
+import ./page_tests/helpers/reading { number, rate_shown, ruler_figures, shares }
+import ./page_tests/helpers/seeing { colors_along, is_dirt, is_ember, look }
 import ./tools { Tool }
 
 with test_tabs

@@ -1,0 +1,73 @@
+// What the panel and the notebook say.
+import test_tabs { BoundingBox, BrowserTab, css }
+
+pub fn number(text: Str) -> F64 { text.to_float() else panic("{text} isn't a number") }
+
+// ## The panel
+
+// Each defect's share of the ground, in percent, from the oldest defect to the newest.
+pub fn shares(tab: BrowserTab) -> List<F64> {
+  parts_of_bar(tab).map(part => {
+    tab.name_of(part).strip_suffix("%")?.to_float() else panic("a share is a percentage")
+  })
+}
+
+// The color of each part of the bar, as it's written in the part's style.
+pub fn tints(tab: BrowserTab) -> List<Text> {
+  parts_of_bar(tab).map(part => {
+    style = tab.attribute(part, "style") else panic("a part has a style")
+    Text((style.cut_text("background-color:").1 else panic("a part has a color")).cut(';').0)
+  })
+}
+
+fn parts_of_bar(tab: BrowserTab) -> List<Text> {
+  List.filled_by(tab.count(css(".standings span")), k => css(".standings :nth-child({k + 1})"))
+}
+
+pub fn atoms_added(tab: BrowserTab) -> Text { tab.texts(css(".ledger dd"))[0] }
+
+// The length, the steps up and down, and the spacing.
+pub fn ruler_figures(tab: BrowserTab) -> Text { tab.texts(css(".ruler dd"))[..4].join(", ") }
+
+pub fn rate_shown(tab: BrowserTab) -> Text { tab.texts(css(".ruler dd"))[4] }
+
+// Each terrace of the side view: how far along it starts, as a fraction of the ruler, and its layer
+// by the labels on the scale.
+pub fn side_view(tab: BrowserTab) -> List<(F64, Int)> {
+  labels = tab.texts(css(".heights span")).map(label => number(label.replace("−", "-")))
+  marks = tab.bounding_boxes(css(".heights span")).map(box => box.y + box.height / 2.0)
+  (view, last) = (tab.bounding_box(css(".side-view svg")), labels.size - 1)
+  tab.bounding_boxes(css(".side-view rect")).map(box => {
+    layer = labels[0] + (labels[last] - labels[0]) * (box.y - marks[0]) / (marks[last] - marks[0])
+    (((box.x - view.x) / view.width).round_to(2), layer.round().to_int_clamped())
+  })
+}
+
+// In ticks.
+pub fn progress(tab: BrowserTab) -> F64 { number(tab.value(css("progress"))) }
+
+// ## The notebook
+
+// Each row of the notebook, with spaces between its fields.
+pub fn notebook_rows(tab: BrowserTab) -> List<Text> {
+  tab.click("Notebook")
+  rows = tab.texts(css(".notebook tbody tr:has(button)"))
+  tab.click("Close")
+  rows
+}
+
+// The vapor and the rate of each of the plot's points, going by the labels on its axes.
+pub fn plotted(tab: BrowserTab) -> List<(F64, F64)> {
+  (across, up) = (tab.bounding_boxes(css(".vapor")), tab.bounding_boxes(css(".rate")))
+  (vapors, rates) = (tab.texts(css(".vapor")).map(number), tab.texts(css(".rate")).map(number))
+  expect vapors[0] == 0.0 and rates[0] == 0.0
+  (xs, ys) = (across.map(box => middle(box).0), up.map(box => middle(box).1))
+  tab.bounding_boxes(css(".plot > svg .point")).map(
+    box => (
+      vapors[1] * (middle(box).0 - xs[0]) / (xs[1] - xs[0]),
+      rates[1] * (middle(box).1 - ys[0]) / (ys[1] - ys[0]),
+    )
+  )
+}
+
+fn middle(box: BoundingBox) -> (F64, F64) { (box.x + box.width / 2.0, box.y + box.height / 2.0) }
