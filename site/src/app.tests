@@ -5,7 +5,7 @@ import ./page_tests/helpers/doing {
   tap_with,
 }
 import ./page_tests/helpers/expecting { expect_messages_clear_of }
-import ./page_tests/helpers/reading { atoms_added, shares, tints }
+import ./page_tests/helpers/reading { Ledger, ledger, loop_figures, shares, tints }
 import ./page_tests/helpers/seeing {
   brightness, color, colors_along, count_steps, grow_for, is_bare, is_blue, is_dirt, is_ember,
   is_gold, is_green, is_rose, look, marks_near, marks_near_pixel,
@@ -170,7 +170,7 @@ test "a loop shows and counts its steps, which add up to the twist inside" {
   tab.click("Loop")
   drag(tab, [(170.0, 60.0), (240.0, 60.0), (240.0, 140.0), (170.0, 140.0)])
   grow_for(tab, 400ms)
-  expect tab.texts(css(".loop dd")) == ["3", "2", "+1", "+1"]
+  expect loop_figures(tab).summary() == "3 up, 2 down, +1 and +1"
   expect colors_along(tab, (240.0, 98.0), (0.0, 0.5), 8).any(is_gold)
   down_mark = colors_along(tab, (240.0, 118.0), (0.0, 0.5), 8)
   expect down_mark.any(seen => seen.b > 240 and seen.r < 130) and not down_mark.any(is_gold)
@@ -179,8 +179,8 @@ test "a loop shows and counts its steps, which add up to the twist inside" {
   tab.click("Pause")
   tab.click("Four times as fast")
   grow_for(tab, 2500ms)
-  counts = tab.texts(css(".loop dd"))
-  expect counts[0] != "3" and counts[2..] == ["+1", "+1"]
+  grown = loop_figures(tab)
+  expect grown.up != "3" and grown.totals() == "+1 and +1"
 
   tap(tab, 300.0, 100.0)
   expect tab.count(css(".loop")) == 0
@@ -193,13 +193,13 @@ test "a loop's count follows the defects as they're pinned and erased, even whil
   tab.click("Loop")
   drag(tab, [(170.0, 60.0), (240.0, 60.0), (240.0, 140.0), (170.0, 140.0)])
   for (tool, x, y, counts) in [
-    ("Left-handed", 200.0, 120.0, "0 1 −1 −1"),
-    ("Right-handed", 120.0, 80.0, "1 2 −1 −1"),
-    ("Erase", 200.0, 120.0, "1 1 0 0"),
+    ("Left-handed", 200.0, 120.0, "0 up, 1 down, −1 and −1"),
+    ("Right-handed", 120.0, 80.0, "1 up, 2 down, −1 and −1"),
+    ("Erase", 200.0, 120.0, "1 up, 1 down, 0 and 0"),
   ] {
     tap_with(tab, tool, x, y)
     wait(400ms)
-    expect tab.texts(css(".loop dd")).join(" ") == counts
+    expect loop_figures(tab).summary() == counts
   }
 }
 
@@ -211,15 +211,15 @@ test "a mark shows how many steps it stands for, and keeps up as the twist chang
   tab.click("Loop")
   drag(tab, [(160.0, 80.0), (224.0, 80.0), (224.0, 140.0), (160.0, 140.0)])
   for (counts, marks) in [
-    ("3 0", Seen { ups: 1, numbers: [3] }),
-    ("2 0", Seen { ups: 1, numbers: [2] }),
-    ("1 0", Seen { ups: 1 }),
-    ("0 0", Seen {}),
-    ("0 1", Seen { downs: 1 }),
-    ("0 2", Seen { downs: 1, numbers: [-2] }),
+    ("3 up, 0 down", Seen { ups: 1, numbers: [3] }),
+    ("2 up, 0 down", Seen { ups: 1, numbers: [2] }),
+    ("1 up, 0 down", Seen { ups: 1 }),
+    ("0 up, 0 down", Seen {}),
+    ("0 up, 1 down", Seen { downs: 1 }),
+    ("0 up, 2 down", Seen { downs: 1, numbers: [-2] }),
   ] {
     grow_for(tab, 400ms)
-    expect tab.texts(css(".loop dd"))[..2].join(" ") == counts
+    expect loop_figures(tab).steps() == counts
     expect marks_near(tab, 224.0, 110.0) == marks
     tap_with(tab, "Left-handed", 192.0, 110.0)
   }
@@ -256,7 +256,7 @@ test "both of a pit's walls have a number, on a laptop and on a phone" {
   tab.click("Loop")
   drag(tab, [(100.0, 70.0), (262.0, 70.0), (262.0, 150.0), (100.0, 150.0)])
   grow_for(tab, 400ms)
-  expect tab.texts(css(".loop dd")) == ["28", "27", "+1", "+1"]
+  expect loop_figures(tab).summary() == "28 up, 27 down, +1 and +1"
   expect [83.0, 141.0].map(y => marks_near(tab, 262.0, y).numbers) == [[9], [-7]]
 
   // The pit is off to the east of what a phone shows at first.
@@ -279,7 +279,7 @@ test "zoomed in, a tight loop counts its defect, and a short drag erases what it
   angles = List.filled_by(9, k => F64(k) * math.tau / 8.0)
   drag(tab, angles.map(angle => (191.5 + 11.5 * angle.cos(), 119.0 + 11.5 * angle.sin())))
   wait(400ms)
-  expect tab.texts(css(".loop dd")) == ["1", "0", "+1", "+1"]
+  expect loop_figures(tab).summary() == "1 up, 0 down, +1 and +1"
 
   tab.click("Erase")
   drag(tab, [(241.0, 119.0), (219.0, 119.0)])
@@ -290,17 +290,17 @@ test "the panel shows the atoms balancing, the ground that's held and the narrow
   set_time_limit(10m)
   tab = open_page("bare")
   wait(400ms)
-  expect tab.texts(css(".ledger dd")) == ["0", "0", "14.0 cells"]
+  expect ledger(tab) == Ledger { added: "0", taken: "0", narrowest_gap: "14.0 cells" }
 
   tab.type("Vapor", "175")
   tab.click("Four times as fast")
   tap(tab, 200.0, 100.0)
   wait(1500ms)
-  [added, taken, gap] = tab.texts(css(".ledger dd")) else panic("the ledger has three rows")
-  expect added == taken and added.size >= "10,000,000".size and gap == "8.0 cells"
+  Ledger { added, taken, narrowest_gap } = ledger(tab)
+  expect added == taken and added.size >= "10,000,000".size and narrowest_gap == "8.0 cells"
 
   // Its hexagon is some 55 cells from middle to corner by now, on a face of 384 by 272.
-  held = tab.name_of(css(".standings span")).strip_suffix("%")?.to_float() else 0.0
+  [held] = shares(tab) else panic("there's one defect")
   expect 4.0 < held < 12.0
 }
 
@@ -363,7 +363,7 @@ test "the clouds are on at first, and stay off through a scene and its head star
     tab.click("Triangles")
     pause(tab)
     expect tab.is_checked("Clouds") == has_clouds
-    built.push(atoms_added(tab))
+    built.push(ledger(tab).added)
   }
 
   expect built[0] == built[2] and built[0] != built[1]
@@ -427,7 +427,7 @@ test "every tool can be used with only a keyboard" {
   for key in ["5", "a", "s"] { tab.press(key) }
   for way in "wwaassdd".chars { tab.press("shift+{way}") }
   grow_for(tab, 400ms)
-  expect tab.texts(css(".loop dd")) == ["2", "0", "+2", "+2"]
+  expect loop_figures(tab).summary() == "2 up, 0 down, +2 and +2"
   expect colors_along(tab, (197.0, 121.0), (0.33, 0.0), 4).any(seen => brightness(seen) > 150)
 
   for key in ["e", "6", "w", "d", "e"] { tab.press(key) }
@@ -467,7 +467,7 @@ test "after the GPU is lost, the same defects grow again" {
   wait(300ms)
   tab.lose_gpu(missing_for: 1s)
   grow_for(tab, 3500ms)
-  expect is_blue(color(tab, 92.0, 100.0)) and tab.texts(css(".loop dd"))[2..] == ["+1", "+1"]
+  expect is_blue(color(tab, 92.0, 100.0)) and loop_figures(tab).totals() == "+1 and +1"
   expect tab.count(css("[role=alert]")) == 0
 }
 
@@ -529,14 +529,14 @@ test "a defect that's moved starts with no ground, and builds in a new tint" {
   set_time_limit(40m)
   tab = open_page("single")
   hurry_then_pause(tab, 5s)
-  atoms = atoms_added(tab)
+  atoms = ledger(tab).added
   expect shares(tab)[0] > 10.0
 
   tap_with(tab, "Erase", 192.0, 110.0)
   tap_with(tab, "Right-handed", 340.0, 60.0)
   expect shares(tab) == [0.0]
   grow_for(tab, 400ms)
-  expect shares(tab) == [0.0] and atoms_added(tab) == atoms
+  expect shares(tab) == [0.0] and ledger(tab).added == atoms
   expect is_blue(color(tab, 180.0, 110.0))
 
   tab.click("Pause")
@@ -577,7 +577,7 @@ test "a tint that's given out again leaves its old hill plain, and terraced" {
   tab = open_page("bare")
   pin_sixteen(tab)
   hurry_then_pause(tab, 3s)
-  (before, old_tints, atoms) = (shares(tab), tints(tab), atoms_added(tab))
+  (before, old_tints, atoms) = (shares(tab), tints(tab), ledger(tab).added)
   expect before[8] > 1.0
 
   tap_with(tab, "Erase", 200.0, 100.0)
@@ -589,7 +589,7 @@ test "a tint that's given out again leaves its old hill plain, and terraced" {
   after = before[..8] + before[9..] + [0.0]
   expect shares(tab) == after and tints(tab)[15] == old_tints[8]
   grow_for(tab, 400ms)
-  expect shares(tab) == after and atoms_added(tab) == atoms
+  expect shares(tab) == after and ledger(tab).added == atoms
 
   hillside = colors_along(tab, (200.0, 103.0), (0.0, 0.334), 36)
   expect hillside.count(is_bare) >= 27 and count_steps(hillside) >= 2
@@ -623,7 +623,7 @@ test "more twist leaves a defect its tint and its ground" {
   tab.click("Loop")
   drag(tab, [(170.0, 90.0), (220.0, 90.0), (192.0, 140.0)])
   wait(400ms)
-  expect tab.texts(css(".loop dd"))[3] == "+2" and (shares(tab), tints(tab)) == before
+  expect loop_figures(tab).twist == "+2" and (shares(tab), tints(tab)) == before
 }
 
 test "a scene's defects start in the first tints, with none of the last scene's ground" {

@@ -4,16 +4,18 @@ import ./page_tests/helpers/doing {
   drag, hurry_then_pause, lay_ruler, open_page, open_scene, pause, point_at, tap, tap_with,
 }
 import ./page_tests/helpers/expecting { expect_inside_window }
-import ./page_tests/helpers/reading { atoms_added, rate_shown, ruler_figures, shares, tints }
+import ./page_tests/helpers/reading {
+  LoopFigures, ledger, loop_figures, ruler_figures, shares, tints,
+}
 import ./page_tests/helpers/seeing { color, colors_along, is_dirt, is_ember, look }
 
 with test_tabs
 
 fn twist_inside(tab: BrowserTab) -> Text {
   wait(400ms)
-  counts = tab.texts(css(".loop dd"))
-  expect counts[2] == counts[3]
-  counts[3]
+  LoopFigures { up_minus_down, twist, .. } = loop_figures(tab)
+  expect up_minus_down == twist
+  twist
 }
 
 // Whether the picture has a speck at each of some places. The tool's ring is moved out of the way.
@@ -52,13 +54,13 @@ test "a defect that was erased or cancelled comes back with its place, its tint 
   hurry_then_pause(tab, 5s)
   tab.click("Loop")
   drag(tab, [(150.0, 80.0), (240.0, 80.0), (240.0, 140.0), (150.0, 140.0)])
-  (held, colors, atoms) = (shares(tab), tints(tab), atoms_added(tab))
+  (held, colors, atoms) = (shares(tab), tints(tab), ledger(tab).added)
   expect twist_inside(tab) == "0" and held.all(share => share > 10.0) and held[0] != held[1]
   for tool in ["Erase", "Left-handed"] {
     tap_with(tab, tool, 212.0, 110.0)
-    expect twist_inside(tab) == "−1" and shares(tab) == held[1..] and atoms_added(tab) == atoms
+    expect twist_inside(tab) == "−1" and shares(tab) == held[1..] and ledger(tab).added == atoms
     tab.click("Undo")
-    expect twist_inside(tab) == "0" and atoms_added(tab) == atoms
+    expect twist_inside(tab) == "0" and ledger(tab).added == atoms
     expect shares(tab) == held and tints(tab) == colors
   }
 }
@@ -88,8 +90,8 @@ test "one Undo closes a pit that the eraser opened" {
     wait(10s)
     lay_ruler(tab, (250.0, 112.0), (286.0, 112.0))
     wait(1s)
-    expect (tab.texts(css(".ruler dd"))[1..3] == ["0", "0"]) == is_undone
-    expect (rate_shown(tab) == "0.000 layers/s") == is_undone
+    expect (ruler_figures(tab).steps() == "0 up, 0 down") == is_undone
+    expect (ruler_figures(tab).rate == "0.000 layers/s") == is_undone
     tab.close()
   }
 }
@@ -122,7 +124,7 @@ test "Undo leaves the settings and the ruler, and passes over what changed no de
   tab.click("Undo")
   expect specks_at(tab, places) == List.filled(20, false) and tab.is_disabled("Undo")
   expect tab.value("Vapor") == "150" and tab.value("Shape") == "triangle"
-  expect not tab.is_checked("Clouds") and ruler_figures(tab).starts_with("29.4 cells")
+  expect not tab.is_checked("Clouds") and ruler_figures(tab).length == "29.4 cells"
 }
 
 test "Undo goes back 20 changes, and a scene leaves it nothing" {
@@ -216,7 +218,7 @@ test "Undo ends the drag that's under way, unless there's nothing to take back" 
   tab.press("ctrl+z")
   point_at(tab, 230.0, 100.0)
   tab.pointer_up()
-  expect ruler_figures(tab).starts_with("30.0 cells")
+  expect ruler_figures(tab).length == "30.0 cells"
 }
 
 // Each drag of the eraser takes one of two defects, which are 16 cells apart.

@@ -1,6 +1,6 @@
 import test_tabs { BrowserTab, css, wait }
 import ./page_tests/helpers/doing { drag, hurry_then_pause, lay_ruler, open_page, pause, tap }
-import ./page_tests/helpers/reading { number, rate_shown, ruler_figures, side_view, tints }
+import ./page_tests/helpers/reading { number, ruler_figures, side_view, tints }
 import ./page_tests/helpers/seeing { brightness, color, grow_for, look, marks_near }
 import ./picture/eye { Seen }
 
@@ -17,18 +17,25 @@ test "a ruler measures the steps that it crosses, and marks them as a loop does"
   set_time_limit(40m)
   tab = open_triple_step()
   for (x, from, to, figures, marks, rise) in [
-    (224.0, 140.0, 80.0, "60.6 cells, 3, 0, 0.0 cells", Seen { ups: 1, numbers: [3] }, 3),
-    (224.0, 80.0, 140.0, "60.6 cells, 0, 3, 0.0 cells", Seen { downs: 1, numbers: [-3] }, -3),
-    (160.0, 140.0, 80.0, "60.6 cells, 0, 0, —", Seen {}, 0),
+    (224.0, 140.0, 80.0, "60.6 cells, 3 up, 0 down, 0.0 cells", Seen { ups: 1, numbers: [3] }, 3),
+    (
+      224.0,
+      80.0,
+      140.0,
+      "60.6 cells, 0 up, 3 down, 0.0 cells",
+      Seen { downs: 1, numbers: [-3] },
+      -3,
+    ),
+    (160.0, 140.0, 80.0, "60.6 cells, 0 up, 0 down, —", Seen {}, 0),
   ] {
     tab.set_gpu_drawing(false)
     lay_ruler(tab, (x, from), (x, to))
-    expect ruler_figures(tab) == figures
+    expect ruler_figures(tab).summary() == figures
     expect side_view(tab).map(terrace => terrace.1) == if rise == 0 { [0] } else { [0, rise] }
     expect side_view(tab)[1..].all(terrace => 0.48 < terrace.0 < 0.52)
     expect tab.texts(css(".distances span")) == ["○ 0", "Cells", "60.6 →"]
     look(tab)
-    expect rate_shown(tab) == "—"
+    expect ruler_figures(tab).rate == "—"
     expect marks_near(tab, 224.0, 110.0) == marks
 
     // The start is a hollow ring, and the end is a solid point.
@@ -48,9 +55,11 @@ test "a ring of rulers around a grown hill climbs by its twist" {
   var (ups, downs) = (0, 0)
   for k in 0..3 {
     lay_ruler(tab, corners[k], corners[k + 1])
-    counts = tab.texts(css(".ruler dd"))[1..3].map(count => count.to_int() else panic("a count"))
-    (ups, downs) = (ups + counts[0], downs + counts[1])
-    expect side_view(tab).last()?.1 == counts[0] - counts[1]
+    shown = ruler_figures(tab)
+    (up, down) =
+      (shown.up.to_int() else panic("a count"), shown.down.to_int() else panic("a count"))
+    (ups, downs) = (ups + up, downs + down)
+    expect side_view(tab).last()?.1 == up - down
   }
 
   expect ups - downs == 3 and downs > 10
@@ -76,14 +85,14 @@ test "a ruler lies beside a loop, stays through scenes and flattening, and is cl
   drag(tab, [(160.0, 80.0), (224.0, 80.0), (224.0, 140.0), (160.0, 140.0)])
   tab.click("Flatten the face")
   grow_for(tab, 400ms)
-  expect ruler_figures(tab) == "60.6 cells, 3, 0, 0.0 cells"
+  expect ruler_figures(tab).summary() == "60.6 cells, 3 up, 0 down, 0.0 cells"
   expect [224.0, 260.0].all(x => marks_near(tab, x, 110.0) == Seen { ups: 1, numbers: [3] })
 
   tab.set_gpu_drawing(false)
   tab.click("Scenes")
   tab.click("A bare face")
   wait(200ms)
-  expect ruler_figures(tab) == "60.6 cells, 0, 0, —"
+  expect ruler_figures(tab).summary() == "60.6 cells, 0 up, 0 down, —"
 
   tab.press("7")
   tap(tab, 300.0, 100.0)
@@ -104,18 +113,18 @@ test "the rate is a dash until this ruler has had two seconds of crystal time on
       lay_ruler(tab, (192.0, 120.0), (192.0, 140.0))
     }
 
-    expect rate_shown(tab) == "—"
+    expect ruler_figures(tab).rate == "—"
     wait(200ms)
     pause(tab)
     wait(2s)
-    expect rate_shown(tab) == "—"
+    expect ruler_figures(tab).rate == "—"
 
     tab.click("Pause")
     wait(600ms)
-    shown = number(rate_shown(tab).strip_suffix(" layers/s") else "a dash")
+    shown = number(ruler_figures(tab).rate.strip_suffix(" layers/s") else "a dash")
     expect if start_over == "face" { shown < 0.2 } else { 0.42 < shown < 0.47 }
   }
 
   drag(tab, [(192.0, 120.0), (192.0, 130.0)])
-  expect rate_shown(tab) == "—"
+  expect ruler_figures(tab).rate == "—"
 }

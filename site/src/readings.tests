@@ -2,6 +2,7 @@
 import test_tabs { BrowserTab, css, wait }
 import ./page_tests/helpers/doing { drag, lay_ruler, open_page, pause, tap_with }
 import ./page_tests/helpers/expecting { expect_inside_window }
+import ./page_tests/helpers/reading { loop_figures }
 
 with test_tabs
 
@@ -37,7 +38,7 @@ test "on a small phone, or one on its side, a loop's answer and a ruler's are un
   tab = open_page("pair", has_touch: true)
   pause(tab)
   draw_loop(tab)
-  expect tab.texts(css(".loop dd"))[2..] == ["0", "0"] and covered_in(tab, phones) == []
+  expect loop_figures(tab).totals() == "0 and 0" and covered_in(tab, phones) == []
   lay_ruler(tab, (192.0, 120.0), (192.0, 150.0))
   expect tab.count(css(".side-view")) == 1 and covered_in(tab, phones) == []
   tab.click("Record")

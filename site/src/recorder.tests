@@ -2,7 +2,7 @@ import test_tabs { BrowserTab, css, wait }
 import ./page_tests/helpers/doing {
   drag, finish_recording, lay_ruler, open_page, open_scene, pause, point_at, tap, tap_with,
 }
-import ./page_tests/helpers/reading { atoms_added, notebook_rows, number, progress }
+import ./page_tests/helpers/reading { ledger, notebook_rows, number, progress }
 
 with test_tabs
 
@@ -178,5 +178,5 @@ test "measuring changes nothing" {
   wait(2700ms)
   plain.click("Pause")
   pause(measured)
-  expect notebook_rows(measured).size == 1 and atoms_added(measured) == atoms_added(plain)
+  expect notebook_rows(measured).size == 1 and ledger(measured).added == ledger(plain).added
 }

@@ -4,7 +4,7 @@ import ./page_tests/helpers/doing {
   drag, finish_recording, lay_ruler, open_page, open_scene, pause, tap,
 }
 import ./page_tests/helpers/expecting { expect_inside_window, expect_readable_side_view }
-import ./page_tests/helpers/reading { notebook_rows, number, plotted }
+import ./page_tests/helpers/reading { notebook_rows, number, plotted, ruler_figures }
 import ./page_tests/helpers/seeing { look }
 
 with test_tabs
@@ -27,7 +27,7 @@ test "one spiral's rate curves upward with the vapor" {
     tab.type("Vapor", "{vapor}")
     wait(10s)
     record(tab)
-    expect tab.texts(css(".ruler dd"))[1] == "0"
+    expect ruler_figures(tab).up == "0"
   }
 
   rows = notebook_rows(tab)

@@ -1,7 +1,7 @@
 // Drags, on the page.
 import test_tabs { BrowserTab, css, wait }
 import ./page_tests/helpers/doing { drag, lay_ruler, open_page, pause, point_at, tap, tap_with }
-import ./page_tests/helpers/reading { number, rate_shown, ruler_figures, shares }
+import ./page_tests/helpers/reading { number, ruler_figures, shares }
 import ./page_tests/helpers/seeing { colors_along, is_dirt, is_ember, look }
 import ./tools { Tool }
 
@@ -14,10 +14,11 @@ fn after_growing(tab: BrowserTab) -> Text {
   tab.click("Four times as fast")
   tab.click("Pause")
   wait(5s)
-  "{tab.texts(css(".ruler dd"))[1..3].join(" ")} {rate_shown(tab)}"
+  shown = ruler_figures(tab)
+  "{shown.steps()}, {shown.rate}"
 }
 
-const flat = "0 0 0.000 layers/s"
+const flat = "0 up, 0 down, 0.000 layers/s"
 
 test "a pit that's drawn in two halves stays flat, until the vapor is rich" {
   set_time_limit(40m)
@@ -34,7 +35,7 @@ test "a pit that's drawn in two halves stays flat, until the vapor is rich" {
 
   tab.type("Vapor", "200")
   wait(1s)
-  expect tab.texts(css(".ruler dd"))[2] != "0" and rate_shown(tab) != "0.000 layers/s"
+  expect ruler_figures(tab).down != "0" and ruler_figures(tab).rate != "0.000 layers/s"
 }
 
 test "a ring that starts beside a speck stays flat" {
@@ -129,7 +130,7 @@ test "dirt and the ruler don't join up two drags by keys" {
     drag_east(tab, 5)
   }
 
-  expect ruler_figures(tab).starts_with("20.0 cells")
+  expect ruler_figures(tab).length == "20.0 cells"
 
   tab.press("e")
   tab.click("Dirt")
@@ -156,7 +157,7 @@ fn goes_on_after(tab: BrowserTab, between: fn()) -> Bool {
   between()
   tab.focus(css("canvas"))
   drag_east(tab, 3)
-  number(ruler_figures(tab).cut(' ').0) > 12.6
+  number(ruler_figures(tab).length.cut(' ').0) > 12.6
 }
 
 test "a drag by keys ends whenever anything else moves the pointer" {
@@ -230,5 +231,5 @@ test "a control that's used by keys doesn't end a drag by the mouse" {
   tab.press_in("Pause", "enter")
   point_at(tab, 130.0, 60.0)
   tab.pointer_up()
-  expect ruler_figures(tab).starts_with("30.0 cells")
+  expect ruler_figures(tab).length == "30.0 cells"
 }

@@ -24,12 +24,62 @@ fn parts_of_bar(tab: BrowserTab) -> List<Text> {
   List.filled_by(tab.count(css(".standings span")), k => css(".standings :nth-child({k + 1})"))
 }
 
-pub fn atoms_added(tab: BrowserTab) -> Text { tab.texts(css(".ledger dd"))[0] }
+pub data Ledger { added: Text, taken: Text, narrowest_gap: Text }
 
-// The length, the steps up and down, and the spacing.
-pub fn ruler_figures(tab: BrowserTab) -> Text { tab.texts(css(".ruler dd"))[..4].join(", ") }
+pub fn ledger(tab: BrowserTab) -> Ledger {
+  ["Atoms added", added, "Taken from vapor", taken, "Steps pass gaps from", narrowest_gap] =
+    labels_and_figures(tab, ".ledger") else panic("the panel has no such ledger")
+  Ledger { added, taken, narrowest_gap }
+}
 
-pub fn rate_shown(tab: BrowserTab) -> Text { tab.texts(css(".ruler dd"))[4] }
+pub data LoopFigures { up: Text, down: Text, up_minus_down: Text, twist: Text }
+
+pub fn loop_figures(tab: BrowserTab) -> LoopFigures {
+  [
+    "▲ Steps up",
+    up,
+    "▼ Steps down",
+    down,
+    "Up minus down",
+    up_minus_down,
+    "Net twist inside",
+    twist,
+  ] = labels_and_figures(tab, ".loop") else panic("the panel has no such loop")
+  LoopFigures { up, down, up_minus_down, twist }
+}
+
+pub fn LoopFigures.steps(self) -> Text { "{@up} up, {@down} down" }
+
+pub fn LoopFigures.totals(self) -> Text { "{@up_minus_down} and {@twist}" }
+
+pub fn LoopFigures.summary(self) -> Text { "{@steps()}, {@totals()}" }
+
+pub data RulerFigures { length: Text, up: Text, down: Text, spacing: Text, rate: Text }
+
+pub fn ruler_figures(tab: BrowserTab) -> RulerFigures {
+  [
+    "Ruler length",
+    length,
+    "▲ Steps up",
+    up,
+    "▼ Steps down",
+    down,
+    "Spacing",
+    spacing,
+    "Rate",
+    rate,
+  ] = labels_and_figures(tab, ".ruler") else panic("the panel has no such ruler")
+  RulerFigures { length, up, down, spacing, rate }
+}
+
+pub fn RulerFigures.steps(self) -> Text { "{@up} up, {@down} down" }
+
+// This leaves out the rate, which takes time to show.
+pub fn RulerFigures.summary(self) -> Text { "{@length}, {@steps()}, {@spacing}" }
+
+fn labels_and_figures(tab: BrowserTab, part: Str) -> List<Text> {
+  tab.texts(css("{part} dt, {part} dd"))
+}
 
 // Each terrace of the side view: how far along it starts, as a fraction of the ruler, and its layer
 // by the labels on the scale.
