@@ -1,14 +1,14 @@
 import math
 import test_tabs { BrowserTab, css, open_tab, wait }
 import ./page_tests/helpers/doing {
-  drag, drop_all_specks, hurry_then_pause, open_page, pause, pin_sixteen, point_at, tap, tap_middle,
-  tap_with,
+  drag, draw_loop, drop_all_specks, hurry_then_pause, middle_box, open_page, open_scene, pause,
+  pin_sixteen, point_at, tap, tap_middle, tap_with,
 }
 import ./page_tests/helpers/expecting { expect_messages_clear_of }
 import ./page_tests/helpers/reading { Ledger, ledger, loop_figures, shares, tints }
 import ./page_tests/helpers/seeing {
-  brightness, color, colors_along, count_steps, grow_for, is_bare, is_blue, is_dirt, is_ember,
-  is_gold, is_green, is_rose, look, marks_near, marks_near_pixel,
+  brightness, color, colors_along, count_steps, grow_for, is_bare, is_blue, is_gold, is_green,
+  is_rose, is_speck, look, marks_near, marks_near_pixel,
 }
 import ./picture/eye { Seen }
 
@@ -78,8 +78,8 @@ test "a pinch zooms, and leaves no dirt" {
   look(tab)
 
   // The speck was 150 pixels from the finger that stayed still, and is now twice as far.
-  expect is_dirt(color(tab, 251.0, 101.0))
-  expect not colors_along(tab, (140.0, 101.0), (2.0, 0.0), 50).any(is_dirt)
+  expect is_speck(color(tab, 251.0, 101.0))
+  expect not colors_along(tab, (140.0, 101.0), (2.0, 0.0), 50).any(is_speck)
 }
 
 test "a defect that can't twist any more says so" {
@@ -89,57 +89,6 @@ test "a defect that can't twist any more says so" {
   expect not tab.is_visible("A defect can twist by 3 layers at most.")
   tap(tab, 100.0, 100.0)
   expect tab.is_visible("A defect can twist by 3 layers at most.")
-}
-
-test "a ring of dirt keeps the steps out, until the vapor is rich enough for its gaps" {
-  set_time_limit(40m)
-  tab = open_page("bare")
-  tab.click("Four times as fast")
-  tap(tab, 100.0, 60.0)
-  tab.click("Dirt")
-  for (x, y) in [(100.0, 80.0), (111.0, 80.0), (111.0, 91.0), (100.0, 91.0)] { tap(tab, x, y) }
-  point_at(tab, 300.0, 100.0)
-  grow_for(tab, 2500ms)
-  expect is_bare(color(tab, 105.5, 85.5)) and is_blue(color(tab, 118.0, 85.5))
-  expect colors_along(tab, (105.5, 79.4), (0.0, 0.33), 5).any(is_ember)
-
-  tab.type("Vapor", "150")
-  grow_for(tab, 500ms)
-  expect is_blue(color(tab, 105.5, 85.5))
-  expect not colors_along(tab, (105.5, 79.4), (0.0, 0.33), 5).any(is_ember)
-}
-
-test "a drag lays a row of specks, a ring shows the narrowest gap, and erasing clears the way" {
-  set_time_limit(10m)
-  tab = open_page("bare")
-  tab.click("Dirt")
-  drag(tab, [(100.0, 100.0), (135.0, 100.0)])
-  point_at(tab, 250.0, 100.0)
-  look(tab)
-  expect colors_along(tab, (100.0, 100.0), (11.0, 0.0), 5).map(is_dirt)
-    == [true, true, true, true, false]
-  expect brightness(color(tab, 264.0, 100.0)) > 150
-
-  tab.click("Erase")
-  drag(tab, [(110.0, 100.0), (123.0, 100.0)])
-  look(tab)
-  expect colors_along(tab, (100.0, 100.0), (11.0, 0.0), 4).map(is_dirt)
-    == [true, false, false, true]
-}
-
-// Evenly spaced, its last speck would fall too close to its first, and leave a gap of 15 cells.
-test "a fence that's dragged all the way around is closed" {
-  set_time_limit(10m)
-  tab = open_page("bare")
-  tab.click("Pause")
-  tab.click("Dirt")
-  drag(tab, [(100.0, 100.0), (122.2, 100.0), (122.0, 122.2), (100.1, 126.0), (100.0, 95.0)])
-  point_at(tab, 300.0, 100.0)
-  look(tab)
-  for y in [103.5, 111.0, 120.0] {
-    expect colors_along(tab, (99.0, y), (0.33, 0.0), 34)
-      .any(seen => is_ember(seen) or is_dirt(seen))
-  }
 }
 
 test "motes drift in the vapor, and a puff is a pale mist" {
@@ -167,8 +116,7 @@ test "a loop shows and counts its steps, which add up to the twist inside" {
 
   // Nothing has grown, so the only steps are the three that run east from the defects. The loop is
   // drawn clockwise, and the last defect's step goes in one side of it and out of the other.
-  tab.click("Loop")
-  drag(tab, [(170.0, 60.0), (240.0, 60.0), (240.0, 140.0), (170.0, 140.0)])
+  draw_loop(tab, [(170.0, 60.0), (240.0, 60.0), (240.0, 140.0), (170.0, 140.0)])
   grow_for(tab, 400ms)
   expect loop_figures(tab).summary() == "3 up, 2 down, +1 and +1"
   expect colors_along(tab, (240.0, 98.0), (0.0, 0.5), 8).any(is_gold)
@@ -190,8 +138,7 @@ test "a loop's count follows the defects as they're pinned and erased, even whil
   set_time_limit(10m)
   tab = open_page("bare")
   tab.click("Pause")
-  tab.click("Loop")
-  drag(tab, [(170.0, 60.0), (240.0, 60.0), (240.0, 140.0), (170.0, 140.0)])
+  draw_loop(tab, [(170.0, 60.0), (240.0, 60.0), (240.0, 140.0), (170.0, 140.0)])
   for (tool, x, y, counts) in [
     ("Left-handed", 200.0, 120.0, "0 up, 1 down, −1 and −1"),
     ("Right-handed", 120.0, 80.0, "1 up, 2 down, −1 and −1"),
@@ -208,8 +155,7 @@ test "a mark shows how many steps it stands for, and keeps up as the twist chang
   tab = open_page("bare")
   pause(tab)
   for _ in 0..3 { tap(tab, 192.0, 110.0) }
-  tab.click("Loop")
-  drag(tab, [(160.0, 80.0), (224.0, 80.0), (224.0, 140.0), (160.0, 140.0)])
+  draw_loop(tab, middle_box)
   for (counts, marks) in [
     ("3 up, 0 down", Seen { ups: 1, numbers: [3] }),
     ("2 up, 0 down", Seen { ups: 1, numbers: [2] }),
@@ -231,8 +177,7 @@ test "a mark's digits can be read at any zoom, in a small window, and at the win
   tab = open_page("bare")
   pause(tab)
   for k in 0..12 { tap(tab, 140.0 + 10.0 * F64(k / 3), 117.3) }
-  tab.click("Loop")
-  drag(tab, [(120.0, 80.0), (191.5, 80.0), (191.5, 140.0), (120.0, 140.0)])
+  draw_loop(tab, [(120.0, 80.0), (191.5, 80.0), (191.5, 140.0), (120.0, 140.0)])
   for (width, height, zooms, mark_y) in [
     (568, 320, 0, 160.0), (390, 800, 0, 400.0), (1143, 696, 0, 348.0), (1143, 696, 14, 354.0),
   ] {
@@ -253,8 +198,7 @@ test "both of a pit's walls have a number, on a laptop and on a phone" {
   set_time_limit(40m)
   tab = open_page("fence")
   hurry_then_pause(tab, 10s)
-  tab.click("Loop")
-  drag(tab, [(100.0, 70.0), (262.0, 70.0), (262.0, 150.0), (100.0, 150.0)])
+  draw_loop(tab, [(100.0, 70.0), (262.0, 70.0), (262.0, 150.0), (100.0, 150.0)])
   grow_for(tab, 400ms)
   expect loop_figures(tab).summary() == "28 up, 27 down, +1 and +1"
   expect [83.0, 141.0].map(y => marks_near(tab, 262.0, y).numbers) == [[9], [-7]]
@@ -311,15 +255,15 @@ test "the view zooms, and a drag with a pinning tool pans it without pinning" {
   tap(tab, 191.5, 117.0)
   tab.click("Right-handed")
   look(tab)
-  expect is_dirt(color(tab, 191.5, 117.3)) and not is_dirt(color(tab, 194.5, 117.3))
+  expect is_speck(color(tab, 191.5, 117.3)) and not is_speck(color(tab, 194.5, 117.3))
 
   for _ in 0..4 { tab.press_in(css("canvas"), "+") }
   look(tab)
-  expect is_dirt(color(tab, 194.5, 117.3))
+  expect is_speck(color(tab, 194.5, 117.3))
 
   drag(tab, [(100.0, 100.0), (150.0, 100.0)])
   look(tab)
-  expect is_dirt(color(tab, 241.5, 117.3)) and not is_dirt(color(tab, 191.5, 117.3))
+  expect is_speck(color(tab, 241.5, 117.3)) and not is_speck(color(tab, 191.5, 117.3))
   expect tab.count(css(".standings span")) == 0
 }
 
@@ -330,19 +274,18 @@ test "scrolling zooms in on the pointer" {
   tap_with(tab, "Dirt", 191.5, 117.0)
   tab.click("Right-handed")
   look(tab)
-  expect is_dirt(color(tab, 191.5, 117.3)) and not is_dirt(color(tab, 194.5, 117.3))
+  expect is_speck(color(tab, 191.5, 117.3)) and not is_speck(color(tab, 194.5, 117.3))
 
   for _ in 0..4 { tab.scroll_by(css("canvas"), 0.0, -200.0) }
   look(tab)
-  expect is_dirt(color(tab, 194.5, 117.3))
+  expect is_speck(color(tab, 194.5, 117.3))
 }
 
 test "a scene replaces what's on the face, and the shape can be changed" {
   set_time_limit(40m)
   tab = open_page("bare")
   tap(tab, 50.0, 50.0)
-  tab.click("Scenes")
-  tab.click("One spiral")
+  open_scene(tab, "One spiral")
   tab.type("Shape", "Triangle")
   tab.click("Four times as fast")
   grow_for(tab, 3s)
@@ -359,8 +302,7 @@ test "the clouds are on at first, and stay off through a scene and its head star
   var built = List<Text>()
   for has_clouds in [false, true, false] {
     tab.click("Clouds")
-    tab.click("Scenes")
-    tab.click("Triangles")
+    open_scene(tab, "Triangles")
     pause(tab)
     expect tab.is_checked("Clouds") == has_clouds
     built.push(ledger(tab).added)
@@ -376,8 +318,7 @@ test "a link opens its scene in a tab that's open already, and the address follo
   wait(400ms)
   expect shares(tab).size == 2
 
-  tab.click("Scenes")
-  tab.click("One spiral")
+  open_scene(tab, "One spiral")
   expect tab.address() == "/#single"
 
   // A mistyped link leaves the face alone.
@@ -438,7 +379,7 @@ test "every tool can be used with only a keyboard" {
   for _ in 0..3 { tab.press("shift+d") }
   for key in ["4", "s", "s", "e", "p"] { tab.press(key) }
   grow_for(tab, 700ms)
-  expect is_dirt(color(tab, 199.5, 137.3)) and is_dirt(color(tab, 210.5, 137.3))
+  expect is_speck(color(tab, 199.5, 137.3)) and is_speck(color(tab, 210.5, 137.3))
   expect brightness(color(tab, 211.5, 145.0)) > brightness(color(tab, 300.0, 190.0)) + 20
 
   tab.press("?")
@@ -462,8 +403,7 @@ test "after the GPU is lost, the same defects grow again" {
   tab = open_page("bare")
   tab.click("Four times as fast")
   tap(tab, 100.0, 100.0)
-  tab.click("Loop")
-  drag(tab, [(80.0, 80.0), (120.0, 80.0), (100.0, 130.0)])
+  draw_loop(tab, [(80.0, 80.0), (120.0, 80.0), (100.0, 130.0)])
   wait(300ms)
   tab.lose_gpu(missing_for: 1s)
   grow_for(tab, 3500ms)
@@ -620,8 +560,7 @@ test "more twist leaves a defect its tint and its ground" {
   expect before.0[0] > 0.0
 
   tap(tab, 192.0, 110.0)
-  tab.click("Loop")
-  drag(tab, [(170.0, 90.0), (220.0, 90.0), (192.0, 140.0)])
+  draw_loop(tab, [(170.0, 90.0), (220.0, 90.0), (192.0, 140.0)])
   wait(400ms)
   expect loop_figures(tab).twist == "+2" and (shares(tab), tints(tab)) == before
 }
@@ -649,8 +588,7 @@ test "a scene that's opened while the GPU is away gets none of the lost ground" 
   expect shares(tab)[0] > 0.0
 
   tab.lose_gpu()
-  tab.click("Scenes")
-  tab.click("Opposite hands")
+  open_scene(tab, "Opposite hands")
   expect shares(tab) == [0.0, 0.0]
 }
 

@@ -1,5 +1,7 @@
 import test_tabs { BrowserTab, css, wait }
-import ./page_tests/helpers/doing { drag, hurry_then_pause, lay_ruler, open_page, pause, tap }
+import ./page_tests/helpers/doing {
+  drag, draw_loop, hurry_then_pause, lay_ruler, middle_box, open_page, open_scene, pause, tap,
+}
 import ./page_tests/helpers/reading { number, ruler_figures, side_view, tints }
 import ./page_tests/helpers/seeing { brightness, color, grow_for, look, marks_near }
 import ./picture/eye { Seen }
@@ -81,16 +83,14 @@ test "a ruler lies beside a loop, stays through scenes and flattening, and is cl
   set_time_limit(40m)
   tab = open_triple_step()
   lay_ruler(tab, (260.0, 140.0), (260.0, 80.0))
-  tab.click("Loop")
-  drag(tab, [(160.0, 80.0), (224.0, 80.0), (224.0, 140.0), (160.0, 140.0)])
+  draw_loop(tab, middle_box)
   tab.click("Flatten the face")
   grow_for(tab, 400ms)
   expect ruler_figures(tab).summary() == "60.6 cells, 3 up, 0 down, 0.0 cells"
   expect [224.0, 260.0].all(x => marks_near(tab, x, 110.0) == Seen { ups: 1, numbers: [3] })
 
   tab.set_gpu_drawing(false)
-  tab.click("Scenes")
-  tab.click("A bare face")
+  open_scene(tab, "A bare face")
   wait(200ms)
   expect ruler_figures(tab).summary() == "60.6 cells, 0 up, 0 down, —"
 

@@ -1,18 +1,12 @@
 // The panel shares the window with the hint and the bar.
 import test_tabs { BrowserTab, css, wait }
-import ./page_tests/helpers/doing { drag, lay_ruler, open_page, pause, tap_with }
+import ./page_tests/helpers/doing { draw_loop, lay_ruler, open_page, pair_box, pause, tap_with }
 import ./page_tests/helpers/expecting { expect_inside_window }
 import ./page_tests/helpers/reading { loop_figures }
 
 with test_tabs
 
 const controls = ".bar button, .bar select, .bar input"
-
-fn draw_loop(tab: BrowserTab) {
-  tab.click("Loop")
-  drag(tab, [(150.0, 80.0), (240.0, 80.0), (240.0, 140.0), (150.0, 140.0)])
-  wait(400ms)
-}
 
 // What the hint or the bar covers in each of these windows. The tab then has its usual size again.
 fn covered_in(tab: BrowserTab, windows: [(Int, Int)]) -> List<Text> {
@@ -37,7 +31,8 @@ test "on a small phone, or one on its side, a loop's answer and a ruler's are un
   phones = [(844, 340), (667, 331), (320, 568)]
   tab = open_page("pair", has_touch: true)
   pause(tab)
-  draw_loop(tab)
+  draw_loop(tab, pair_box)
+  wait(400ms)
   expect loop_figures(tab).totals() == "0 and 0" and covered_in(tab, phones) == []
   lay_ruler(tab, (192.0, 120.0), (192.0, 150.0))
   expect tab.count(css(".side-view")) == 1 and covered_in(tab, phones) == []
@@ -72,7 +67,10 @@ test "the hint and the bar cover nothing in the panel, in any window" {
   var covered = List<(Text, List<Text>)>()
   for shown in ["nothing", "a loop", "a loop and a recording", "a recording"] {
     match shown {
-      "a loop" => draw_loop(tab)
+      "a loop" => {
+        draw_loop(tab, pair_box)
+        wait(400ms)
+      }
       "a loop and a recording" => {
         lay_ruler(tab, (192.0, 120.0), (192.0, 150.0))
         tab.click("Record")
@@ -99,7 +97,8 @@ test "the hint shows wherever it has room" {
     }
 
     tab.resize(1143, 696)
-    draw_loop(tab)
+    draw_loop(tab, pair_box)
+    wait(400ms)
     lay_ruler(tab, (192.0, 120.0), (192.0, 150.0))
   }
 }

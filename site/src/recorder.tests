@@ -1,6 +1,7 @@
 import test_tabs { BrowserTab, css, wait }
 import ./page_tests/helpers/doing {
-  drag, finish_recording, lay_ruler, open_page, open_scene, pause, point_at, tap, tap_with,
+  drag, draw_loop, finish_recording, lay_ruler, open_page, open_scene, pause, point_at, tap,
+  tap_with,
 }
 import ./page_tests/helpers/reading { ledger, notebook_rows, number, progress }
 
@@ -41,8 +42,7 @@ test "a spiral's rate is the same at either speed, and through pauses, zooms and
   held = progress(tab)
   tab.set_frame_rate(15)
   tab.press_in(css("canvas"), "+")
-  tab.click("Loop")
-  drag(tab, [(170.0, 90.0), (220.0, 90.0), (192.0, 140.0)])
+  draw_loop(tab, [(170.0, 90.0), (220.0, 90.0), (192.0, 140.0)])
   wait(1s)
   expect progress(tab) == held and held % 4.0 != 0.0
   tab.click("Pause")

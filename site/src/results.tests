@@ -1,7 +1,7 @@
 import math
 import test_tabs { BrowserTab, browser_only, css, wait }
 import ./page_tests/helpers/doing {
-  drag, finish_recording, lay_ruler, open_page, open_scene, pause, tap,
+  draw_loop, finish_recording, lay_ruler, open_page, open_scene, pause, tap,
 }
 import ./page_tests/helpers/expecting { expect_inside_window, expect_readable_side_view }
 import ./page_tests/helpers/reading { notebook_rows, number, plotted, ruler_figures }
@@ -70,8 +70,7 @@ test "a loop, a ruler from corner to corner and a recording all fit, and so does
   set_time_limit(60m)
   tab = open_page("range")
   tab.click("Four times as fast")
-  tab.click("Loop")
-  drag(tab, [(160.0, 80.0), (224.0, 80.0), (224.0, 140.0)])
+  draw_loop(tab, [(160.0, 80.0), (224.0, 80.0), (224.0, 140.0)])
   lay_ruler(tab, (1.0, 1.0), (381.5, 232.5))
   record(tab)
   pause(tab)

@@ -49,6 +49,9 @@ pub fn point_at(tab: BrowserTab, x: F64, y: F64) {
   tab.point_at(css("canvas"), across, down)
 }
 
+// Moves the tool's ring to a corner, where no test looks.
+pub fn point_away(tab: BrowserTab) { point_at(tab, 360.0, 20.0) }
+
 pub fn tap(tab: BrowserTab, x: F64, y: F64) {
   point_at(tab, x, y)
   tab.pointer_down()
@@ -92,8 +95,24 @@ pub fn drop_all_specks(tab: BrowserTab) {
   for y in [60.0, 75.0, 90.0, 140.0, 155.0] { drag(tab, [(10.0, y), (370.0, y)]) }
 }
 
+pub fn draw_loop(tab: BrowserTab, corners: [(F64, F64)]) {
+  tab.click("Loop")
+  drag(tab, corners)
+}
+
+// These go around (192, 110), and around both defects of "Opposite hands".
+pub const middle_box = [(160.0, 80.0), (224.0, 80.0), (224.0, 140.0), (160.0, 140.0)]
+pub const pair_box = [(150.0, 80.0), (240.0, 80.0), (240.0, 140.0), (150.0, 140.0)]
+
 pub fn lay_ruler(tab: BrowserTab, start: (F64, F64), end: (F64, F64)) {
   tab.click("Ruler")
   drag(tab, [start, end])
   wait(200ms)
+}
+
+// ## Keys
+
+// A key moves the pointer by four cells. With no mouse, it starts in the middle, at (191.5, 117).
+pub fn drag_east(tab: BrowserTab, presses: Size) {
+  for _ in 0..presses { tab.press("shift+d") }
 }

@@ -37,10 +37,10 @@ pub fn brightness(color: TestColor) -> Int { (color.r + color.g + color.b) / 3 }
 // Crystal that nothing has built on is a dark blue.
 pub fn is_bare(color: TestColor) -> Bool { color.r < 60 and color.g < 70 and 30 < color.b < 110 }
 
-pub fn is_ember(color: TestColor) -> Bool { color.r > 180 and color.r > color.g > color.b + 40 }
+pub fn is_thread(color: TestColor) -> Bool { color.r > 180 and color.r > color.g > color.b + 40 }
 
-// Dirt is gray, where the crystal around it always has a color.
-pub fn is_dirt(color: TestColor) -> Bool { color.r >= color.b - 5 and brightness(color) < 170 }
+// A speck is gray, where the crystal around it always has a color.
+pub fn is_speck(color: TestColor) -> Bool { color.r >= color.b - 5 and brightness(color) < 170 }
 
 pub fn is_gold(color: TestColor) -> Bool { color.r > 240 and color.g > 200 and color.b < 120 }
 
@@ -49,6 +49,41 @@ pub fn is_blue(color: TestColor) -> Bool { color.b > color.r + 30 and color.g > 
 pub fn is_rose(color: TestColor) -> Bool { color.r > color.g + 30 and color.b > color.g - 15 }
 
 pub fn is_green(color: TestColor) -> Bool { color.g > color.r + 30 and color.g > color.b + 10 }
+
+// ## Dirt
+
+// A fence is a speck or a thread. It wanders from row to row, so it's looked for in a column of
+// pixels that starts some cells above the place.
+pub table Dirt | above: F64 | pixels: Size {
+  speck        | 0.0        | 1
+  thread       | 0.0        | 1
+  fence        | 1.5        | 10
+}
+
+pub fn Dirt.shows_in(self, seen: TestColor) -> Bool {
+  match self {
+    :speck => is_speck(seen)
+    :thread => is_thread(seen)
+    :fence => is_speck(seen) or is_thread(seen)
+  }
+}
+
+// Whether a new picture has this kind of dirt at each place. A tool's ring can pass for a speck, so
+// the pointer should be somewhere else.
+pub fn dirt_at(tab: BrowserTab, sought: Dirt, places: [(F64, F64)]) -> List<Bool> {
+  look(tab)
+  found = places.map(((x, y)) => {
+    colors_along(tab, (x, y - sought.above), (0.0, 0.334), sought.pixels)
+      .any(seen => sought.shows_in(seen))
+  })
+
+  tab.set_gpu_drawing(false)
+  found
+}
+
+pub fn row_of(count: Size, x: F64, y: F64, spacing: F64) -> List<(F64, F64)> {
+  List.filled_by(count, k => (x + spacing * F64(k), y))
+}
 
 // ## Steps and their marks
 
