@@ -1,7 +1,9 @@
 // Where one drag ends and the next begins.
 import test_tabs { BrowserTab, css, wait }
+import ../places
+import ../scenes { Scene }
 import ../tools { Tool }
-import ./helpers/doing { drag_east, open_page, pause, point_at, point_away, tap }
+import ./helpers/doing { drag, drag_east, open_page, pause, point_at, point_away, tap }
 import ./helpers/reading { number, ruler_figures, shares }
 import ./helpers/seeing { dirt_at, row_of }
 
@@ -54,6 +56,72 @@ test "Undo ends the drag that's under way, unless there's nothing to take back" 
   point_at(tab, 230.0, 100.0)
   tab.pointer_up()
   expect ruler_figures(tab).length == "30.0 cells"
+}
+
+test "choosing a tool with the button down begins a new drag, and a new change for Undo" {
+  set_time_limit(10m)
+  tab = open_page("bare")
+  tab.click("Dirt")
+  point_at(tab, 110.0, 60.0)
+  tab.pointer_down()
+  point_at(tab, 140.0, 60.0)
+  for (key, x) in [("6", 170.0), ("3", 230.0)] {
+    tab.press(key)
+    point_at(tab, x, 60.0)
+  }
+
+  tab.pointer_up()
+  point_away(tab)
+  (first, erased) = (row_of(3, 110.0, 60.2, 11.0), [(140.0, 60.2)])
+  (second, beyond) = (row_of(6, 170.0, 60.2, 11.0), [(151.0, 60.2), (162.0, 60.2), (230.0, 60.2)])
+  places = first + erased + second + beyond
+  expect dirt_at(tab, :speck, places) == places.map(at => first.has(at) or second.has(at))
+  for left in [first, first + erased, []] {
+    tab.click("Undo")
+    expect dirt_at(tab, :speck, places) == places.map(at => left.has(at))
+  }
+
+  expect tab.is_disabled("Undo")
+}
+
+test "a drag goes on through a link to a scene, and Undo takes just what it laid there" {
+  set_time_limit(20m)
+  tab = open_page("bare")
+  tab.click("Dirt")
+  point_at(tab, 110.0, 150.0)
+  tab.pointer_down()
+  point_at(tab, 140.0, 150.0)
+  tab.visit("/#fence")
+  wait(200ms)
+  point_at(tab, 175.0, 150.0)
+  tab.pointer_up()
+  point_away(tab)
+
+  own = Scene.fence.layout().specks.map(places.of_spot).map(at => (F64(at.x), F64(at.y)))
+  row = row_of(14, 110.0, 150.0, 5.0)
+  expect dirt_at(tab, :speck, own) == List.filled(29, true)
+  expect dirt_at(tab, :fence, row) == row.map(((x, _)) => x >= 145.0)
+  tab.click("Undo")
+  expect dirt_at(tab, :speck, own) == List.filled(29, true)
+  expect dirt_at(tab, :fence, row) == List.filled(14, false) and tab.is_disabled("Undo")
+}
+
+test "a ruler goes while its drag is back at the start, and comes again if the drag moves on" {
+  set_time_limit(10m)
+  tab = open_page("bare")
+  tab.click("Ruler")
+  point_at(tab, 200.0, 100.0)
+  tab.pointer_down()
+  point_at(tab, 230.0, 100.0)
+  expect ruler_figures(tab).length == "30.0 cells"
+  point_at(tab, 200.0, 100.0)
+  expect tab.count(css(".ruler")) == 0
+  point_at(tab, 200.0, 130.0)
+  tab.pointer_up()
+  expect ruler_figures(tab).length == "29.4 cells" and not tab.is_disabled("Record")
+
+  drag(tab, [(200.0, 100.0), (230.0, 100.0), (200.0, 100.0)])
+  expect tab.count(css(".ruler")) == 0 and tab.is_disabled("Record")
 }
 
 // ## By keys
@@ -197,4 +265,20 @@ test "a drag by keys ends when any control in the bar is used" {
   }
 
   expect joined == []
+}
+
+test "F and ? don't end a drag by keys, unless the help comes between the mouse and the face" {
+  set_time_limit(10m)
+  for (has_mouse, keys, length) in [
+    (true, "f", "20.0 cells"), (true, "? escape", "12.0 cells"), (false, "? escape", "20.0 cells"),
+  ] {
+    tab = open_page("bare")
+    tab.press("7")
+    if has_mouse { point_at(tab, 100.0, 60.0) }
+    drag_east(tab, 2)
+    for key in keys.split(' ') { tab.press(key) }
+    drag_east(tab, 3)
+    expect ruler_figures(tab).length == length
+    tab.close()
+  }
 }
