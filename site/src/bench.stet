@@ -20,8 +20,6 @@ pub var layout: Layout = first_scene().layout()
 var past = History()
 pub live can_undo = @past.can_undo()
 
-var fence = Fence()
-
 // The world starts again from a flat face whenever this changes, and grows for `head_start` steps
 // before it's shown.
 pub var faces_cut = 0
@@ -81,10 +79,7 @@ pub fn set_habit(habit: Habit) {
 }
 
 // All that changes from now until the next tap or drag is taken back by one Undo.
-pub fn begin_touch() {
-  @past.begin_touch()
-  @fence = Fence()
-}
+pub fn begin_touch() { @past.begin_touch() }
 
 pub fn pin(at: Vec2, hand: Hand) {
   var touched = @layout
@@ -98,10 +93,10 @@ pub fn drop_speck(at: Vec2) {
   adopt(touched)
 }
 
-pub fn extend_fence(from: Vec2, to: Vec2) {
+pub fn extend_fence(edit fence: Fence, from: Vec2, to: Vec2) {
   var touched = @layout
   for spot in strokes.spots(from, to) {
-    @fence.extend(edit touched, spot) catch refusal { explain(refusal) }
+    fence.extend(edit touched, spot) catch refusal { explain(refusal) }
   }
 
   adopt(touched)

@@ -14,12 +14,12 @@ import ./touch
 // The bar hears the events of all its controls, and any of them ends a drag by keys.
 pub view Controls() {
   <footer class="controls">
-    <div class="hint-room"><p class="hint">{tools.hint(tools.chosen)}</p></div>
+    <div class="hint-room"><p class="hint">{tools.hint(touch.tool)}</p></div>
     <div
       class="glass bar"
       role="presentation"
-      on.click={tools.end_keyed_drag()}
-      on.input={tools.end_keyed_drag()}
+      on.click={touch.note_use_of_bar()}
+      on.input={touch.note_use_of_bar()}
     >
       <Tools/><Settings/><Records/><Playback/>
     </div>
@@ -36,7 +36,7 @@ pub view ControlsWithoutGpu() {
 view Tools() {
   <div class="tools" role="group" aria-label="Tools">
     for tool in Tool.all {
-      <button class="plain" aria-pressed={tools.chosen == tool} on.click={tools.choose(tool)}>
+      <button class="plain" aria-pressed={touch.tool == tool} on.click={touch.choose(tool)}>
         <Icon name={tool.icon}/>
         {tool.label}
       </button>

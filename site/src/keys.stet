@@ -46,7 +46,7 @@ pub fn show_help() { @shows_help = true }
 pub fn press(event: KeyEvent) {
   shortcut = @listener.press(event, commands) else return
   match shortcut {
-    :choose(tool) => tools.choose(tool)
+    :choose(tool) => touch.choose(tool)
     :tap => touch.tap_by_key()
     :move(way) => touch.steer(vec2(way.dx, way.dy), false)
     :drag(way) => touch.steer(vec2(way.dx, way.dy), true)

@@ -51,7 +51,7 @@ task play {
     now = await Window.next_frame()
     world.follow(bench.layout)
     world.set_clouds(bench.has_clouds)
-    if tools.take_breath() is some(at) { world.puff(at) }
+    if tools.take_puff(touch.tool, touch.pointer) is some(at) { world.puff(at) }
 
     // Ticks are all the same length. A hidden tab gets no frames, so the gap is limited.
     if not bench.is_paused { unspent = min(unspent + now - last_frame, 4.25 * tick_ms) }
@@ -76,7 +76,8 @@ task play {
 fn draw(edit world: World, canvas: HTMLCanvasElement) {
   graphics.resize_to_display(canvas)
   camera = touch.viewport.camera(vec2(F32(max(canvas.width, 1)), F32(max(canvas.height, 1))))
-  world.draw(canvas, Viewer { camera, reach: tools.reach, walk: survey.walk, ruler: gauge.ruler })
+  reach = touch.tool.ring_around(touch.pointer)
+  world.draw(canvas, Viewer { camera, reach, walk: survey.walk, ruler: gauge.ruler })
 }
 
 fn measure(world: World) {
@@ -103,7 +104,7 @@ pub view Stage() {
     on.pointermove={touch.move(event)}
     on.pointerup={touch.lift(event)}
     on.pointercancel={touch.cancel(event)}
-    on.pointerleave={tools.hover(none)}
+    on.pointerleave={touch.leave()}
     on.wheel={touch.turn_wheel(event)}
     on.keydown={touch.press_key(event)}
   ></canvas>

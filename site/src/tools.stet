@@ -4,10 +4,10 @@ import shading { Vec2 }
 import ./bench
 import ./gauge
 import ./picture/cursor { Ring }
+import ./pointer { Pointer, Stroke }
 import ./recorder
 import ./rules/dirt
 import ./rules/layout
-import ./strokes
 import ./survey
 import ./weather
 
@@ -32,97 +32,57 @@ pub table hint(tool: Tool) -> Str {
   :ruler => "Drag across the steps to lay a ruler, and then record its rate. Tap to clear it."
 }
 
-pub var chosen = Tool.right
-
-// Where the pointer is, if it's over the face.
-pub var pointer: Vec2? = none
-var is_held = false
-
-// The browser has no cursor to show where the keys have moved it.
-var is_keyed = false
-
-// Where the drag that's under way last did something, or where its ruler starts.
-var last_dab: Vec2? = none
-
-// Where a tap has asked for a puff that the world hasn't had yet.
-var breath: Vec2? = none
+// This is called once for a tap, and after each move of a drag.
+pub fn Tool.apply(self, edit stroke: Stroke) {
+  if stroke.is_new() { bench.begin_touch() }
+  match self {
+    :right => bench.pin(stroke.start, :right)
+    :left => bench.pin(stroke.start, :left)
+    :dirt => {
+      if stroke.is_new() { bench.drop_speck(stroke.start) }
+      if stroke.is_drag() {
+        bench.extend_fence(edit stroke.fence, stroke.from, stroke.to)
+      }
+    }
+    :puff => if stroke.take_dabs().last() is some(at) { ask_for_puff(at) }
+    :lasso => {
+      if stroke.is_new() { survey.clear_loop() }
+      if stroke.is_drag() {
+        for at in stroke.take_dabs() { survey.add_corner(at) }
+      }
+    }
+    :erase => for at in stroke.take_dabs() { bench.erase(at) }
+    :ruler => if stroke.is_drag() { gauge.lay(stroke.start, stroke.to) } else { gauge.clear() }
+  }
+}
 
 // A speck that's dropped at the middle of the dirt tool's ring shuts the gap to any inside it.
-pub live reach: Ring? = match @chosen {
-  :dirt => @pointer.map(center => Ring { center, radius: dirt.narrowest_gap(bench.layout.supply) })
-  :puff => @pointer.map(center => Ring { center, radius: weather.puff_radius })
-  :erase => @pointer.map(center => Ring { center, radius: layout.reach })
-  :right | :left | :lasso | :ruler if @is_keyed =>
-    @pointer.map(center => Ring { center, radius: 2 })
-  :right | :left | :lasso | :ruler => none
-}
-
-pub fn choose(tool: Tool) { (@chosen, @last_dab) = (tool, none) }
-
-pub fn hover(at: Vec2?) {
-  end_keyed_drag()
-  (@pointer, @is_keyed) = (at, false)
-}
-
-pub fn aim(at: Vec2) { (@pointer, @is_keyed) = (at, true) }
-
-pub fn press(at: Vec2) { (@pointer, @last_dab, @is_held) = (at, none, true) }
-
-pub fn release() { (@last_dab, @is_held) = (none, false) }
-
-// Keys are never lifted as a mouse's button is, so other things have to end their drag.
-pub fn end_keyed_drag() {
-  if @is_keyed { @last_dab = none }
-}
-
-pub fn tap(at: Vec2) {
-  bench.begin_touch()
-  match @chosen {
-    :lasso => survey.clear_loop()
-    :ruler => gauge.clear()
-    else => dab(at)
+// Tools that have no reach only need a ring for the keys, since the browser shows no cursor for
+// those.
+pub fn Tool.ring_around(self, pointer: Pointer) -> Ring? {
+  center = try pointer.place
+  match self {
+    :dirt => Ring { center, radius: dirt.narrowest_gap(bench.layout.supply) }
+    :puff => Ring { center, radius: weather.puff_radius }
+    :erase => Ring { center, radius: layout.reach }
+    :right | :left | :lasso | :ruler if pointer.is_keyed => Ring { center, radius: 2 }
+    :right | :left | :lasso | :ruler => none
   }
 }
 
-pub fn drag(from: Vec2, to: Vec2) {
-  if @last_dab is none {
-    bench.begin_touch()
-    if @chosen == :lasso { survey.clear_loop() }
-    dab(from)
-  }
+// ## Puffs
 
-  last = @last_dab else from
-  if @chosen == :ruler {
-    @last_dab = last
-    gauge.lay(last, to)
-  } else if @chosen == :dirt {
-    @last_dab = to
-    bench.extend_fence(last, to)
-  } else {
-    dabs = strokes.dabs(last, to)
-    for at in dabs { dab(at) }
-    @last_dab = dabs.last() else last
-  }
+// The world only takes a puff when it gets a frame, so one waits here until then.
+var waiting_puff: Vec2? = none
+
+fn ask_for_puff(at: Vec2) {
+  recorder.abandon(:puff)
+  @waiting_puff = at
 }
 
-fn dab(at: Vec2) {
-  match @chosen {
-    :right => bench.pin(at, :right)
-    :left => bench.pin(at, :left)
-    :dirt => bench.drop_speck(at)
-    :puff => {
-      recorder.abandon(:puff)
-      @breath = at
-    }
-    :lasso => survey.add_corner(at)
-    :erase => bench.erase(at)
-    :ruler => {}
-  }
-}
-
-// Where to puff in this frame, if anywhere.
-pub fn take_breath() -> Vec2? {
-  if not (@is_held and @chosen == :puff) { return @breath.take() }
-  if @pointer is not none { recorder.abandon(:puff) }
-  @pointer
+// Where to puff in this frame, if anywhere. Puff blows for as long as it's held.
+pub fn take_puff(tool: Tool, pointer: Pointer) -> Vec2? {
+  if not (pointer.is_held and tool == :puff) { return @waiting_puff.take() }
+  if pointer.place is not none { recorder.abandon(:puff) }
+  pointer.place
 }
