@@ -1,4 +1,5 @@
-// Reads a loop's marks out of a picture, as a person would. It has its own idea of each digit.
+// Reads the marks of a loop or a ruler out of a picture, as a person would. It has its own idea of
+// each digit.
 
 // Each channel goes from 0 to 255.
 pub data Shade { r: Int, g: Int, b: Int }

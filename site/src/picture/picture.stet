@@ -16,6 +16,7 @@ import ./pins
 import ./relief { Relief }
 import ./specks
 import ./straightedge
+import ./tags { TaggedMarks }
 import ./terraces
 import ./trail { Trail }
 
@@ -43,10 +44,15 @@ pub fn Picture.rearrange(edit self, layout: Layout) {
 pub fn Picture.draw(edit self, canvas: HTMLCanvasElement, face: Face, viewer: Viewer, ticks: Int) {
   @relief.measure(face)
   (digits, unit) = (digit_height(canvas, viewer.camera), viewer.camera.size.y / 140)
-  trail = viewer.walk.map(walk => Trail.new(walk, face, digits, viewer.camera))
-  ruled = viewer.ruler.map(ruler => {
-    Trail.of(straightedge.strides_of(ruler, face), digits, viewer.camera)
-  })
+  trail = viewer.walk.map(walk => Trail.new(walk))
+  var lines_of_marks = List<TaggedMarks>()
+  if trail is some(walked) {
+    lines_of_marks.push(TaggedMarks.new(walked.marks_on(face), digits, viewer.camera))
+  }
+
+  if viewer.ruler is some(ruler) {
+    lines_of_marks.push(TaggedMarks.new(straightedge.marks_on(ruler, face), digits, viewer.camera))
+  }
 
   var frame = Frame.new(canvas)
   lighting = light.draw(edit frame, @relief, face)
@@ -67,24 +73,19 @@ pub fn Picture.draw(edit self, canvas: HTMLCanvasElement, face: Face, viewer: Vi
     specks.draw(edit pass, face.layout.specks, @shut_gaps, pixel_size)
     pins.draw(edit pass, face.layout.defects, F32(ticks % 90) / 90, pixel_size)
     if viewer.ruler is some(ruler) { straightedge.draw(edit pass, ruler, unit, pixel_size) }
-    if trail is some(line) {
-      line.draw_dashes(edit pass, F32(ticks % 45) / 45, unit, pixel_size)
-      line.draw_marks(edit pass, unit, pixel_size)
+    if trail is some(walked) {
+      walked.draw_dashes(edit pass, F32(ticks % 45) / 45, unit, pixel_size)
     }
 
-    // The numbers come last, so that no triangle hides one.
-    if ruled is some(line) {
-      line.draw_marks(edit pass, unit, pixel_size)
-      line.draw_numbers(edit pass, pixel_size)
-    }
-
-    if trail is some(line) { line.draw_numbers(edit pass, pixel_size) }
+    // The numbers come last, so that no triangle hides one, and the loop's are on top.
+    for marks in lines_of_marks { marks.draw_triangles(edit pass, unit, pixel_size) }
+    for marks in reverse lines_of_marks { marks.draw_numbers(edit pass, pixel_size) }
     if viewer.reach is some(ring) { cursor.draw(edit pass, ring, pixel_size) }
   })
 }
 
-// This is in cells. The loop's digits grow with the window, as its marks do, but they're never less
-// than 11 of the page's pixels high.
+// This is in cells. The digits on a loop's or a ruler's tags grow with the window, as their marks
+// do, but they're never less than 11 of the page's pixels high.
 fn digit_height(canvas: HTMLCanvasElement, camera: Camera2d) -> F32 {
   camera.size.y / clamp(F32(canvas.client_height) / 11, 1, 62)
 }

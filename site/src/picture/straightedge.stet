@@ -1,14 +1,14 @@
 // Draws the ruler: a pale line with a notch every five cells, from a ring at its start to an
-// arrowhead at its end. Its steps are marked as a loop's are.
+// arrowhead at its end. It also finds where the ruler's marks go.
 import gpu
 import graphics { RenderPass }
 import shading { Quad, Rgba, Vec2, abs, black, round, vec2, white }
 import ../places
 import ../rules/face { Face }
-import ../rules/profile
+import ../rules/profile { Slope }
 import ../rules/rulers { Ruler }
+import ./marks { Mark }
 import ./shapes { distance_to_line, inside }
-import ./trail { Stride }
 
 const notch_spacing: F32 = 5
 
@@ -16,20 +16,26 @@ const notch_spacing: F32 = 5
 const ring_radius: F32 = 2.3
 const barb = vec2(-3, 3.2)
 
-// There's one for each pile, so that a stride can have both a mark up and a mark down.
-pub fn strides_of(ruler: Ruler, face: Face) -> gpu.Buffer<Stride> {
+// Each stride has a mark for its steps up, and then one for its steps down.
+pub fn marks_on(ruler: Ruler, face: Face) -> gpu.Buffer<Mark> {
   (start, end) = (places.of_site(ruler.start), places.of_site(ruler.end))
-  (heights, count) = (ruler.heights_on(face), ruler.strides())
-  gpu.Buffer.filled_by(2 * count, k => {
-    pile = profile.pile(heights.items(), k, 1)
-    Stride {
-      from: start.mix(end, F32(k / 2) / F32(count)),
-      to: start.mix(end, F32(k / 2 + 1) / F32(count)),
-      index: F32(k / 2),
+  (heights, strides) = (ruler.heights_on(face), ruler.strides())
+  gpu.Buffer.filled_by(strides * Slope.all.size, slot => {
+    (stride, slope) = (slot / Slope.all.size, Slope.all[slot % Slope.all.size])
+    pile = profile.pile(heights.items(), stride, slope)
+    Mark {
+      at: start.mix(end, pile.fraction),
       climb: i32(pile.climb),
-      crossing: start.mix(end, pile.at),
+      heading: heading_at(stride, strides, start, end),
     }
   })
+}
+
+// This is from the stride before to the stride after. The two ends count as neighbors, so the tags
+// there stand on the other side of any but the shortest ruler.
+fn heading_at(stride: Size, strides: Size, start: Vec2, end: Vec2) -> Vec2 {
+  (before, after) = ((stride - 1).floor_mod(strides), (stride + 1) % strides)
+  start.mix(end, F32(after + 1) / F32(strides)) - start.mix(end, F32(before) / F32(strides))
 }
 
 // `unit` is the size of the marks in cells.

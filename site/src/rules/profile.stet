@@ -15,8 +15,7 @@ pub fn Profile.new(ruler: Ruler, heights: [Height]) -> Profile {
   claim result.steps == count_steps(heights)
 
   (length, steps) = (ruler.length(), count_steps(heights))
-  piles = List.filled_by(2 * ruler.strides(), k => pile(heights, k, length))
-  spacing = spacing_of(piles.filter(pile => pile.climb != 0), steps.up + steps.down)
+  spacing = spacing_of(piles_of(heights, ruler.strides()), steps.up + steps.down, length)
   Profile { length, steps, spacing, terraces: terraces_of(heights, length) }
 }
 
@@ -44,32 +43,43 @@ spec fn climb_to(i: Int, heights: [Height]) -> Int {
 }
 
 // The steps that go the same way within a stride share one mark, and count as being in one place.
-pub data Pile { climb: Int, at: F32 }
+// That's `fraction` of the way along the ruler.
+pub data Pile { climb: Int, fraction: F32 }
 
-// Each stride has two piles, which may be empty: its steps up, and then its steps down.
-pub fn pile(heights: [Height], k: Size, length: F32) -> Pile {
+pub type Slope = up | down
+
+// Each stride has a pile for each slope, which may be empty.
+pub fn pile(heights: [Height], stride: Size, slope: Slope) -> Pile {
+  first = stride * stations_per_stride
   var climb = 0, moment: F32 = 0
   for station in 0..stations_per_stride {
-    i = k / 2 * stations_per_stride + station
+    i = first + station
     steps = heights[i + 1].layer() - heights[i].layer()
-    if (steps > 0) == (k % 2 == 0) {
+    if (steps > 0) == (slope == :up) {
       climb += steps
       moment += F32(steps) * border(heights[i], heights[i + 1])
     }
   }
 
-  reached = if climb == 0 {
-    along(heights[k / 2 * stations_per_stride])
-  } else {
-    moment / F32(climb)
-  }
-
-  Pile { climb, at: reached * length }
+  Pile { climb, fraction: if climb == 0 { along(heights[first]) } else { moment / F32(climb) } }
 }
 
-fn spacing_of(piles: [Pile], steps: Int) -> F32? {
+// The piles that aren't empty.
+fn piles_of(heights: [Height], strides: Size) -> List<Pile> {
+  var piles = List<Pile>()
+  for stride in 0..strides {
+    for slope in Slope.all {
+      found = pile(heights, stride, slope)
+      if found.climb != 0 { piles.push(found) }
+    }
+  }
+
+  piles
+}
+
+fn spacing_of(piles: [Pile], steps: Int, length: F32) -> F32? {
   if steps < 2 { return none }
-  places = piles.map(pile => pile.at)
+  places = piles.map(pile => pile.fraction * length)
   (try places.max() - try places.min()) / F32(steps - 1)
 }
 

@@ -57,7 +57,7 @@ test "the count, the piles and the terraces all have the same steps, either way"
   (face, ruler) = (busy_face(), ruler_from((start.0, start.1), (end.0, end.1)))
   (heights, profile) = (ruler.heights_on(face).items(), profile_of(ruler, face))
   terraces = profile.terraces
-  piled = List.filled_by(2 * ruler.strides(), k => pile(heights, k, 1).climb)
+  piled = piles_of(heights, ruler.strides()).map(pile => pile.climb)
   risers = List.filled_by(terraces.size - 1, k => terraces[k + 1].layer - terraces[k].layer)
   for climbs in [piled, risers] {
     expect profile.steps.up == climbs.sum(climb => max(climb, 0))
