@@ -64,7 +64,7 @@ pub fn Tool.ring_around(self, pointer: Pointer) -> Ring? {
   match self {
     :dirt => Ring { center, radius: dirt.narrowest_gap(bench.layout.supply) }
     :puff => Ring { center, radius: weather.puff_radius }
-    :erase => Ring { center, radius: layout.reach }
+    :erase => Ring { center, radius: layout.reach_cells }
     :right | :left | :lasso | :ruler if pointer.is_keyed => Ring { center, radius: 2 }
     :right | :left | :lasso | :ruler => none
   }

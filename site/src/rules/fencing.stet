@@ -2,13 +2,14 @@
 // the guards of places that are side by side are too close for the usual vapor. So it doesn't
 // matter where drags begin, end or meet, or which specks were there first.
 import ./dirt { Gap }
+import ./distances { are_closer_than, true_squared_half_cells }
 import ./lattice { Spot }
-import ./layout { Layout, is_within_reach, squared_distance }
+import ./layout { Layout, is_within_reach }
 
 // A speck is dropped where the drag is six cells from any other, and slides on with it for about
-// five more. These are in half cells.
-const guard_reach = 12
-const slide_reach = 11
+// five more.
+const guard_half_cells = 12
+const slide_half_cells = 11
 
 // The drag that's under way. `slid_over` has the places where its newest speck has been, and is
 // empty once that has stopped. So the fence is always complete, and a drag can end in any way.
@@ -41,9 +42,7 @@ pub fn Fence.extend(edit self, edit layout: Layout, spot: Spot) {
   }
 
   @slid_over.clear()
-  if layout.specks.any(speck => squared_distance(speck, spot) < guard_reach * guard_reach) {
-    return
-  }
+  if layout.specks.any(speck => are_closer_than(guard_half_cells, speck, spot)) { return }
 
   layout.drop_speck(spot)
   @slid_over.push(spot)
@@ -52,7 +51,7 @@ pub fn Fence.extend(edit self, edit layout: Layout, spot: Spot) {
 // The newest speck goes on guarding every place where it has been, and keeps clear of the others.
 fn Fence.can_slide(self, layout: Layout, spot: Spot) -> Bool {
   @is_sliding(layout.specks)
-    and @slid_over.all(place => squared_distance(place, spot) < slide_reach * slide_reach)
+    and @slid_over.all(place => are_closer_than(slide_half_cells, place, spot))
     and not layout.specks[..layout.specks.size - 1].any(speck => is_within_reach(speck, spot))
 }
 
@@ -85,7 +84,9 @@ pub fn dragged_over(before: Layout, path: [Spot]) -> Layout {
 // Two places that are within two cells may be on one drag or on two. Either way, their guards have
 // a gap that's shut.
 pub proof fn guards_of_neighbors_are_joined(gap: Gap, here: Spot, there: Spot) {
-  claim if is_near(gap.from, here) and spread(here, there) <= 4 * 4 and is_near(gap.to, there) {
+  claim if is_near(gap.from, here)
+      and true_squared_half_cells(here, there) <= 4 * 4
+      and is_near(gap.to, there) {
     not gap.is_wide_enough(100)
   }
 
@@ -112,9 +113,5 @@ spec fn is_guarded(specks: [Spot], place: Spot) -> Bool {
   any speck in specks { is_near(speck, place) }
 }
 
-// Less than six cells apart. x is in half cells, and rows are √3 half cells apart.
-spec fn is_near(a: Spot, b: Spot) -> Bool { spread(a, b) < 12 * 12 }
-
-spec fn spread(a: Spot, b: Spot) -> Int {
-  (a.x - b.x) * (a.x - b.x) + 3 * (a.y - b.y) * (a.y - b.y)
-}
+// Less than six cells apart.
+spec fn is_near(a: Spot, b: Spot) -> Bool { true_squared_half_cells(a, b) < 12 * 12 }

@@ -3,6 +3,7 @@
 import graphics { Grid }
 import ./defects { Defect, Shear, total_shear }
 import ./dirt { Gap }
+import ./distances { squared_quarter_cells, true_squared_quarter_cells }
 import ./lattice { Direction, Extent, Site, Spot }
 import ./layout { Layout, feeds }
 
@@ -14,12 +15,12 @@ pub data Link { is_open: Bool = false, crosses_seam: Bool = false, shear: Shear 
 pub const max_leeway = 1024
 pub type Leeway = Int where 0 <= it <= max_leeway
 
-// A defect's core reaches this far, in quarters of a cell.
-const core_radius = 6 * 4
+// A defect's core is six cells in radius.
+const core_quarter_cells = 6 * 4
 
-// A speck drags on steps six times as far off as a defect does. That's half of the narrowest gap,
-// so the steps between two specks are slowed more and more until the gap shuts.
-const speck_reach = 6
+// A speck holds on to steps six times as far off as a defect does. That's half of the narrowest
+// gap, so the steps between two specks are slowed more and more until the gap shuts.
+const speck_hold_ratio = 6
 
 // `core` is the nearest defect, if the cell is close to one.
 pub data Hold { leeway: Leeway = max_leeway, core: Defect? = none }
@@ -108,19 +109,13 @@ fn lay_links(layout: Layout, extent: Extent) -> Grid<Link> {
 spec fn is_true_core(core: Defect?, site: Site, defects: [Defect]) -> Bool {
   opaque
   nearest = core else return every defect in defects { not is_in_core(site, defect) }
-  defects.has(nearest)
-    and is_in_core(site, nearest)
-    and every defect in defects { spread(site, nearest.spot) <= spread(site, defect.spot) }
+  defects.has(nearest) and is_in_core(site, nearest) and every defect in defects {
+    true_squared_quarter_cells(site, nearest.spot) <= true_squared_quarter_cells(site, defect.spot)
+  }
 }
 
-pub spec fn is_in_core(site: Site, defect: Defect) -> Bool { spread(site, defect.spot) < 24 * 24 }
-
-// The square of a distance in quarters of a cell. Rows are √3 half cells apart.
-spec fn spread(site: Site, spot: Spot) -> Int {
-  opaque
-
-  (across, down) = (2 * (site.x - spot.x), 2 * (site.y - spot.y) - 1)
-  across * across + 3 * down * down
+pub spec fn is_in_core(site: Site, defect: Defect) -> Bool {
+  true_squared_quarter_cells(site, defect.spot) < 24 * 24
 }
 
 fn lay_holds(layout: Layout, extent: Extent, leeways: Grid<Leeway>) -> Grid<Hold> {
@@ -143,11 +138,12 @@ fn core_at(site: Site, defects: [Defect]) -> Defect? {
   claim is_true_core(result, site, defects)
   claim never panics
 
-  var core: Defect? = none, nearest = core_radius * core_radius
+  var core: Defect? = none, nearest = core_quarter_cells * core_quarter_cells
   for defect in defects {
-    invariant nearest == if core is some(found) { spread(site, found.spot) } else { 24 * 24 }
+    invariant nearest
+      == if core is some(found) { true_squared_quarter_cells(site, found.spot) } else { 24 * 24 }
 
-    away = squared_distance(site, defect.spot)
+    away = squared_quarter_cells(site, defect.spot)
     if away < nearest { (core, nearest) = (defect, away) }
   }
 
@@ -156,22 +152,16 @@ fn core_at(site: Site, defects: [Defect]) -> Defect? {
 
 fn leeway_at(site: Site, defects: [Defect], specks: [Spot]) -> Leeway {
   var leeway: Leeway = max_leeway
-  for defect in defects { leeway = min(leeway, distance(site, defect.spot)) }
-  for speck in specks { leeway = min(leeway, distance(site, speck) / speck_reach) }
+  for defect in defects { leeway = min(leeway, distance_in_64ths(site, defect.spot)) }
+  for speck in specks {
+    leeway = min(leeway, distance_in_64ths(site, speck) / speck_hold_ratio)
+  }
 
   leeway
 }
 
-// This is in 64ths of a cell. Anything that's too far off to matter gets the same large answer.
-fn distance(site: Site, spot: Spot) -> Size {
-  (farthest, squared) = (max_leeway * speck_reach, squared_distance(site, spot))
+// Anything that's too far off to matter gets the same large answer.
+fn distance_in_64ths(site: Site, spot: Spot) -> Size {
+  (farthest, squared) = (max_leeway * speck_hold_ratio, squared_quarter_cells(site, spot))
   if squared >= farthest * farthest / 256 { farthest } else { (squared * 256).isqrt() }
-}
-
-// The distance is in quarters of a cell.
-fn squared_distance(site: Site, spot: Spot) -> Size {
-  claim result == spread(site, spot)
-
-  (across, down) = (site.x - spot.x, 2 * site.y - 2 * spot.y - 1)
-  4 * across * across + 3 * down * down
 }

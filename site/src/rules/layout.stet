@@ -2,6 +2,7 @@
 import ./atoms { Supply }
 import ./defects { Defect, Defects, Tint, Twist, max_defects }
 import ./dirt { Specks, max_specks }
+import ./distances { are_closer_than, squared_half_cells, true_squared_half_cells }
 import ./lattice { Direction, Spot }
 
 // The shape that the crystal's hills grow into.
@@ -62,15 +63,10 @@ pub table Hand | twist: Twist {
 pub type Refusal = too_many_defects | too_twisted | too_many_specks
 
 // Things of a kind that are within this many cells are taken to be in the same place.
-pub const reach = 5
+pub const reach_cells = 5
+const reach_half_cells = 2 * reach_cells
 
-pub fn is_within_reach(a: Spot, b: Spot) -> Bool { squared_distance(a, b) < 4 * reach * reach }
-
-// The distance is in half cells.
-pub fn squared_distance(a: Spot, b: Spot) -> Int {
-  (across, down) = (a.x - b.x, a.y - b.y)
-  across * across + 3 * down * down
-}
+pub fn is_within_reach(a: Spot, b: Spot) -> Bool { are_closer_than(reach_half_cells, a, b) }
 
 pub fn Layout.net_twist(self) -> Int { @defects.sum(defect => defect.twist) }
 
@@ -121,15 +117,16 @@ pub fn Layout.pin(edit self, spot: Spot, hand: Hand) {
 fn Layout.nearest_defect(self, spot: Spot) -> Size? {
   claim if result is some(index) {
     index < @defects.size and is_close(@defects[index].spot, spot) and every other in @defects {
-      spread(@defects[index].spot, spot) <= spread(other.spot, spot)
+      true_squared_half_cells(@defects[index].spot, spot)
+        <= true_squared_half_cells(other.spot, spot)
     }
   } else {
     every defect in @defects { not is_close(defect.spot, spot) }
   }
 
-  var nearest: Size? = none, least = 4 * reach * reach
+  var nearest: Size? = none, least = reach_half_cells * reach_half_cells
   for index, defect in @defects {
-    away = squared_distance(defect.spot, spot)
+    away = squared_half_cells(defect.spot, spot)
     if away < least { (nearest, least) = (index, away) }
   }
 
@@ -236,12 +233,7 @@ pub fn Layout.restore(edit self, earlier: Layout) {
 // ## What's proved
 
 // Two spots are close if they're less than five cells apart.
-spec fn is_close(a: Spot, b: Spot) -> Bool { spread(a, b) < 10 * 10 }
-
-// The square of a distance in half cells. Rows are √3 half cells apart.
-spec fn spread(a: Spot, b: Spot) -> Int {
-  (a.x - b.x) * (a.x - b.x) + 3 * (a.y - b.y) * (a.y - b.y)
-}
+spec fn is_close(a: Spot, b: Spot) -> Bool { true_squared_half_cells(a, b) < 10 * 10 }
 
 // One defect is added, changed or cancelled, and the others stay as they were.
 spec fn Layout.is_pinned_from(self, before: Layout, spot: Spot, hand: Hand) -> Bool {
