@@ -1,7 +1,6 @@
-import ./rules/face { face_with_wall }
+import ./rules/fixtures { face_with_wall, profile_of, ruler_from }
 import ./rules/loops { Tally }
-import ./rules/profile { Terrace, profile_of }
-import ./rules/rulers { ruler_from }
+import ./rules/profile { Terrace }
 
 test "a wall of 1,000 layers fills the view, and is labeled, either way" {
   for (from, to, labels, corners) in [

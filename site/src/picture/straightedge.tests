@@ -1,11 +1,9 @@
-import ../rules/face { busy_face, face_with_wall }
+import ../rules/fixtures { InnerIndex, busy_face, face_with_wall, profile_of, ruler_from }
 import ../rules/loops { Tally }
-import ../rules/profile { profile_of }
-import ../rules/rulers { Place, ruler_from }
 
 test "a ruler's marks are the steps that the panel counts, and each is at a riser of its side view" (
-  start: (Place, Place),
-  end: (Place, Place),
+  start: (InnerIndex, InnerIndex),
+  end: (InnerIndex, InnerIndex),
 ) {
   set_time_limit(2m)
   if start == end { return }

@@ -1,6 +1,6 @@
 import math { tau }
 import shading { Rgb, direction, gray }
-import ../rules/face { busy_face, face_with_wall }
+import ../rules/fixtures { SmallIndex, busy_face, face_with_wall }
 import ../rules/lattice { Site }
 import ../rules/loops { Loop, Tally }
 import ./eye { Seen, Shade }
@@ -53,9 +53,9 @@ test "a mark at the window's edge has its whole tag inside, and one well beyond 
   expect outer.center.x - outer.reach.x > 500
 }
 
-type Place = Int where 0 <= it < 36
-
-test "a loop's marks are the steps that the panel counts" (corners: List<(Place, Place)>) {
+test "a loop's marks are the steps that the panel counts" (
+  corners: List<(SmallIndex, SmallIndex)>,
+) {
   set_time_limit(2m)
   face = busy_face()
   walk = Loop.through(corners.map(((column, row)) => Site.of_cell(column, row))) else return

@@ -1,6 +1,7 @@
-import ../rules/face { Face, busy_face, cell_at, cell_toward, raised }
+import ../rules/face { Face, cell_at, cell_toward }
+import ../rules/fixtures { InnerIndex, busy_face, raised, ruler_from }
 import ../rules/lattice { Direction, Site }
-import ../rules/rulers { Height, Place, ruler_from }
+import ../rules/rulers { Height }
 import ./relief { Relief }
 
 fn samples_of(face: Face) -> Grid<Sample> {
@@ -62,8 +63,8 @@ fn height_at(heights: [Height], along: F64) -> F64 {
 
 // This looks every 32nd of a cell, except under a bead.
 test "a ruler's heights rise and fall with the picture, all along its line" (
-  start: (Place, Place),
-  end: (Place, Place),
+  start: (InnerIndex, InnerIndex),
+  end: (InnerIndex, InnerIndex),
 ) {
   set_time_limit(5m)
   if start == end { return }

@@ -1,4 +1,4 @@
-import ../rules/face { defect_at, grown_face }
+import ../rules/fixtures { defect_at, grown_face }
 import ../rules/layout { layout_with }
 
 test "a mark sits where its step is halfway across the cell" {

@@ -1,9 +1,8 @@
 // Who built what, however defects come and go. The model knows every defect that has ever been
 // pinned, so it can't mistake one for another that had the same tint.
-import graphics { Grid }
 import math
-import ./atoms { Vapor }
 import ./census
+import ./fixtures { even_sky }
 import ./lattice { Extent, Spot }
 import ./layout { Habit, Hand }
 
@@ -12,18 +11,26 @@ const sites = List.filled_by(40 * 36, k => Site.of_cell(k % 40, k / 40))
 
 fn index_of(site: Site) -> Int { site.y * 40 + site.column() }
 
-// These places are too far apart to be taken for each other, but their cores overlap.
-type Place = Int where 0 <= it < 20
+// These places are in four rows of five. They're too far apart to be taken for each other, but
+// their cores overlap.
+type GridPlace = Int where 0 <= it < 20
 
-fn spot_of(place: Place) -> Spot { Spot { x: 8 + place % 5 * 16, y: 4 + place / 5 * 9 } }
+fn spot_of(place: GridPlace) -> Spot { Spot { x: 8 + place % 5 * 16, y: 4 + place / 5 * 9 } }
 
 // The face only hears of changes when it's about to grow, so several may reach it at once.
 type Ticks = Int where 0 <= it <= 30
-type Step = pin(Place, Hand) | erase(Place) | move(from: Place, to: Place) | undo | grow(Ticks)
+
+type Step =
+  | pin(GridPlace, Hand)
+  | erase(GridPlace)
+  | move(from: GridPlace, to: GridPlace)
+  | undo
+  | grow(Ticks)
+
 type Steps = List<Step> where it.size <= 24
 
 // `age` is the number of ticks for which it has been on the face, and `born` is its first number.
-data Pinned { place: Place, spot: Spot, twist: Int, tint: Tint, born: Int, age: Int = 0 }
+data Pinned { place: GridPlace, spot: Spot, twist: Int, tint: Tint, born: Int, age: Int = 0 }
 
 // The way from a defect to a site, in half cells.
 fn Pinned.way_to(self, site: Site) -> (F64, F64) {
@@ -60,7 +67,7 @@ fn Model.present(self) -> List<Int> {
 
 fn Model.on_face(self) -> List<Pinned> { @present().map(number => @pinned[number]) }
 
-fn Model.defect_at(self, place: Place) -> Int? {
+fn Model.defect_at(self, place: GridPlace) -> Int? {
   @present().first_where(number => @pinned[number].place == place)
 }
 
@@ -84,7 +91,7 @@ fn Model.next_tint(self) -> Tint {
   @pinned[longest_gone else panic("one of 16 tints is free")].tint
 }
 
-fn Model.pin(edit self, place: Place, hand: Hand) {
+fn Model.pin(edit self, place: GridPlace, hand: Hand) {
   if @defect_at(place) is some(number) {
     @pinned[number].twist = (@pinned[number].twist + hand.twist).clamp(-3, 3)
     if @pinned[number].twist == 0 { @gone.push(number) }
@@ -189,7 +196,7 @@ fn Trial.grow(edit self, ticks: Ticks) {
   cores = sites.map(site => @model.core_at(site))
   for _ in 0..ticks {
     before = copy @face
-    @face.grow(Grid.filled(1, 1, Vapor(200_000)), 4)
+    @face.grow(even_sky(200_000), 4)
     @marks = List.filled_by(sites.size, k => @next_mark(before, sites[k], cores[k]))
   }
 

@@ -1,5 +1,4 @@
-import graphics { Grid }
-import ./atoms { Vapor }
+import ./fixtures { even_sky }
 import ./lattice { Extent, Spot }
 import ./layout { Layout }
 
@@ -8,7 +7,7 @@ test "a census agrees with a count of every cell" {
   layout.pin(Spot { x: 14, y: 9 }, :right)
   layout.pin(Spot { x: 60, y: 12 }, :left)
   var face = Face.new(layout, Extent { columns: 50, rows: 20 })
-  for _ in 0..60 { face.grow(Grid.filled(1, 1, Vapor(120_000)), 4) }
+  for _ in 0..60 { face.grow(even_sky(120_000), 4) }
 
   (cells, whole) = (face.cells.cells.items(), combined(of_each_row(face).items()))
   expect whole.cells == 1000

@@ -58,7 +58,7 @@ fn expect_no_leaks(specks: [Spot], corners: [Site]) {
 test "a ring of gaps has no leaks" (ring: List<(Near, Near)>, corners: List<(Near, Near)>) {
   expect_no_leaks(
     ring.map(((x, y)) => Spot { x: 2 * x + y / 6, y }),
-    corners.map(((x, y)) => Site { x: 2 * x + y % 2, y }),
+    corners.map(((x, y)) => Site.of_cell(x, y)),
   )
 }
 

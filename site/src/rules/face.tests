@@ -1,50 +1,14 @@
-import ./defects { Defect, Tint, Twist }
+import ./defects { Tint }
+import ./fixtures { defect_at, even_sky, grow_for, grown_face, small }
 import ./lattice { Spot }
 import ./layout { Habit, Hand, layout_with }
 import ./loops { Loop }
 
-const small = Extent { columns: 36, rows: 36 }
+// For tests of a crystal that couldn't be grown, or would take too long.
+pub fn face_with(face: Face, take cells: Grid<Cell>) -> Face { Face { ..face, cells } }
 
-pub fn defect_at(x: Int, y: Int, twist: Twist, tint: Tint = 0) -> Defect {
-  Defect { spot: Spot { x, y }, twist, tint }
-}
-
-fn grow_for(edit face: Face, ticks: Int) {
-  offered = Grid.filled(1, 1, Vapor(face.layout.supply * atoms.per_percent))
-  for _ in 0..ticks { face.grow(offered, 4) }
-}
-
-pub fn grown_face(layout: Layout, ticks: Int) -> Face {
-  var face = Face.new(layout, small)
-  grow_for(edit face, ticks)
-  face
-}
-
-// The same face, as if it had grown some more whole layers everywhere.
-pub fn raised(face: Face, layers: Size) -> Face {
-  var cells = face.cells
-  cells.update((_, _, edit cell) => {
-    cell.atoms = atoms.atoms_with(cell.atoms.in_crystal + layers * atoms.per_layer, 0)
-  })
-
-  Face { ..face, cells }
-}
-
-// A flat face, which is some layers higher from its column 18 on.
-pub fn face_with_wall(layers: Size) -> Face {
-  var face = Face.new(Layout(), small)
-  face.cells.update((column, _, edit cell) => {
-    if column >= 18 { cell.atoms = atoms.atoms_with(layers * atoms.per_layer, 0) }
-  })
-
-  face
-}
-
-// Hills of both hands, with one's seam running past the other, and a fence that steps pile up at.
-pub fn busy_face() -> Face {
-  defects = [defect_at(12, 16, 2), defect_at(36, 8, -1, 1), defect_at(50, 26, -3, 2)]
-  specks = [Spot { x: 24, y: 22 }, Spot { x: 30, y: 30 }]
-  grown_face(layout_with(defects: defects, specks: specks), 90)
+fn held_by(face: Face, tint: Tint) -> Int {
+  face.cells.cells.items().count(cell => cell.builder == tint)
 }
 
 fn layer_at(face: Face, column: Int, row: Int) -> Int { face.cells.at(column, row).atoms.layer() }
@@ -58,7 +22,7 @@ test "a defect builds a hill in its own tint, and its step never runs out" {
   var face = grown_face(layout_with(defects: [defect_at(36, 17, 1, tint: 5)]), 150)
   summit = layer_at(face, 16, 17)
   expect summit >= 5 and summit - layer_at(face, 1, 17) >= 2
-  expect face.cells.cells.items().all(cell => cell.builder == 5)
+  expect held_by(face, 5) == 36 * 36
 
   grow_for(edit face, 150)
   expect layer_at(face, 16, 17) >= summit + 5
@@ -67,7 +31,7 @@ test "a defect builds a hill in its own tint, and its step never runs out" {
 // A cell that a source offers nothing has only the vapor that it began with.
 test "with the source off, growth uses up the vapor and stops" {
   var face = Face.new(layout_with(defects: [defect_at(36, 17, 3)]), small)
-  for _ in 0..400 { face.grow(Grid.filled(1, 1, Vapor(0)), 4) }
+  for _ in 0..400 { face.grow(even_sky(0), 4) }
 
   counts = face.cells.cells.items().map(cell => cell.atoms)
   expect counts.any(count => count.in_crystal > atoms.per_layer)
@@ -115,7 +79,7 @@ test "an island spreads to a corner in each direction that its habit has one" {
 test "a straight step moves a twelfth of a cell in a tick, times the vapor and the pace" {
   for (supply, pace, gain) in [(100, 1, 834), (50, 1, 417), (200, 1, 1667), (100, 4, 3334)] {
     var face = Face.new(layout_with(defects: [defect_at(2, 17, 1)], supply: supply), small)
-    face.grow(Grid.filled(1, 1, Vapor(0)), pace)
+    face.grow(even_sky(0), pace)
     expect [17, 18].map(row => face.cells.at(30, row).atoms.in_crystal) == [0, gain]
   }
 }
@@ -129,7 +93,7 @@ test "twice the supply builds well over twice as fast" {
 
 test "a double twist overruns a single one, and takes its ground" {
   face = grown_face(layout_with(defects: [defect_at(20, 9, 2, tint: 1), defect_at(50, 25, 1)]), 400)
-  expect face.cells.cells.items().all(cell => cell.builder == 1)
+  expect held_by(face, 1) == 36 * 36
 }
 
 test "steps cancel where they meet, so the face goes flat once its defects are gone" {
@@ -186,7 +150,7 @@ test "a defect that's pinned beside another's summit isn't credited with that on
     if is_erased { layout.erase(summit) }
     face.rearrange(layout)
     grow_for(edit face, 20)
-    expect face.cells.cells.items().count(cell => cell.builder == 1) == 0
+    expect held_by(face, 1) == 0
   }
 }
 
@@ -196,7 +160,7 @@ test "two defects whose cores overlap each get a share of their hill" {
     layout.pin(Spot { x: 30, y: 15 }, :right)
     layout.pin(Spot { x: 44, y: 15 }, hand)
     face = grown_face(layout, 200)
-    held = [0, 1].map(tint => face.cells.cells.items().count(cell => cell.builder == tint))
+    held = [0, 1].map(tint => held_by(face, tint))
     expect held.sum() == 36 * 36 and held.all(cells => cells > 400)
   }
 }
@@ -209,10 +173,10 @@ test "a defect that's been overrun takes no credit for the steps that sweep past
     for _ in 0..3 { layout.pin(Spot { x, y }, :right) }
 
     var face = grown_face(layout, 50)
-    expect face.cells.cells.items().count(cell => cell.builder == 0) > 100
+    expect held_by(face, 0) > 100
 
     grow_for(edit face, ticks - 50)
-    expect face.cells.cells.items().count(cell => cell.builder == 0) == 0
+    expect held_by(face, 0) == 0
   }
 }
 
@@ -229,7 +193,7 @@ test "a rival gets no credit for a hill that two close defects wind together" {
   face.rearrange(layout)
   grow_for(edit face, 900)
   expect layer_at(face, 24, 23) > layer_at(face, 4, 4) + 3
-  expect face.cells.cells.items().count(cell => cell.builder == 0) == 0
+  expect held_by(face, 0) == 0
 }
 
 // These are the shortest ways from one defect to another that a tap doesn't take for the first.
@@ -280,10 +244,6 @@ test "a ring of close defects tints its hill" {
 
 // ## Defects in the dirt
 
-fn held_by(face: Face, tint: Tint) -> Int {
-  face.cells.cells.items().count(cell => cell.builder == tint)
-}
-
 test "a defect on a thread tints all that it builds, and builds no faster for it" {
   set_time_limit(5m)
   var added = List<Int>()
@@ -292,7 +252,7 @@ test "a defect on a thread tints all that it builds, and builds no faster for it
       var layout = layout_with(specks: [Spot { x: 24, y: 17 }, Spot { x: 48, y: 17 }], habit: habit)
       for _ in 0..taps { layout.pin(Spot { x: 36, y: 17 }, hand) }
       face = grown_face(layout, 2400)
-      expect held_by(face, 0) == 1296
+      expect held_by(face, 0) == 36 * 36
       added.push(face.cells.cells.items().sum(cell => Int(cell.atoms.in_crystal)))
     }
   }
@@ -406,7 +366,7 @@ test "a defect tints its hill from a long fence, beside a speck and outside its 
   ] {
     face =
       grown_face(layout_with(defects: [defect_at(x, y, 1)], specks: specks, supply: supply), 2400)
-    expect held_by(face, 0) == 1296
+    expect held_by(face, 0) == 36 * 36
   }
 }
 

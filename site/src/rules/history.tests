@@ -1,16 +1,17 @@
 import ./lattice { Spot }
 import ./layout { Hand }
 
-// Neighbors are within reach of each other, so many touches change nothing.
-type Place = Int where 0 <= it < 40
-type Places = List<Place> where it.size <= 5
-type Touch = pin(Place, Hand) | drop(Places) | erase(Places)
+// These are all in one row. Neighbors are within reach of each other, so many touches change
+// nothing.
+type RowPlace = Int where 0 <= it < 40
+type RowPlaces = List<RowPlace> where it.size <= 5
+type Touch = pin(RowPlace, Hand) | drop(RowPlaces) | erase(RowPlaces)
 
-fn spot_of(place: Place) -> Spot { Spot { x: 6 * place, y: 20 } }
+fn spot_of(place: RowPlace) -> Spot { Spot { x: 6 * place, y: 20 } }
 
 fn History.perform(edit self, edit layout: Layout, touch: Touch) {
   @begin_touch()
-  places: List<Place> = match touch {
+  places: List<RowPlace> = match touch {
     :pin(place, _) => [place]
     :drop(path) | :erase(path) => path
   }

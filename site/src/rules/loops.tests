@@ -1,19 +1,13 @@
-import ./defects { Twist }
+import ./fixtures { defect_at }
 
 type Near = Int where 0 <= it < 12
 
-fn site_at(column: Int, row: Int) -> Site { Site { x: 2 * column + row % 2, y: row } }
-
 // This goes counterclockwise, since y runs down.
 fn box(left: Int, top: Int, right: Int, bottom: Int) -> List<Site> {
-  [site_at(left, top), site_at(left, bottom), site_at(right, bottom), site_at(right, top)]
+  [(left, top), (left, bottom), (right, bottom), (right, top)].map(((x, y)) => Site.of_cell(x, y))
 }
 
 fn loop_through(corners: [Site]) -> Loop { Loop.through(corners) else panic("no corners") }
-
-fn defect_at(x: Int, y: Int, twist: Twist) -> Defect {
-  Defect { spot: Spot { x, y }, twist, tint: 0 }
-}
 
 test "only the defects inside a loop count, even if another's seam runs through it" {
   around = loop_through(box(10, 10, 20, 20))
@@ -66,7 +60,7 @@ fn turns_by_angles(sites: [Site], spot: Spot) -> Int {
 }
 
 test "inside means what it does in geometry, for any loop" (corners: List<(Near, Near)>) {
-  around = Loop.through(corners.map(((column, row)) => site_at(column, row))) else return
+  around = Loop.through(corners.map(((column, row)) => Site.of_cell(column, row))) else return
   for x in 8..14 {
     for y in 4..7 {
       spot = Spot { x, y }

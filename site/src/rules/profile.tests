@@ -1,10 +1,8 @@
-import ./face { Face, busy_face, defect_at, face_with_wall, grown_face }
-import ./layout { layout_with }
-import ./rulers { Place, ruler_from }
-
-pub fn profile_of(ruler: Ruler, face: Face) -> Profile {
-  Profile.new(ruler, ruler.heights_on(face).items())
+import ./face { Face }
+import ./fixtures {
+  InnerIndex, busy_face, defect_at, face_with_wall, grown_face, profile_of, ruler_from,
 }
+import ./layout { layout_with }
 
 // Nothing has grown, so each step runs due east from its defect, halfway between two rows.
 fn face_with_seams(seams: [(Int, defects.Twist)]) -> Face {
@@ -49,8 +47,8 @@ test "a wall is one riser between two terraces" {
 }
 
 test "the count, the piles and the terraces all have the same steps, either way" (
-  start: (Place, Place),
-  end: (Place, Place),
+  start: (InnerIndex, InnerIndex),
+  end: (InnerIndex, InnerIndex),
 ) {
   set_time_limit(2m)
   if start == end { return }

@@ -1,14 +1,7 @@
 import math
-import ./face { busy_face, defect_at, face_with_wall }
+import ./fixtures { InnerIndex, busy_face, defect_at, face_with_wall, ruler_from }
 import ./layout { layout_with }
 import ./lattice { Extent }
-
-// These are the columns and rows of a small face, away from its edge.
-pub type Place = Int where 2 <= it < 34
-
-pub fn ruler_from(start: (Int, Int), end: (Int, Int)) -> Ruler {
-  Ruler { start: Site.of_cell(start.0, start.1), end: Site.of_cell(end.0, end.1) }
-}
 
 fn layers_along(ruler: Ruler, face: Face) -> List<Int> {
   ruler.heights_on(face).items().map(height => height.layer())
@@ -49,7 +42,7 @@ fn expect_ring_to_hold_its_twist(corners: [(Int, Int)], face: Face) {
     == face.layout.defects.sum(defect => defect.twist * turns_by_angles(ring, defect.spot))
 }
 
-test "a ring of rulers climbs by the twist inside" (corners: List<(Place, Place)>) {
+test "a ring of rulers climbs by the twist inside" (corners: List<(InnerIndex, InnerIndex)>) {
   set_time_limit(2m)
   expect_ring_to_hold_its_twist(corners.map(((x, y)) => (Int(x), Int(y))), busy_face())
 }

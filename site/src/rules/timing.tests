@@ -1,13 +1,7 @@
-import graphics { Grid }
-import ./atoms { Supply, Vapor }
+import ./atoms { Supply }
+import ./fixtures { grow_for, profile_of, ruler_from }
 import ./lattice { Extent, Spot }
 import ./layout { Layout }
-import ./profile { profile_of }
-import ./rulers { ruler_from }
-
-fn grow(edit face: Face, pace: Pace) {
-  face.grow(Grid.filled(1, 1, Vapor(face.layout.supply * atoms.per_percent)), pace)
-}
 
 fn spiral_on(extent: Extent, spot: Spot) -> Face {
   var layout = Layout()
@@ -27,11 +21,11 @@ test "rates and spacings follow the vapor, at either speed" {
       var layout = copy face.layout
       layout.supply = supply
       face.rearrange(layout)
-      for _ in 0..40 * 60 / pace { grow(edit face, pace) }
+      grow_for(edit face, 40 * 60 / pace, pace: pace)
 
       var timing = Timing.new(ruler, face)
       while not timing.is_over() {
-        grow(edit face, pace)
+        grow_for(edit face, 1, pace: pace)
         timing.count(face, pace)
       }
 
@@ -47,7 +41,7 @@ test "just 600 ticks are counted, however the speed changes" (runs: List<u8>) {
   set_time_limit(5m)
   ruler = ruler_from((2, 2), (6, 7))
   var face = spiral_on(Extent { columns: 8, rows: 9 }, Spot { x: 8, y: 3 })
-  for _ in 0..50 { grow(edit face, 4) }
+  grow_for(edit face, 50)
 
   var paces = List<Pace>()
   for k, run in runs {
@@ -58,7 +52,7 @@ test "just 600 ticks are counted, however the speed changes" (runs: List<u8>) {
   for pace in paces + List.filled(151, Pace(4)) {
     expect timing.is_over() == (by_tick.size >= 600)
     before = ruler.atoms_on(face).items().sum(count => Int(count))
-    grow(edit face, pace)
+    grow_for(edit face, 1, pace: pace)
     timing.count(face, pace)
     gain = ruler.atoms_on(face).items().sum(count => Int(count)) - before
     by_tick += List.filled(pace, 4 * gain / pace)
