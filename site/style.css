@@ -18,6 +18,9 @@ canvas { position: fixed; inset: 0; width: 100%; height: 100%; touch-action: non
   box-shadow: 0 6px 24px rgb(0 0 20 / 0.35);
 }
 
+/* A part of the bar, or a terrace in the side view, has its defect's tint. The page sets --hue. */
+.tinted { --tint: oklch(0.7 0.15 var(--hue)); background-color: var(--tint); fill: var(--tint); }
+
 .readings { position: relative; align-self: start; width: 284px; padding: 10px 14px; pointer-events: none; }
 .standings { display: flex; height: 8px; margin-top: 8px; overflow: hidden; border-radius: 4px; background: rgb(255 255 255 / 0.1); }
 .standings span { flex: none; transition: width 250ms linear; }

@@ -2,7 +2,8 @@
 import widgets/toasts
 import widgets/tooltips
 import ./controls { Controls, ControlsWithoutGpu }
-import ./keys { Help }
+import ./help { Help }
+import ./keys { KeyList }
 import ./readings { Readings }
 import ./results { Results }
 import ./stage { Stage }
@@ -18,7 +19,7 @@ view Page() {
       <Controls/>
     }
     <Results/>
-    <Help/>
+    <Help><KeyList/></Help>
     <toasts.ToastList/>
     <tooltips.Tooltips/>
   </main>

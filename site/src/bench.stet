@@ -2,16 +2,14 @@
 // one that's lost.
 import router
 import shading { Vec2 }
-import widgets/toasts
 import ./places
 import ./recorder
+import ./refusals
 import ./rules/atoms { Supply }
 import ./rules/cell { Pace }
-import ./rules/defects
-import ./rules/dirt
 import ./rules/fencing { Fence }
 import ./rules/history { History }
-import ./rules/layout { Habit, Hand, Layout, Refusal }
+import ./rules/layout { Habit, Hand, Layout }
 import ./scenes { Scene }
 import ./strokes
 
@@ -83,20 +81,20 @@ pub fn begin_touch() { @past.begin_touch() }
 
 pub fn pin(at: Vec2, hand: Hand) {
   var touched = @layout
-  touched.pin(places.spot_near(at), hand) catch refusal { explain(refusal) }
+  touched.pin(places.spot_near(at), hand) catch refusal { refusals.explain(:change(refusal)) }
   adopt(touched)
 }
 
 pub fn drop_speck(at: Vec2) {
   var touched = @layout
-  touched.drop_speck(places.spot_near(at)) catch refusal { explain(refusal) }
+  touched.drop_speck(places.spot_near(at)) catch refusal { refusals.explain(:change(refusal)) }
   adopt(touched)
 }
 
 pub fn extend_fence(edit fence: Fence, from: Vec2, to: Vec2) {
   var touched = @layout
   for spot in strokes.spots(from, to) {
-    fence.extend(edit touched, spot) catch refusal { explain(refusal) }
+    fence.extend(edit touched, spot) catch refusal { refusals.explain(:change(refusal)) }
   }
 
   adopt(touched)
@@ -124,17 +122,4 @@ fn rearrange(take touched: Layout) {
   if touched.defects != @layout.defects { recorder.abandon(:defects) }
   if touched.specks != @layout.specks { recorder.abandon(:specks) }
   @layout = touched
-}
-
-// A drag can be refused many times over, but it only needs to be told once.
-action explain(refusal: Refusal) {
-  skip if running for refusal
-
-  toasts.show(match refusal {
-    :too_many_defects => "The face holds {defects.max_defects} defects. Erase one to make room."
-    :too_twisted => "A defect can twist by {defects.max_twist} layers at most."
-    :too_many_specks => "The face holds {dirt.max_specks} specks. Erase some to make room."
-  })
-
-  await sleep(5s)
 }

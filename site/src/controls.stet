@@ -3,7 +3,7 @@ import icons { Icon }
 import widgets/menus
 import ./bench
 import ./gauge
-import ./keys
+import ./help
 import ./recorder
 import ./results
 import ./rules/layout { Habit }
@@ -128,7 +128,7 @@ view Playback() {
       on.click={bench.toggle_hurry()}
     />
     <IconButton label="Flatten the face" icon={icons.layers_minus} on.click={bench.flatten()}/>
-    <IconButton label="Help" icon={icons.circle_question_mark} on.click={keys.show_help()}/>
+    <IconButton label="Help" icon={icons.circle_question_mark} on.click={help.open()}/>
   </div>
 }
 

@@ -2,7 +2,7 @@ import test_tabs { BrowserTab, css, wait }
 import ./page_tests/helpers/doing {
   drag, draw_loop, hurry_then_pause, lay_ruler, middle_box, open_page, open_scene, pause, tap,
 }
-import ./page_tests/helpers/reading { number, ruler_figures, side_view, tints }
+import ./page_tests/helpers/reading { hue_of, number, ruler_figures, side_view, tints }
 import ./page_tests/helpers/seeing { brightness, color, grow_for, look, marks_near }
 import ./picture/eye { Seen }
 
@@ -72,11 +72,9 @@ test "a ring of rulers around a grown hill climbs by its twist" {
   expect List
     .filled_by(terraces.size - 1, k => terraces[k + 1].1 - terraces[k].1)
     .all(rise => rise.abs() == 1)
-  fills = List.filled_by(
-    terraces.size,
-    k => tab.attribute(css(".side-view rect:nth-of-type({k + 1})"), "fill"),
-  )
-  expect fills.has(Text(tints(tab)[0].trim()))
+  hues =
+    List.filled_by(terraces.size, k => hue_of(tab, css(".side-view rect:nth-of-type({k + 1})")))
+  expect hues.has(tints(tab)[0])
 }
 
 test "a ruler lies beside a loop, stays through scenes and flattening, and is cleared by a tap" {

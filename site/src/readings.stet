@@ -1,5 +1,6 @@
 // The panel of measurements.
 import ./bench
+import ./figures { dash, signed }
 import ./gauge
 import ./picture/colors
 import ./recorder
@@ -11,8 +12,6 @@ import ./rules/rulers { Ruler }
 import ./rules/timing { timed_ticks }
 import ./side_view { SideView }
 import ./survey { Reading }
-
-pub const dash = "—"
 
 pub view Readings() {
   <header class="glass readings">
@@ -33,10 +32,11 @@ view Standings(totals: Census) {
       held = totals.held_by(defect, bench.layout, survey.surveyed)
       percent = (F64(held) * 100.0 / F64(max(totals.cells, 1))).round_to(1)
       <span
+        class="tinted"
         role="img"
         aria-label="{percent}%"
         style.width="{percent}%"
-        style.background-color="oklch(0.7 0.15 {colors.hues[defect.tint]})"
+        style.--hue="{colors.hues[defect.tint]}"
       ></span>
     }
   </div>
@@ -99,8 +99,4 @@ view Progress() {
     <progress aria-label="Recording" max={timed_ticks} value={recorder.elapsed}></progress>
     <span>"{recorder.elapsed / ticks_per_second} of {timed_ticks / ticks_per_second} s"</span>
   </p>
-}
-
-pub fn signed(number: Int) -> Text {
-  if number > 0 { "+{number}" } else if number < 0 { "−{-number}" } else { "0" }
 }

@@ -3,8 +3,9 @@ import gpu
 import widgets/toasts
 import ./bench
 import ./gauge
+import ./refusals
 import ./rules/cell { Pace }
-import ./rules/notebook { Notebook, Row, max_rows }
+import ./rules/notebook { Notebook, Row }
 import ./rules/profile { Profile }
 import ./rules/rulers { Height, Ruler }
 import ./rules/timing { Elapsed, Probe, Timing, timed_rate, timed_ticks }
@@ -13,32 +14,25 @@ import ./world { World }
 pub var book = Notebook()
 
 // A recording waits for the crystal to grow, is timed, and then waits for the GPU's answers.
-type Stage = idle | waiting | timing(Timing) | reading
+type Phase = idle | waiting | timing(Timing) | reading
 
-var stage = Stage.idle
-pub live is_recording = @stage is not :idle
+var phase = Phase.idle
+pub live is_recording = @phase is not :idle
 
-pub live elapsed: Elapsed = match @stage {
+pub live elapsed: Elapsed = match @phase {
   :idle | :waiting => 0
   :timing(timing) => timing.ticks
   :reading => timed_ticks
 }
 
 pub fn record() {
-  if @book.is_full() { return explain_full() }
-  if gauge.ruler is not none { @stage = :waiting }
-}
-
-action explain_full() {
-  skip if running
-
-  toasts.show("The notebook holds {max_rows} rows. Remove one to make room.")
-  await sleep(5s)
+  if @book.is_full() { return refusals.explain(:full_notebook) }
+  if gauge.ruler is not none { @phase = :waiting }
 }
 
 pub fn cancel() {
   write_row.stop()
-  @stage = :idle
+  @phase = :idle
 }
 
 pub table Upset | reason: Str {
@@ -66,16 +60,16 @@ pub fn remove_row(index: Size) { @book.remove(index) }
 // Under clouds, the source takes a few steps to hear of the slider. Those would be timed under a
 // vapor that the row doesn't give.
 pub fn before_step(world: World) {
-  if @stage is :waiting and world.offers_its_supply() and gauge.ruler is some(ruler) {
-    @stage = :timing(Timing.new(ruler, world.face))
+  if @phase is :waiting and world.offers_its_supply() and gauge.ruler is some(ruler) {
+    @phase = :timing(Timing.new(ruler, world.face))
   }
 }
 
 pub fn after_step(world: World, pace: Pace) {
-  if edit @stage is :timing(running) { running.count(world.face, pace) }
-  if @stage is :timing(timed) and timed.is_over() and gauge.ruler is some(ruler) {
+  if edit @phase is :timing(running) { running.count(world.face, pace) }
+  if @phase is :timing(timed) and timed.is_over() and gauge.ruler is some(ruler) {
     write_row(ruler, timed.probes, ruler.heights_on(world.face))
-    @stage = :reading
+    @phase = :reading
   }
 }
 
@@ -86,6 +80,6 @@ action write_row(ruler: Ruler, probes: gpu.Buffer<Probe>, heights: gpu.Buffer<He
   Profile { length, spacing, .. } = Profile.new(ruler, await heights.read())
   (vapor, shape) = (bench.layout.supply, bench.layout.habit)
   @book.add(Row { vapor, shape, has_clouds: bench.has_clouds, length, rate, spacing })
-  @stage = :idle
+  @phase = :idle
   toasts.show("Row {@book.rows.size} of the notebook: {rate} layers/s.", kind: :success)
 }

@@ -4,10 +4,10 @@ import fields
 import icons { Icon }
 import extra/data_table { Query }
 import widgets/dialog
+import ./figures { dash }
 import ./plot { Plot }
-import ./readings { dash }
 import ./recorder
-import ./rules/notebook { Row, max_rows }
+import ./rules/notebook { Column, Row, max_rows }
 
 var is_open = false
 
@@ -36,29 +36,19 @@ pub view Results() {
   }
 }
 
-// These are in the order of a row's fields.
-table Heading | title: Str {
-  vapor       | "Vapor, %"
-  shape       | "Shape"
-  clouds      | "Clouds"
-  length      | "Length, cells"
-  rate        | "Rate, layers/s"
-  spacing     | "Spacing, cells"
-}
-
-data Line { index: Size, texts: List<Text> }
+data Line { index: Size, row: Row }
 Line is fields.Fields
 
 view Rows(rows: List<Row>) {
-  live columns = Heading.all.map(
-    heading => data_table.column(
-      heading.name,
-      heading.title,
-      numeric: heading is not :shape | :clouds,
+  live columns = Column.all.map(
+    column => data_table.column(
+      column.name,
+      column.title,
+      numeric: column.is_number,
       has_data: false,
     )
   ) + [data_table.actions_column("Remove", width: 48)]
-  live lines = List.filled_by(rows.size, index => Line { index, texts: rows[index].fields() })
+  live lines = List.filled_by(rows.size, index => Line { index, row: rows[index] })
   live table =
     data_table.table(@lines, line => "{line.index}", @columns, Query { page_size: max_rows })
 
@@ -71,8 +61,8 @@ view Rows(rows: List<Row>) {
     tabindex="-1"
   >
     view cell(line, field) {
-      if Heading.from_name(field) is some(heading) {
-        text = line.texts[Int(heading)]
+      if Column.from_name(field) is some(column) {
+        text = line.row.text_in(column)
         if text.is_empty() { {dash} } else { {text} }
       } else {
         <button

@@ -1,7 +1,7 @@
 // The staircase of the height along the ruler. It's stretched to fill its box, and places in it are
 // percentages from the top left.
+import ./figures { signed }
 import ./picture/colors
-import ./readings { signed }
 import ./rules/profile { Profile }
 
 // The lowest terrace has some ground below it, to show its tint.
@@ -59,11 +59,12 @@ pub view SideView(profile: Profile) {
         (width, height) = (max(x_of(terrace.to, profile) - x, 0.0), 100.0 - y)
         if terrace.tint is some(tint) {
           <rect
+            class="tinted"
             x={x}
             y={y}
             width={width}
             height={height}
-            fill="oklch(0.7 0.15 {colors.hues[tint]})"
+            style.--hue="{colors.hues[tint]}"
           />
         } else {
           <rect class="untinted" x={x} y={y} width={width} height={height}/>

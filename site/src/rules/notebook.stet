@@ -38,25 +38,34 @@ pub fn Notebook.remove(edit self, index: Size) {
   _ = @rows.remove(index)
 }
 
-pub fn Notebook.to_csv(self) -> Text {
-  var out = csv.Writer.for_programs(',', line_ending: :lf)
-  out.write_row([
-    "vapor_percent", "shape", "clouds", "length_cells", "rate_layers_per_s", "spacing_cells",
-  ])
+// ## As a table
 
-  for row in @rows { out.write_row(row.fields()) }
-
-  out.take_text()
+// `title` is for the page, and `csv_name` for the download.
+pub table Column | title: Str       | csv_name: Str       | is_number: Bool {
+  vapor          | "Vapor, %"       | "vapor_percent"     | true
+  shape          | "Shape"          | "shape"             | false
+  clouds         | "Clouds"         | "clouds"            | false
+  length         | "Length, cells"  | "length_cells"      | true
+  rate           | "Rate, layers/s" | "rate_layers_per_s" | true
+  spacing        | "Spacing, cells" | "spacing_cells"     | true
 }
 
-// A row's six fields, with the digits that are shown. A spacing that's missing is empty.
-pub fn Row.fields(self) -> List<Text> {
-  [
-    "{@vapor}",
-    @shape.name,
-    if @has_clouds { "on" } else { "off" },
-    @length.to_fixed(1),
-    "{@rate}",
-    @spacing?.to_fixed(1) else "",
-  ]
+// The page and the download have the same digits. A spacing that's missing is empty.
+pub fn Row.text_in(self, column: Column) -> Text {
+  match column {
+    :vapor => "{@vapor}"
+    :shape => @shape.name
+    :clouds => if @has_clouds { "on" } else { "off" }
+    :length => @length.to_fixed(1)
+    :rate => "{@rate}"
+    :spacing => @spacing?.to_fixed(1) else ""
+  }
+}
+
+pub fn Notebook.to_csv(self) -> Text {
+  var out = csv.Writer.for_programs(',', line_ending: :lf)
+  out.write_row(Column.all.map(column => column.csv_name))
+  for row in @rows { out.write_row(Column.all.map(column => row.text_in(column))) }
+
+  out.take_text()
 }

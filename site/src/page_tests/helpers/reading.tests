@@ -12,12 +12,16 @@ pub fn shares(tab: BrowserTab) -> List<F64> {
   })
 }
 
-// The color of each part of the bar, as it's written in the part's style.
+// The hue of each part of the bar.
 pub fn tints(tab: BrowserTab) -> List<Text> {
-  parts_of_bar(tab).map(part => {
-    style = tab.attribute(part, "style") else panic("a part has a style")
-    Text((style.cut_text("background-color:").1 else panic("a part has a color")).cut(';').0)
-  })
+  parts_of_bar(tab).map(part => hue_of(tab, part) else panic("a part has a tint"))
+}
+
+// The style sheet makes a color of this.
+pub fn hue_of(tab: BrowserTab, part: Str) -> Text? {
+  if tab.attribute(part, "class") != "tinted" { return none }
+  style = try tab.attribute(part, "style")
+  Text((try style.cut_text("--hue:").1).cut(';').0.trim())
 }
 
 fn parts_of_bar(tab: BrowserTab) -> List<Text> {
