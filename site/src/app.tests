@@ -1,10 +1,9 @@
 import math
-import test_tabs { BrowserTab, css, open_tab, wait }
+import test_tabs { css, open_tab, wait }
 import ./page_tests/helpers/doing {
-  drag, draw_loop, drop_all_specks, hurry_then_pause, middle_box, open_page, open_scene, pause,
-  pin_sixteen, point_at, tap, tap_middle, tap_with,
+  drag, draw_loop, hold_key, hurry_then_pause, middle_box, open_page, open_scene, pause,
+  pin_sixteen, point_at, tap, tap_with,
 }
-import ./page_tests/helpers/expecting { expect_messages_clear_of }
 import ./page_tests/helpers/reading { Ledger, ledger, loop_figures, shares, tints }
 import ./page_tests/helpers/seeing {
   brightness, color, colors_along, count_steps, grow_for, is_bare, is_blue, is_gold, is_green,
@@ -350,12 +349,6 @@ test "keys choose the tools and pause, and the help lists them" {
   expect tab.has_text(css("dialog"), "Left-handed")
 }
 
-fn hold_key(tab: BrowserTab, key: Str, presses: Int) {
-  tab.key_down(key)
-  for _ in 1..presses { tab.key_repeat(key) }
-  tab.key_up(key)
-}
-
 // The pointer starts in the middle, at (191.5, 117), and a key moves it by four cells.
 test "every tool can be used with only a keyboard" {
   set_time_limit(40m)
@@ -386,18 +379,6 @@ test "every tool can be used with only a keyboard" {
   expect tab.has_text(css("dialog"), "Use the tool") and tab.has_text(css("dialog"), "arrow keys")
 }
 
-test "the controls fit a phone, and leave most of it to the crystal" {
-  set_time_limit(10m)
-  tab = open_page("bare")
-  tab.resize(375, 740)
-  wait(400ms)
-  (panel, bar) = (tab.bounding_box(css(".readings")), tab.bounding_box(css(".controls")))
-  expect bar.y - (panel.y + panel.height) > 400.0
-  for box in tab.bounding_boxes(css("button, select, input")) {
-    expect 0.0 <= box.x and box.x + box.width <= 375.0 and box.y + box.height <= 740.0
-  }
-}
-
 test "after the GPU is lost, the same defects grow again" {
   set_time_limit(40m)
   tab = open_page("bare")
@@ -415,52 +396,6 @@ test "without a GPU, the page says what it needs" {
   tab = open_tab("/")
   wait(1s)
   expect tab.is_visible("This page needs WebGPU.") and tab.count(css("button")) == 0
-}
-
-test "two refusals can be read, and leave the controls, the hint and the panel clear" {
-  set_time_limit(40m)
-  tab = open_page("bare")
-  pause(tab)
-  tab.set_frame_rate(1)
-  pin_sixteen(tab)
-  drop_all_specks(tab)
-  for (width, height) in [(1143, 696), (390, 800)] {
-    tab.resize(width, height)
-    wait(6s)
-    expect tab.count(css(".toast")) == 0
-    for tool in ["Right-handed", "Dirt"] {
-      tab.click(tool)
-      tap_middle(tab)
-    }
-
-    expect tab.is_visible("The face holds 16 defects. Erase one to make room.")
-    expect tab.is_visible("The face holds 150 specks. Erase some to make room.")
-    expect_messages_clear_of(tab, ".bar, .hint, .readings")
-    for is_pressed in ["false", "true"] {
-      tab.click("Pause")
-      expect tab.attribute("Pause", "aria-pressed") == is_pressed
-    }
-  }
-}
-
-test "all the refusals at once leave the controls and the hint clear, in any window" {
-  set_time_limit(40m)
-  tab = open_page("bare")
-  pause(tab)
-  pin_sixteen(tab)
-  for _ in 0..3 { tap(tab, 110.0, 55.0) }
-  tap_middle(tab)
-  drop_all_specks(tab)
-
-  // This tool has the longest hint.
-  tab.click("Puff")
-  upright = [(320, 568), (375, 667), (390, 800), (640, 600), (641, 600), (768, 1024)]
-  sideways = [(568, 320), (640, 360), (667, 375), (844, 390), (1143, 696), (1920, 1080)]
-  for (width, height) in upright[..] + sideways {
-    tab.resize(width, height)
-    expect tab.count(css(".toast")) == 3
-    expect_messages_clear_of(tab, ".bar, .hint")
-  }
 }
 
 // ## Who built what

@@ -4,7 +4,6 @@ import ./page_tests/helpers/doing {
   drag, drag_east, draw_loop, hurry_then_pause, lay_ruler, middle_box, open_page, open_scene,
   pair_box, pause, point_away, tap, tap_with,
 }
-import ./page_tests/helpers/expecting { expect_inside_window }
 import ./page_tests/helpers/reading {
   LoopFigures, ledger, loop_figures, ruler_figures, shares, tints,
 }
@@ -180,35 +179,4 @@ test "flattening and losing the GPU forget nothing, even if Undo is pressed whil
   expect twist_inside(tab) == "−1"
   tab.click("Undo")
   expect twist_inside(tab) == "0" and tints(tab) == colors and tab.is_disabled("Undo")
-}
-
-test "with a loop and a ruler, every control can be reached, and a third is left to the crystal" {
-  set_time_limit(10m)
-  controls = ".bar button, .bar select, .bar input"
-  for has_touch in [false, true] {
-    tab = open_page("bare", has_touch: has_touch)
-    pause(tab)
-    for x in [180.0, 200.0] { tap(tab, x, 100.0) }
-    draw_loop(tab, [(160.0, 80.0), (224.0, 80.0), (224.0, 140.0)])
-    lay_ruler(tab, (192.0, 120.0), (192.0, 150.0))
-    wait(400ms)
-    expect tab.count(css(".loop, .side-view")) == 2
-    for (width, height) in [(1143, 696), (390, 800)] {
-      tab.resize(width, height)
-      expect_inside_window(tab, controls)
-      (panel, bar) = (tab.bounding_box(css(".readings")), tab.bounding_box(css(".controls")))
-      boxes = tab.bounding_boxes(css(controls))
-      for k, box in boxes {
-        expect not (boxes[..k] + [panel]).any(other => other.overlaps(box))
-      }
-
-      // In the wide window, the panel is beside the crystal.
-      top = if panel.width < F64(width) / 3.0 { 0.0 } else { panel.y + panel.height }
-      expect bar.y - top >= F64(height) / 3.0
-      tab.click("Undo")
-    }
-
-    expect shares(tab) == []
-    tab.close()
-  }
 }

@@ -1,20 +1,13 @@
 import math
 import test_tabs { BrowserTab, browser_only, css, wait }
 import ./page_tests/helpers/doing {
-  draw_loop, finish_recording, lay_ruler, open_page, open_scene, pause, tap,
+  finish_recording, lay_ruler, open_page, open_scene, pause, record, tab_to, tap,
 }
 import ./page_tests/helpers/expecting { expect_inside_window, expect_readable_side_view }
 import ./page_tests/helpers/reading { notebook_rows, number, plotted, ruler_figures }
 import ./page_tests/helpers/seeing { look }
 
 with test_tabs
-
-// This is for a page that's running at four times the speed.
-fn record(tab: BrowserTab) {
-  tab.click("Record")
-  wait(2500ms)
-  finish_recording(tab)
-}
 
 test "one spiral's rate curves upward with the vapor" {
   set_time_limit(60m)
@@ -64,64 +57,6 @@ test "a row outlasts its scene and the GPU, and can be downloaded" {
   tab.click("Download")
   heading = "vapor_percent,shape,clouds,length_cells,rate_layers_per_s,spacing_cells"
   expect tab.downloads().map(file => file.text()) == ["{heading}\n100,hexagon,on,36.0,0.000,\n"]
-}
-
-test "a loop, a ruler from corner to corner and a recording all fit, and so does the notebook" {
-  set_time_limit(60m)
-  tab = open_page("range")
-  tab.click("Four times as fast")
-  draw_loop(tab, [(160.0, 80.0), (224.0, 80.0), (224.0, 140.0)])
-  lay_ruler(tab, (1.0, 1.0), (381.5, 232.5))
-  record(tab)
-  pause(tab)
-  tab.click("Record")
-  for (width, height) in [(1143, 696), (390, 800), (320, 568), (844, 390), (568, 320)] {
-    tab.resize(width, height)
-    expect_inside_window(tab, ".readings, .controls, .bar button, .bar select, .bar input")
-    expect_readable_side_view(tab)
-    (panel, bar) = (tab.bounding_box(css(".readings")), tab.bounding_box(css(".controls")))
-    expect not panel.overlaps(bar)
-    if width == 1143 { expect panel.width < 300.0 and bar.y > 580.0 }
-    if width == 390 { expect bar.y - (panel.y + panel.height) >= 800.0 / 3.0 }
-
-    tab.click("Notebook")
-    expect_inside_window(tab, if height > 600 { "dialog, dialog button, .plot" } else { "dialog" })
-    if height > 600 { expect not tab.overflows_horizontally(css("dialog, .rows")) }
-    tab.click("Close")
-  }
-}
-
-// A touch screen has larger buttons.
-test "fingers can lay a ruler, record and pinch, and a third of the phone is left to the crystal" {
-  set_time_limit(10m)
-  tab = open_page("bare", has_touch: true)
-  tab.resize(390, 800)
-  for tool in ["Loop", "Ruler"] {
-    tab.tap(tool)
-    tab.finger_down(css("canvas"), 200.0, 400.0)
-    tab.finger_move(css("canvas"), 230.0, 540.0)
-    tab.finger_up()
-  }
-
-  tab.tap("Record")
-  tab.finger_down(css("canvas"), 150.0, 400.0)
-  tab.finger_down(css("canvas"), 250.0, 400.0, finger: 2)
-  tab.finger_move(css("canvas"), 270.0, 400.0, finger: 2)
-  tab.finger_up(finger: 2)
-  tab.finger_up()
-  wait(400ms)
-  expect tab.count(css(".loop, .side-view, progress")) == 3
-  expect_inside_window(tab, ".readings, .controls, .bar button, .bar select, .bar input")
-  (panel, bar) = (tab.bounding_box(css(".readings")), tab.bounding_box(css(".controls")))
-  expect bar.y - (panel.y + panel.height) >= 800.0 / 3.0
-}
-
-fn tab_to(tab: BrowserTab, control: Str, key: Str = "tab") {
-  for _ in 0..20 {
-    if not tab.is_focused(control) { tab.press(key) }
-  }
-
-  expect tab.is_focused(control)
 }
 
 // The pointer starts in the middle, and a key moves it by four cells.

@@ -4,7 +4,7 @@ import ../places
 import ../scenes { Scene }
 import ../tools { Tool }
 import ./helpers/doing { drag, drag_east, open_page, pause, point_at, point_away, tap }
-import ./helpers/reading { number, ruler_figures, shares }
+import ./helpers/reading { bar_controls, number, ruler_figures, shares }
 import ./helpers/seeing { dirt_at, row_of }
 
 with test_tabs
@@ -252,7 +252,7 @@ test "a drag by keys ends when any control in the bar is used" {
     ("Four times as fast", "space"), ("Pause", "enter"), ("Flatten the face", "enter"),
     ("Help", "enter escape"),
   ]
-  expect uses.size == tab.count(css(".bar button, .bar select, .bar input"))
+  expect uses.size == tab.count(css(bar_controls))
 
   var joined = List<Text>()
   for (control, keys) in uses + [("Scenes", "up enter"), ("Scenes", "down escape")] {

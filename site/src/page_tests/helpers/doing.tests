@@ -110,9 +110,30 @@ pub fn lay_ruler(tab: BrowserTab, start: (F64, F64), end: (F64, F64)) {
   wait(200ms)
 }
 
+// Records a row, on a page that's running at four times the speed.
+pub fn record(tab: BrowserTab) {
+  tab.click("Record")
+  wait(2500ms)
+  finish_recording(tab)
+}
+
 // ## Keys
 
 // A key moves the pointer by four cells. With no mouse, it starts in the middle, at (191.5, 117).
 pub fn drag_east(tab: BrowserTab, presses: Size) {
   for _ in 0..presses { tab.press("shift+d") }
+}
+
+pub fn tab_to(tab: BrowserTab, control: Str, key: Str = "tab") {
+  for _ in 0..20 {
+    if not tab.is_focused(control) { tab.press(key) }
+  }
+
+  expect tab.is_focused(control)
+}
+
+pub fn hold_key(tab: BrowserTab, key: Str, presses: Int) {
+  tab.key_down(key)
+  for _ in 1..presses { tab.key_repeat(key) }
+  tab.key_up(key)
 }

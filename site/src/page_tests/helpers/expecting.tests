@@ -9,25 +9,28 @@ pub fn expect_inside_window(tab: BrowserTab, parts: Str) {
   }
 }
 
+pub fn expect_no_overlaps(tab: BrowserTab, parts: Str) {
+  boxes = tab.bounding_boxes(css(parts))
+  for k, box in boxes { expect not boxes[..k].any(other => other.overlaps(box)) }
+}
+
 // Each message is whole and inside the window, and overlaps neither another nor any of `others`.
 pub fn expect_messages_clear_of(tab: BrowserTab, others: Str) {
-  (window, messages) = (tab.bounding_box(css("canvas")), tab.bounding_boxes(css(".toast")))
-  kept_clear = tab.bounding_boxes(css(others))
   expect not tab.overflows_horizontally(css(".toasts"))
-  for k, box in messages {
-    expect 0.0 <= box.x and box.x + box.width <= window.width
-    expect 0.0 <= box.y and box.y + box.height <= window.height
-    expect (kept_clear + messages[..k]).filter(other => other.overlaps(box)) == []
+  expect_inside_window(tab, ".toast")
+  expect_no_overlaps(tab, ".toast")
+  kept_clear = tab.bounding_boxes(css(others))
+  for box in tab.bounding_boxes(css(".toast")) {
+    expect kept_clear.filter(other => other.overlaps(box)) == []
   }
 }
 
 // The side view has room, and none of its labels is cut off or runs into another.
 pub fn expect_readable_side_view(tab: BrowserTab) {
-  (view, labels) =
-    (tab.bounding_box(css(".side-view svg")), tab.bounding_boxes(css(".side-view span")))
+  view = tab.bounding_box(css(".side-view svg"))
   expect view.width >= 100.0 and view.height >= 60.0
   expect not tab.overflows_horizontally(css(".readings"))
-  for k, label in labels { expect not labels[..k].any(other => other.overlaps(label)) }
+  expect_no_overlaps(tab, ".side-view span")
 }
 
 // None of these parts has been scrolled out of the dialog that's open.

@@ -1,4 +1,4 @@
-// What the panel and the notebook say.
+// What the panel and the notebook say, and where the page's parts are.
 import test_tabs { BoundingBox, BrowserTab, css }
 
 pub fn number(text: Str) -> F64 { text.to_float() else panic("{text} isn't a number") }
@@ -125,3 +125,13 @@ pub fn plotted(tab: BrowserTab) -> List<(F64, F64)> {
 }
 
 fn middle(box: BoundingBox) -> (F64, F64) { (box.x + box.width / 2.0, box.y + box.height / 2.0) }
+
+// ## The window
+
+pub const bar_controls = ".bar button, .bar select, .bar input"
+
+// The height in pixels that's left to the crystal, between the panel and the hint or the bar.
+pub fn room_below_panel(tab: BrowserTab) -> F64 {
+  panel = tab.bounding_box(css(".readings"))
+  tab.bounding_box(css(".controls")).y - (panel.y + panel.height)
+}
