@@ -16,6 +16,14 @@ pub fn open_page(scene: Str, has_touch: Bool = false) -> BrowserTab {
   tab
 }
 
+// A paused face, whose one defect has three twists. Its three steps run due east from (192, 110).
+pub fn open_triple_step() -> BrowserTab {
+  tab = open_page("bare")
+  pause(tab)
+  for _ in 0..3 { tap(tab, 192.0, 110.0) }
+  tab
+}
+
 pub fn open_scene(tab: BrowserTab, title: Str) {
   tab.click("Scenes")
   tab.click(title)

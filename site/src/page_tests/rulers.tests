@@ -1,19 +1,14 @@
-import test_tabs { BrowserTab, css, wait }
-import ./page_tests/helpers/doing {
-  drag, draw_loop, hurry_then_pause, lay_ruler, middle_box, open_page, open_scene, pause, tap,
+// Laying a ruler, and what it reads and shows.
+import test_tabs { css, wait }
+import ../picture/eye { Seen }
+import ./helpers/doing {
+  drag, draw_loop, hurry_then_pause, lay_ruler, middle_box, open_page, open_scene, open_triple_step,
+  pause, tap,
 }
-import ./page_tests/helpers/reading { hue_of, number, ruler_figures, side_view, tints }
-import ./page_tests/helpers/seeing { brightness, color, grow_for, look, marks_near }
-import ./picture/eye { Seen }
+import ./helpers/reading { hue_of, number, ruler_figures, side_view, tints }
+import ./helpers/seeing { brightness, color, grow_for, look, marks_near }
 
 with test_tabs
-
-fn open_triple_step() -> BrowserTab {
-  tab = open_page("bare")
-  pause(tab)
-  for _ in 0..3 { tap(tab, 192.0, 110.0) }
-  tab
-}
 
 test "a ruler measures the steps that it crosses, and marks them as a loop does" {
   set_time_limit(40m)

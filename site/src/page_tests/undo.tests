@@ -1,13 +1,11 @@
-// Undo, on the page.
+// What Undo takes back, and what it leaves. drags.tests has how it ends a drag.
 import test_tabs { BrowserTab, css, wait }
-import ./page_tests/helpers/doing {
-  drag, drag_east, draw_loop, hurry_then_pause, lay_ruler, middle_box, open_page, open_scene,
-  pair_box, pause, point_away, tap, tap_with,
+import ./helpers/doing {
+  drag, drag_east, draw_loop, hold_key, hurry_then_pause, lay_ruler, middle_box, open_page,
+  open_scene, pair_box, pause, point_away, tap, tap_with,
 }
-import ./page_tests/helpers/reading {
-  LoopFigures, ledger, loop_figures, ruler_figures, shares, tints,
-}
-import ./page_tests/helpers/seeing { dirt_at, row_of }
+import ./helpers/reading { LoopFigures, ledger, loop_figures, ruler_figures, shares, tints }
+import ./helpers/seeing { dirt_at, row_of }
 
 with test_tabs
 
@@ -161,6 +159,18 @@ test "Ctrl+Z and Cmd+Z work from any control, and keys still work once Undo is d
       if control != "Undo" { tab.focus(css("canvas")) }
     }
   }
+}
+
+test "holding Ctrl+Z goes on undoing" {
+  set_time_limit(10m)
+  tab = open_page("bare")
+  pause(tab)
+  for x in [150.0, 180.0, 210.0, 240.0] { tap(tab, x, 110.0) }
+  before = tints(tab)
+  tab.key_down("ctrl")
+  hold_key(tab, "z", 3)
+  tab.key_up("ctrl")
+  expect before.size == 4 and tints(tab) == before[..1]
 }
 
 test "flattening and losing the GPU forget nothing, even if Undo is pressed while it's away" {
