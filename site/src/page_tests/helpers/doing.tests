@@ -4,10 +4,11 @@ import test_tabs { BrowserTab, becomes_true, css, open_blank_tab, wait }
 // ## Opening it
 
 // A test's GPU is slow, so it draws only when there's something to look at.
-pub fn open_page(scene: Str, has_touch: Bool = false) -> BrowserTab {
+pub fn open_page(scene: Str, has_touch: Bool = false, reduces_motion: Bool = false) -> BrowserTab {
   tab = open_blank_tab()
   tab.add_gpu()
   if has_touch { tab.add_touch_screen() }
+  if reduces_motion { tab.set_reduced_motion(true) }
   tab.resize(1143, 696)
   tab.set_frame_rate(15)
   tab.set_gpu_drawing(false)

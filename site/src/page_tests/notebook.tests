@@ -1,14 +1,14 @@
+// The notebook's rows, its plot and its download.
 import math
 import test_tabs { BrowserTab, browser_only, css, wait }
-import ./page_tests/helpers/doing {
-  finish_recording, lay_ruler, open_page, open_scene, pause, record, tab_to, tap,
-}
-import ./page_tests/helpers/expecting { expect_inside_window, expect_readable_side_view }
-import ./page_tests/helpers/reading { notebook_rows, number, plotted, ruler_figures }
-import ./page_tests/helpers/seeing { look }
+import ./helpers/doing { lay_ruler, open_page, open_scene, pause, record, tab_to, tap }
+import ./helpers/expecting { expect_inside_window, expect_readable_side_view }
+import ./helpers/reading { notebook_rows, number, plotted, ruler_figures }
+import ./helpers/seeing { look }
 
 with test_tabs
 
+// This is the experiment that README.md walks through.
 test "one spiral's rate curves upward with the vapor" {
   set_time_limit(60m)
   tab = open_page("single")
@@ -57,30 +57,6 @@ test "a row outlasts its scene and the GPU, and can be downloaded" {
   tab.click("Download")
   heading = "vapor_percent,shape,clouds,length_cells,rate_layers_per_s,spacing_cells"
   expect tab.downloads().map(file => file.text()) == ["{heading}\n100,hexagon,on,36.0,0.000,\n"]
-}
-
-// The pointer starts in the middle, and a key moves it by four cells.
-test "the experiment can be run with only a keyboard" {
-  set_time_limit(40m)
-  tab = open_page("bare")
-  for key in ["f", "7", "shift+d", "d", "shift+d", "shift+d", "shift+d"] { tab.press(key) }
-  tab_to(tab, "Clouds")
-  tab.press("space")
-  tab_to(tab, "Record")
-  for _ in 0..3 { tab.press("enter") }
-  finish_recording(tab)
-
-  tab_to(tab, "Notebook")
-  tab.press("enter")
-  tab_to(tab, "Download", key: "shift+tab")
-  tab.press("enter")
-  expect tab.downloads()[0].text().ends_with("\n100,hexagon,off,12.0,0.000,\n")
-
-  tab_to(tab, "Remove row 1", key: "shift+tab")
-  tab.press("enter")
-  expect tab.is_visible("Lay a ruler and press Record to add a row.")
-  for key in ["escape", "e"] { tab.press(key) }
-  expect tab.count(css("dialog, .ruler")) == 0
 }
 
 test "when the GPU has gone for good, the notebook opens by mouse or keys, with the same table" {

@@ -1,9 +1,10 @@
-import test_tabs { BrowserTab, css, wait }
-import ./page_tests/helpers/doing {
-  drag, draw_loop, finish_recording, lay_ruler, open_page, open_scene, pause, point_at, tap,
-  tap_with,
+// Recording a rate, and what abandons a recording.
+import test_tabs { BoundingBox, BrowserTab, css, wait }
+import ./helpers/doing {
+  drag, draw_loop, finish_recording, lay_ruler, open_page, open_scene, pause, pixel_at, point_at,
+  tap, tap_with,
 }
-import ./page_tests/helpers/reading { ledger, notebook_rows, number, progress }
+import ./helpers/reading { ledger, notebook_rows, number, progress, shares }
 
 with test_tabs
 
@@ -131,6 +132,27 @@ test "any change abandons a recording, even while paused or if it's put back at 
   wait(5s)
   expect_abandoned(tab, "the ruler changed", () => tap(tab, 100.0, 100.0))
   expect notebook_rows(tab) == []
+}
+
+fn expect_under(tab: BrowserTab, part: Str, x: F64, y: F64) {
+  (across, down) = pixel_at(x, y)
+  spot = BoundingBox { x: across, y: down, width: 1.0, height: 1.0 }
+  expect tab.bounding_box(css(part)).overlaps(spot)
+}
+
+test "a click on the panel goes through to the crystal, even if that abandons a recording" {
+  set_time_limit(10m)
+  tab = open_page("single")
+  lay_ruler(tab, (192.0, 120.0), (192.0, 150.0))
+  expect_abandoned(tab, "the ruler changed", () => {
+    expect_under(tab, ".side-view", 40.0, 95.0)
+    tap(tab, 40.0, 95.0)
+  })
+
+  expect tab.count(css(".ruler")) == 0
+  expect_under(tab, ".ledger", 70.0, 25.0)
+  tap_with(tab, "Right-handed", 70.0, 25.0)
+  expect shares(tab).size == 2
 }
 
 test "a touch that changes nothing lets a recording finish, and Cancel adds no row" {
